@@ -1,0 +1,17 @@
+// Why a call was refused.
+
+pub table Reason  | message: Str {
+  missing         | "no such file or directory"
+  exists          | "already exists"
+  not_a_directory | "not a directory"
+  is_a_directory  | "is a directory"
+  invalid_path    | "a path can't be empty, or contain \"..\" or a NUL"
+  too_large       | "file too large"
+}
+
+// The path is spelled as the caller spelled it.
+pub data Error { path: Text, reason: Reason }
+
+Error is Shown {
+  fn text(self) -> Text { "{@path}: {@reason.message}" }
+}

@@ -1,0 +1,39 @@
+// Makes a layer with these paths. One that ends in a slash is a directory, and any other is a file
+// of the given size. A directory's mode is that size too, to tell which layer it's from.
+fn layer_of(paths: [Str], size: Mode) -> Layer {
+  var made = Volume(Attributes { mode: size })
+  for path in paths {
+    var parent = made.root
+    names = path.split('/').list()
+    for name in names[..names.size - 1] {
+      parent = match made.entry(parent, name) {
+        some(:directory(id)) => id
+        else => made.add_directory(parent, name, Attributes { mode: size })
+      }
+    }
+
+    if path.ends_with("/") { continue }
+    _ = made.add_file(
+      parent,
+      names[names.size - 1],
+      Attributes { mode: 0 },
+      Contents().resized_copy(size),
+    )
+  }
+
+  made.seal()
+}
+
+test "the highest layer that has a name hides the others" {
+  union = Union([layer_of(["etc/a", "etc/b"], 1), layer_of(["etc/b"], 2), layer_of(["usr/"], 3)])
+  expect union.status("etc/a")?.size == 1 and union.status("etc/b")?.size == 2
+  expect union.status("etc")?.attributes.mode == 2 and union.status("/")?.attributes.mode == 3
+  expect union.status("etc/c") is none
+}
+
+test "a file between two directories keeps them from merging" {
+  union = Union([layer_of(["a/low"], 1), layer_of(["a"], 2), layer_of(["a/high"], 3)])
+  expect union.status("a/high")?.size == 3
+  expect union.find(["a", "low"]) is :missing(1) and union.find(["a", "low", "x"]) is :missing(2)
+  expect union.find(["a", "high", "x"]) is :under_file
+}

@@ -1,0 +1,81 @@
+// One simulated volume: a tree of directories and files in memory.
+//
+// A volume knows nothing of the others in its stack. lookup.stet works out what they show together.
+
+import idmap { Id, IdMap }
+import ./contents { Contents }
+import ./name_table { NameTable }
+
+// Permission bits, with set-user-ID, set-group-ID and sticky.
+pub type Mode = u16 where it <= 0o7777
+
+pub data Attributes {
+  mode: Mode,
+  owner: u32 = 0,
+  group: u32 = 0,
+  modified: Moment = Moment.epoch(),
+}
+
+internal const new_file_attributes = Attributes { mode: 0o644 }
+internal const new_directory_attributes = Attributes { mode: 0o755 }
+
+internal type Entry = file(File) | directory(Id<Directory>)
+
+internal data File { attributes: Attributes, contents: Id<Contents> }
+
+internal data Directory { attributes: Attributes, entries: NameTable<Entry> = NameTable.new() }
+
+// Directories refer to each other by id, so that copying or dropping a deep tree doesn't recurse.
+internal data Volume {
+  root: Id<Directory>,
+  directories: IdMap<Directory>,
+  contents: IdMap<Contents>,
+}
+
+internal fn Volume.new(root_attributes: Attributes) -> Volume {
+  var directories = IdMap<Directory>.new()
+  root = directories.add(Directory { attributes: root_attributes })
+  Volume { root, directories, contents: IdMap.new() }
+}
+
+internal fn Volume.directory(self, id: Id<Directory>) -> edit Directory { @directories.at(id) }
+
+internal fn Volume.entry(self, parent: Id<Directory>, name: Str) -> edit Entry? {
+  @directories.at(parent).entries.get(name)
+}
+
+internal fn Volume.contents_of(self, file: File) -> read Contents { @contents.at(file.contents) }
+
+internal fn Volume.stored_bytes(self) -> Int {
+  @contents.values.sum(contents => contents.stored_bytes())
+}
+
+// Adds an empty directory, under a name that isn't in use.
+internal fn Volume.add_directory(
+  edit self,
+  parent: Id<Directory>,
+  name: Str,
+  attributes: Attributes,
+) -> Id<Directory> {
+  id = @directories.add(Directory { attributes })
+  _ = @directory(parent).entries.put(name, :directory(id))
+  id
+}
+
+// Adds a file, under a name that isn't in use.
+internal fn Volume.add_file(
+  edit self,
+  parent: Id<Directory>,
+  name: Str,
+  attributes: Attributes,
+  take contents: Contents,
+) -> Id<Contents> {
+  id = @contents.add(contents)
+  _ = @directory(parent).entries.put(name, :file(File { attributes, contents: id }))
+  id
+}
+
+// A volume that can never change again. Copying a Layer shares the volume.
+pub type Layer { internal readonly volume: Frozen<Volume> }
+
+internal fn Volume.seal(take self) -> Layer { Layer { volume: Frozen.of(self) } }
