@@ -19,4 +19,8 @@ internal fn Location.parse(path: Str) -> Location {
   Location { path, names }
 }
 
+// The root has no name and no parent.
+internal fn Location.name(self) -> Str { @names[@names.size - 1] }
+internal fn Location.parent(self) -> [Str] { @names[..@names.size - 1] }
+
 internal fn Location.error(self, reason: Reason) -> Error { Error { path: @path, reason } }

@@ -32,6 +32,8 @@ type Stop = file(read File) | directory(read Directory) | under_file | nothing
 // Follows the route through a volume, and leaves it ready for the next. It calls `visit` with each
 // directory on the way that no higher volume has.
 fn Route.cross(edit self, volume: Volume, visit: fn(Directory)) -> Stop {
+  from volume
+
   var directory: read Directory = volume.directory(volume.root)
   for left in reverse 0..@names.size {
     entry = directory.entries.get(@names[@names.size - 1 - left]) else return :nothing
@@ -60,12 +62,14 @@ fn Union.volume(self, level: Size) -> read Volume {
 }
 
 fn Union.find(self, names: [Str]) -> Found {
+  from self
+
   @search(Route(names), @layers.size + 1, _ => {})
 }
 
 // Searches the volumes below `top`, and calls `visit` with each directory on the way.
 fn Union.search(self, take route: Route, top: Size, visit: fn(Directory)) -> Found {
-  from self, route
+  from self
 
   for level in reverse 0..top {
     if route.is_closed { break }
@@ -78,6 +82,17 @@ fn Union.search(self, take route: Route, top: Size, visit: fn(Directory)) -> Fou
   }
 
   :missing(route.unsettled)
+}
+
+fn Union.require_file(self, location: Location) -> FoundFile {
+  from self
+
+  match @find(location.names) {
+    :file(found) => found
+    :directory(_) => fail location.error(:is_a_directory)
+    :missing(_) => fail location.error(:missing)
+    :under_file => fail location.error(:not_a_directory)
+  }
 }
 
 fn Union.contents_of(self, found: FoundFile) -> read Contents {

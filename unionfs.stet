@@ -3,8 +3,10 @@
 
 pub module
 
-part lookup
+part lookup, copy_up, files, directories
 
+import idmap { Id }
+import system
 import ./contents { Contents }
 import ./errors
 import ./location { Location }
@@ -33,8 +35,15 @@ pub fn Union.new(take layers: List<Layer> = []) -> Union {
   Union { layers, upper: Volume(root_attributes) }
 }
 
+// Makes the writable volume a layer, which can be stacked on this union's layers. No data is
+// copied, unless the union is used again afterward.
+pub fn Union.seal(take self) -> Layer { @upper.seal() }
+
+// How many bytes of file data the writable volume holds. Holes and the layers don't count.
+pub fn Union.stored_bytes(self) -> Int { @upper.stored_bytes() }
+
 // Returns none if there's nothing at the path.
-pub fn Union.status(self, path: Str) -> Status? fails errors.Error {
+pub fn Union.status(self, path: Str) -> Status? fails Error {
   match @find(Location.parse(path).names) {
     :file(found) => Status {
       kind: :file,

@@ -21,7 +21,10 @@ internal const new_directory_attributes = Attributes { mode: 0o755 }
 
 internal type Entry = file(File) | directory(Id<Directory>)
 
-internal data File { attributes: Attributes, contents: Id<Contents> }
+internal data File { attributes: Attributes, source: Source }
+
+// Which volume holds a file's bytes.
+internal type Source = own(Id<Contents>) | lower(Layer, Id<Contents>)
 
 internal data Directory { attributes: Attributes, entries: NameTable<Entry> = NameTable.new() }
 
@@ -44,7 +47,12 @@ internal fn Volume.entry(self, parent: Id<Directory>, name: Str) -> edit Entry? 
   @directories.at(parent).entries.get(name)
 }
 
-internal fn Volume.contents_of(self, file: File) -> read Contents { @contents.at(file.contents) }
+internal fn Volume.contents_of(self, file: File) -> read Contents {
+  match file.source {
+    :own(id) => @contents.at(id)
+    :lower(layer, id) => layer.volume.contents.at(id)
+  }
+}
 
 internal fn Volume.stored_bytes(self) -> Int {
   @contents.values.sum(contents => contents.stored_bytes())
@@ -62,7 +70,7 @@ internal fn Volume.add_directory(
   id
 }
 
-// Adds a file, under a name that isn't in use.
+// Adds a file whose bytes this volume holds.
 internal fn Volume.add_file(
   edit self,
   parent: Id<Directory>,
@@ -71,11 +79,14 @@ internal fn Volume.add_file(
   take contents: Contents,
 ) -> Id<Contents> {
   id = @contents.add(contents)
-  _ = @directory(parent).entries.put(name, :file(File { attributes, contents: id }))
+  _ = @directory(parent).entries.put(name, :file(File { attributes, source: :own(id) }))
   id
 }
 
 // A volume that can never change again. Copying a Layer shares the volume.
 pub type Layer { internal readonly volume: Frozen<Volume> }
+
+// How many bytes of file data the layer holds itself. Holes and the layers beneath don't count.
+pub fn Layer.stored_bytes(self) -> Int { @volume.value.stored_bytes() }
 
 internal fn Volume.seal(take self) -> Layer { Layer { volume: Frozen.of(self) } }

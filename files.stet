@@ -1,0 +1,73 @@
+// Reading and writing files.
+
+part of unionfs
+
+// Returns a whole file. A file with holes can be far larger than memory, so give a `max_size` if
+// you don't trust whoever wrote it. A larger file fails with :too_large.
+pub fn Union.read(self, path: Str, max_size: Size = system.default_decode_limit) -> List<u8>
+    fails Error {
+  location = Location.parse(path)
+  contents = @contents_of(@require_file(location))
+  if contents.size > max_size { fail location.error(:too_large) }
+
+  var bytes = List.filled(contents.size, u8(0))
+  _ = contents.read_at(0, edit bytes)
+  bytes
+}
+
+// Fills the buffer, or as much of it as the file has left, and returns how many bytes that took.
+pub fn Union.read_at(self, path: Str, offset: Size, edit buffer: [u8]) -> Size fails Error {
+  @contents_of(@require_file(Location.parse(path))).read_at(offset, edit buffer)
+}
+
+// Creates a file, or replaces the bytes of one and keeps its attributes.
+pub fn Union.write(edit self, path: Str, bytes: [u8]) fails Error {
+  location = Location.parse(path)
+  match @file_or_vacancy(location) {
+    some(file) => @copy_up_contents(location, file, 0).write_at(0, bytes)
+    none => @create_file(location, bytes)
+  }
+}
+
+// Adds to the end of a file, and creates it if it's missing.
+pub fn Union.append(edit self, path: Str, bytes: [u8]) fails Error {
+  location = Location.parse(path)
+  match @file_or_vacancy(location) {
+    some(file) => @write_into(location, file, @upper.contents_of(file).size, bytes)
+    none => @create_file(location, bytes)
+  }
+}
+
+// Overwrites part of a file that exists. Writing past its end leaves a hole, which reads as zeros.
+pub fn Union.write_at(edit self, path: Str, offset: Size, bytes: [u8]) fails Error {
+  location = Location.parse(path)
+  @write_into(location, @refer_to(@require_file(location)), offset, bytes)
+}
+
+// Cuts a file short, or extends it with a hole.
+pub fn Union.resize(edit self, path: Str, size: Size) fails Error {
+  location = Location.parse(path)
+  file = @refer_to(@require_file(location))
+  if size != @upper.contents_of(file).size { _ = @copy_up_contents(location, file, size) }
+}
+
+// Returns the file at a location, or none if one could be created there.
+fn Union.file_or_vacancy(self, location: Location) -> File? {
+  match @find(location.names) {
+    :file(found) => @refer_to(found)
+    :directory(_) => fail location.error(:is_a_directory)
+    :missing(1) => none
+    :missing(_) => fail location.error(:missing)
+    :under_file => fail location.error(:not_a_directory)
+  }
+}
+
+fn Union.create_file(edit self, location: Location, bytes: [u8]) {
+  @add_file(location, volume.new_file_attributes, Contents()).write_at(0, bytes)
+}
+
+fn Union.write_into(edit self, location: Location, file: File, offset: Size, bytes: [u8]) {
+  if Size.of(offset + bytes.size) is none { fail location.error(:too_large) }
+  if bytes.is_empty() { return }
+  @copy_up_contents(location, file, @upper.contents_of(file).size).write_at(offset, bytes)
+}
