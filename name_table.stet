@@ -89,7 +89,7 @@ internal fn Cursor.value(self) -> read V {
   @table.values.value_at(@table.runs[@rank.run][@rank.at])
 }
 
-internal fn Cursor.next(self) -> Cursor<V>? {
+internal fn Cursor.next(take self) -> Cursor<V>? {
   Rank { run, at } = @rank
   is_last_of_run = at + 1 == @table.runs[run].size
   @table.cursor_at(

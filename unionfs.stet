@@ -3,14 +3,15 @@
 
 pub module
 
-part lookup, copy_up, files, directories
+part lookup, copy_up, files, directories, listing
 
 import idmap { Id }
 import system
 import ./contents { Contents }
 import ./errors
 import ./location { Location }
-import ./volume { Directory, File, Volume }
+import ./name_table { Cursor }
+import ./volume { Directory, Entry, File, Volume }
 
 pub type Attributes = volume.Attributes
 pub type Error = errors.Error
@@ -45,12 +46,16 @@ pub fn Union.stored_bytes(self) -> Int { @upper.stored_bytes() }
 // Returns none if there's nothing at the path.
 pub fn Union.status(self, path: Str) -> Status? fails Error {
   match @find(Location.parse(path).names) {
-    :file(found) => Status {
-      kind: :file,
-      size: @contents_of(found).size,
-      attributes: found.file.attributes,
-    }
-    :directory(directory) => Status { kind: :directory, size: 0, attributes: directory.attributes }
+    :file(found) => file_status(@volume(found.level), found.file)
+    :directory(directory) => directory_status(directory)
     :missing(_) | :under_file => none
   }
+}
+
+fn file_status(holder: Volume, file: File) -> Status {
+  Status { kind: :file, size: holder.contents_of(file).size, attributes: file.attributes }
+}
+
+fn directory_status(directory: Directory) -> Status {
+  Status { kind: :directory, size: 0, attributes: directory.attributes }
 }

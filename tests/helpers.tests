@@ -17,3 +17,8 @@ pub fn base() -> Layer {
 }
 
 pub fn text_of(union: Union, path: Str) -> Text { union.read(path).utf8_lossy() }
+
+// Returns a directory's names, with a space between each two.
+pub fn names_in(union: Union, path: Str) -> Text {
+  union.list(path).map(item => item.name).join(" ")
+}
