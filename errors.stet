@@ -5,6 +5,8 @@ pub table Reason  | message: Str {
   exists          | "already exists"
   not_a_directory | "not a directory"
   is_a_directory  | "is a directory"
+  not_empty       | "directory not empty"
+  is_root         | "the root can't be removed"
   invalid_path    | "a path can't be empty, or contain \"..\" or a NUL"
   too_large       | "file too large"
 }

@@ -46,17 +46,23 @@ fn Union.merge(self, names: [Str], after: Str) -> Listing {
   Listing { heads }
 }
 
+fn Union.is_empty_directory(self, names: [Str]) -> Bool { @merge(names, "").first() is none }
+
 pub Listing is Iterator {
   fn next(edit self) -> Item? {
     claim never allocates
 
-    highest = try @pop_name()
-    status = match highest.cursor.value() {
-      :file(file) => file_status(highest.volume, file)
-      :directory(id) => directory_status(highest.volume.directory(id))
+    while @pop_name() is some(highest) {
+      status = match highest.cursor.value() {
+        :file(file) => file_status(highest.volume, file)
+        :directory(id) => directory_status(highest.volume.directory(id))
+        :whiteout => continue
+      }
+
+      return Item { name: highest.cursor.name, status }
     }
 
-    Item { name: highest.cursor.name, status }
+    none
   }
 }
 

@@ -39,6 +39,10 @@ fn Route.cross(edit self, volume: Volume, visit: fn(Directory)) -> Stop {
     entry = directory.entries.get(@names[@names.size - 1 - left]) else return :nothing
     is_highest = left < @unsettled
     match entry {
+      :whiteout => {
+        @is_closed = true
+        return :nothing
+      }
       :file(file) => {
         @is_closed = true
         return if not is_highest { :nothing } else if left == 0 { :file(file) } else { :under_file }
@@ -49,6 +53,8 @@ fn Route.cross(edit self, volume: Volume, visit: fn(Directory)) -> Stop {
           @unsettled = left
           visit(directory)
         }
+
+        if directory.beneath is :opaque { @is_closed = true }
       }
     }
   }
@@ -82,6 +88,21 @@ fn Union.search(self, take route: Route, top: Size, visit: fn(Directory)) -> Fou
   }
 
   :missing(route.unsettled)
+}
+
+// Returns the route to what the layers would show at a location, if the upper volume had no entry
+// for it. Its parent has to be a directory.
+fn Union.route_beneath(self, location: Location) -> Route {
+  var route = Route(location.parent())
+  _ = route.cross(@upper, _ => {})
+  route.names.push(location.name())
+  route.unsettled += 1
+  route
+}
+
+// Whether the layers have something at a location, which would show if nothing covered it.
+fn Union.has_beneath(self, location: Location) -> Bool {
+  @search(@route_beneath(location), @layers.size, _ => {}) is :file(_) | :directory(_)
 }
 
 fn Union.require_file(self, location: Location) -> FoundFile {

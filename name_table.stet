@@ -8,37 +8,40 @@
 const max_run_size = 512
 
 internal type NameTable<V: Owned> {
-  values: Map<Text, V>,
-  // Each position in `values`, in the order of its name, cut into runs that are never empty.
+  by_name: Map<Text, V>,
+  // Each position in `by_name`, in the order of its name, cut into runs that are never empty.
   runs: List<List<u32>>,
 }
 
 // An index into a table's runs. The end of the table is the start of the run after the last.
 data Rank { run: Size, at: Size }
 
-internal fn NameTable.new() -> NameTable<V> { NameTable { values: Map(), runs: [] } }
+internal fn NameTable.new() -> NameTable<V> { NameTable { by_name: Map(), runs: [] } }
 
-internal fn NameTable.get(self, name: Str) -> edit V? { @values.get(name) }
+internal fn NameTable.get(self, name: Str) -> edit V? { @by_name.get(name) }
+
+// In no particular order.
+internal fn NameTable.values<V: Owned + Copy>(self) -> List<V> { @by_name.values() }
 
 // Returns the value that this one replaces, if there was one.
 internal fn NameTable.put(edit self, name: Str, take value: V) -> V? {
-  if edit @values.get(name) is some(stored) { return replace(edit stored, value) }
+  if edit @by_name.get(name) is some(stored) { return replace(edit stored, value) }
 
-  @insert_position(@rank_of(name), u32(@values.size))
-  @values[name] = value
+  @insert_position(@rank_of(name), u32(@by_name.size))
+  @by_name[name] = value
   none
 }
 
 internal fn NameTable.remove(edit self, name: Str) -> V? {
-  position = try @values.position(name)
+  position = try @by_name.position(name)
 
   // The Map fills the gap with its last entry.
-  moved = @rank_of(@values.key_at(@values.size - 1))
+  moved = @rank_of(@by_name.key_at(@by_name.size - 1))
   removed = @rank_of(name)
   @runs[moved.run][moved.at] = u32(position)
   _ = @runs[removed.run].remove(removed.at)
   if @runs[removed.run].is_empty() { _ = @runs.remove(removed.run) }
-  @values.swap_remove(name)
+  @by_name.swap_remove(name)
 }
 
 fn NameTable.insert_position(edit self, rank: Rank, position: u32) {
@@ -63,9 +66,9 @@ fn NameTable.insert_position(edit self, rank: Rank, position: u32) {
 
 // Returns the rank of the first name that isn't less than this one.
 fn NameTable.rank_of(self, name: Str) -> Rank {
-  run = @runs.partition_point(positions => @values.key_at(positions[positions.size - 1]) < name)
+  run = @runs.partition_point(positions => @by_name.key_at(positions[positions.size - 1]) < name)
   if run == @runs.size { return Rank { run, at: 0 } }
-  Rank { run, at: @runs[run].partition_point(position => @values.key_at(position) < name) }
+  Rank { run, at: @runs[run].partition_point(position => @by_name.key_at(position) < name) }
 }
 
 // One of a table's names, from which the later ones can be reached in order.
@@ -82,11 +85,11 @@ internal fn NameTable.first_after(self, after: Str) -> Cursor<V>? {
 
 fn NameTable.cursor_at(self, rank: Rank) -> Cursor<V>? {
   positions = try @runs.get(rank.run)
-  Cursor { table: self, rank, name: @values.key_at(positions[rank.at]) }
+  Cursor { table: self, rank, name: @by_name.key_at(positions[rank.at]) }
 }
 
 internal fn Cursor.value(self) -> read V {
-  @table.values.value_at(@table.runs[@rank.run][@rank.at])
+  @table.by_name.value_at(@table.runs[@rank.run][@rank.at])
 }
 
 internal fn Cursor.next(take self) -> Cursor<V>? {

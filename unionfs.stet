@@ -3,7 +3,7 @@
 
 pub module
 
-part lookup, copy_up, files, directories, listing
+part lookup, copy_up, files, directories, listing, removal
 
 import idmap { Id }
 import system

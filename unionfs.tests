@@ -37,3 +37,12 @@ test "a file between two directories keeps them from merging" {
   expect union.find(["a", "low"]) is :missing(1) and union.find(["a", "low", "x"]) is :missing(2)
   expect union.find(["a", "high", "x"]) is :under_file
 }
+
+test "removing a tree frees all that was in it" {
+  var union = Union()
+  union.make_directories("a/b/c")
+  union.write("a/b/file", "bytes")
+  union.remove_all("a")
+  expect union.upper.directories.size() == 1 and union.upper.contents.size() == 0
+  expect union.upper.entry(union.upper.root, "a") is none
+}

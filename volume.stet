@@ -19,14 +19,23 @@ pub data Attributes {
 internal const new_file_attributes = Attributes { mode: 0o644 }
 internal const new_directory_attributes = Attributes { mode: 0o755 }
 
-internal type Entry = file(File) | directory(Id<Directory>)
+// A whiteout hides whatever lower volumes have under its name. It's a kind of entry and not a
+// special name, so no name is reserved.
+internal type Entry = file(File) | directory(Id<Directory>) | whiteout
 
 internal data File { attributes: Attributes, source: Source }
 
 // Which volume holds a file's bytes.
 internal type Source = own(Id<Contents>) | lower(Layer, Id<Contents>)
 
-internal data Directory { attributes: Attributes, entries: NameTable<Entry> = NameTable.new() }
+// Which directory of the lower volumes a directory is merged with.
+internal type Beneath = same_name | opaque
+
+internal data Directory {
+  attributes: Attributes,
+  beneath: Beneath = :same_name,
+  entries: NameTable<Entry> = NameTable.new(),
+}
 
 // Directories refer to each other by id, so that copying or dropping a deep tree doesn't recurse.
 internal data Volume {
@@ -58,14 +67,16 @@ internal fn Volume.stored_bytes(self) -> Int {
   @contents.values.sum(contents => contents.stored_bytes())
 }
 
-// Adds an empty directory, under a name that isn't in use.
+// Adds an empty directory, under a name that's unused or whited out.
 internal fn Volume.add_directory(
   edit self,
   parent: Id<Directory>,
   name: Str,
   attributes: Attributes,
 ) -> Id<Directory> {
-  id = @directories.add(Directory { attributes })
+  // What the whiteout hid has to stay hidden.
+  beneath: Beneath = if @entry(parent, name) is some(:whiteout) { :opaque } else { :same_name }
+  id = @directories.add(Directory { attributes, beneath })
   _ = @directory(parent).entries.put(name, :directory(id))
   id
 }
@@ -81,6 +92,32 @@ internal fn Volume.add_file(
   id = @contents.add(contents)
   _ = @directory(parent).entries.put(name, :file(File { attributes, source: :own(id) }))
   id
+}
+
+// Takes a name out of a directory, and returns its entry for the caller to place or discard.
+internal fn Volume.detach(
+  edit self,
+  parent: Id<Directory>,
+  name: Str,
+  needs_whiteout: Bool,
+) -> Entry? {
+  edit entries = @directory(parent).entries
+  if needs_whiteout { entries.put(name, :whiteout) } else { entries.remove(name) }
+}
+
+// Frees all that a detached entry holds.
+internal fn Volume.discard(edit self, take entry: Entry) {
+  var pending: List<Entry> = [entry]
+  while pending.pop() is some(next) {
+    match next {
+      :file(file) => if file.source is :own(id) { _ = @contents.remove(id) }
+      :directory(id) => {
+        directory = @directories.remove(id) else panic("only one entry refers to a directory")
+        pending.append(directory.entries.values())
+      }
+      :whiteout => {}
+    }
+  }
 }
 
 // A volume that can never change again. Copying a Layer shares the volume.

@@ -1,0 +1,50 @@
+import unionfs { Error, Union }
+import ./helpers { base, layer_with, names_in, text_of }
+
+test "a deleted file stays deleted, even if it was copied up or made again" {
+  var union = Union([base()])
+  match each("untouched", "copied up", "made again") {
+    "copied up" => union.append("usr/lib/libc", "!")
+    "made again" => {
+      union.remove("usr/lib/libc")
+      union.append("usr/lib/libc", "new")
+      expect text_of(union, "usr/lib/libc") == "new"
+    }
+    else => {}
+  }
+
+  union.remove("usr/lib/libc")
+  expect union.status("usr/lib/libc") is none and names_in(union, "usr/lib") == "libm"
+  expect union.stored_bytes() == 0 and names_in(Union(union.layers), "usr/lib") == "libc libm"
+}
+
+test "a directory that's deleted and made again starts empty" {
+  var union = Union([base(), layer_with([("usr/lib/libz", "")])])
+  union.remove_all("usr")
+  if each(false, true) { union = Union(union.layers + [union.seal()]) }
+  if each(false, true) {
+    union.write("usr", "a file in between")
+    union.remove("usr")
+  }
+
+  union.make_directories("usr/lib")
+  if each(false, true) { union = Union(union.layers + [union.seal()]) }
+  expect names_in(union, "usr") == "lib" and names_in(union, "usr/lib") == ""
+  expect union.status("usr/lib/libc") is none and union.status("usr/lib/libz") is none
+}
+
+test "a directory is empty once all that the layers show in it is deleted" {
+  var union = Union([base()])
+  union.remove("usr/lib/libc")
+  expect union.remove("usr/lib") fails Error { reason: :not_empty, .. }
+  union.remove("usr/lib/libm")
+  union.remove("usr/lib")
+  expect names_in(union, "usr") == ""
+}
+
+test "the root and what's missing can't be removed" {
+  var union = Union([base()])
+  expect union.remove_all("/") fails Error { reason: :is_root, .. }
+  expect union.remove_all("var") fails Error { reason: :missing, .. }
+  expect union.remove("etc/hosts/x") fails Error { reason: :not_a_directory, .. }
+}
