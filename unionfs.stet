@@ -3,7 +3,7 @@
 
 pub module
 
-part lookup, copy_up, files, directories, listing, removal
+part lookup, copy_up, files, directories, listing, removal, attributes
 
 import idmap { Id }
 import system

@@ -1,0 +1,46 @@
+// Changing attributes.
+
+part of unionfs
+
+// Sets those attributes of a file or a directory that are given. A lower file's bytes stay in their
+// layer until they're changed.
+pub fn Union.set_attributes(
+  edit self,
+  path: Str,
+  mode: Mode? = none,
+  owner: u32? = none,
+  group: u32? = none,
+  modified: Moment? = none,
+) fails Error {
+  location = Location.parse(path)
+  match @find(location.names) {
+    :file(found) => {
+      var file = @refer_to(found)
+      file.attributes = changed(file.attributes, mode, owner, group, modified)
+      parent = @copy_up_directory(location.parent())
+      _ = @upper.directory(parent).entries.put(location.name(), :file(file))
+    }
+    :directory(_) => {
+      id = @copy_up_directory(location.names)
+      edit directory = @upper.directory(id)
+      directory.attributes = changed(directory.attributes, mode, owner, group, modified)
+    }
+    :missing(_) => fail location.error(:missing)
+    :under_file => fail location.error(:not_a_directory)
+  }
+}
+
+fn changed(
+  before: Attributes,
+  mode: Mode?,
+  owner: u32?,
+  group: u32?,
+  modified: Moment?,
+) -> Attributes {
+  Attributes {
+    mode: mode else before.mode,
+    owner: owner else before.owner,
+    group: group else before.group,
+    modified: modified else before.modified,
+  }
+}
