@@ -6,7 +6,8 @@ pub table Reason  | message: Str {
   not_a_directory | "not a directory"
   is_a_directory  | "is a directory"
   not_empty       | "directory not empty"
-  is_root         | "the root can't be removed"
+  is_root         | "the root can't be removed, renamed or replaced"
+  into_itself     | "a directory can't be moved into itself"
   invalid_path    | "a path can't be empty, or contain \"..\" or a NUL"
   too_large       | "file too large"
 }

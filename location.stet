@@ -23,4 +23,8 @@ internal fn Location.parse(path: Str) -> Location {
 internal fn Location.name(self) -> Str { @names[@names.size - 1] }
 internal fn Location.parent(self) -> [Str] { @names[..@names.size - 1] }
 
+internal fn Location.is_within(self, other: Location) -> Bool {
+  @names.first_items(other.names.size) == other.names
+}
+
 internal fn Location.error(self, reason: Reason) -> Error { Error { path: @path, reason } }

@@ -31,9 +31,10 @@ type Stop = file(read File) | directory(read Directory) | under_file | nothing
 
 // Follows the route through a volume, and leaves it ready for the next. It calls `visit` with each
 // directory on the way that no higher volume has.
-fn Route.cross(edit self, volume: Volume, visit: fn(Directory)) -> Stop {
+fn Route.cross(edit self, take volume: read Volume, visit: fn(Directory)) -> Stop {
   from volume
 
+  // This counts the names that are left, since a redirect replaces those that have been followed.
   var directory: read Directory = volume.directory(volume.root)
   for left in reverse 0..@names.size {
     entry = directory.entries.get(@names[@names.size - 1 - left]) else return :nothing
@@ -54,12 +55,28 @@ fn Route.cross(edit self, volume: Volume, visit: fn(Directory)) -> Stop {
           visit(directory)
         }
 
-        if directory.beneath is :opaque { @is_closed = true }
+        match directory.beneath {
+          :same_name => {}
+          :opaque => @is_closed = true
+          :redirect(target) => @redirect(target, left)
+        }
       }
     }
   }
 
   :directory(directory)
+}
+
+// Replaces all but the last `left` names. A redirect starts from the root, so it holds even inside
+// an opaque directory.
+fn Route.redirect(edit self, target: [Text], left: Size) {
+  from target
+
+  var names = List<Str>()
+  for name in target { names.push(name) }
+  names.extend(@names.last_items(left))
+  @names = names
+  @is_closed = false
 }
 
 // The lowest layer is at level 0, and the upper volume is one above the highest.

@@ -3,7 +3,7 @@
 
 pub module
 
-part lookup, copy_up, files, directories, listing, removal, attributes
+part lookup, copy_up, files, directories, listing, removal, attributes, renaming
 
 import idmap { Id }
 import system
@@ -11,7 +11,7 @@ import ./contents { Contents }
 import ./errors
 import ./location { Location }
 import ./name_table { Cursor }
-import ./volume { Directory, Entry, File, Volume }
+import ./volume { Beneath, Directory, Entry, File, Volume }
 
 pub type Attributes = volume.Attributes
 pub type Error = errors.Error

@@ -29,7 +29,10 @@ internal data File { attributes: Attributes, source: Source }
 internal type Source = own(Id<Contents>) | lower(Layer, Id<Contents>)
 
 // Which directory of the lower volumes a directory is merged with.
-internal type Beneath = same_name | opaque
+internal type Beneath =
+  | same_name             // The one with its name, in whatever its parent is merged with.
+  | opaque                // None.
+  | redirect(List<Text>)  // The one that the lower volumes, taken together, show at this path.
 
 internal data Directory {
   attributes: Attributes,
