@@ -7,6 +7,7 @@ part lookup, copy_up, files, directories, listing, removal, attributes, renaming
 
 import idmap { Id }
 import system
+import ./changes
 import ./contents { Contents }
 import ./errors
 import ./location { Location }
@@ -14,10 +15,12 @@ import ./name_table { Cursor }
 import ./volume { Beneath, Directory, Entry, File, Volume }
 
 pub type Attributes = volume.Attributes
+pub type Change = changes.Change
 pub type Error = errors.Error
 pub type Layer = volume.Layer
 pub type Mode = volume.Mode
 pub type Reason = errors.Reason
+pub type Record = changes.Record
 
 pub type Kind = file | directory
 
@@ -42,6 +45,9 @@ pub fn Union.seal(take self) -> Layer { @upper.seal() }
 
 // How many bytes of file data the writable volume holds. Holes and the layers don't count.
 pub fn Union.stored_bytes(self) -> Int { @upper.stored_bytes() }
+
+// What the writable volume records, with its markers. Each directory is followed by its entries.
+pub fn Union.changes(self) -> List<Change> { changes.changes_in(@upper) }
 
 // Returns none if there's nothing at the path.
 pub fn Union.status(self, path: Str) -> Status? fails Error {

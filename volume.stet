@@ -3,6 +3,7 @@
 // A volume knows nothing of the others in its stack. lookup.stet works out what they show together.
 
 import idmap { Id, IdMap }
+import ./changes { Change, changes_in }
 import ./contents { Contents }
 import ./name_table { NameTable }
 
@@ -128,5 +129,8 @@ pub type Layer { internal readonly volume: Frozen<Volume> }
 
 // How many bytes of file data the layer holds itself. Holes and the layers beneath don't count.
 pub fn Layer.stored_bytes(self) -> Int { @volume.value.stored_bytes() }
+
+// What the layer records, with its markers. Each directory is followed by its entries.
+pub fn Layer.changes(self) -> List<Change> { changes_in(@volume.value) }
 
 internal fn Volume.seal(take self) -> Layer { Layer { volume: Frozen.of(self) } }

@@ -1,0 +1,48 @@
+// Shows what one volume records, with the markers that a union hides.
+
+import ./name_table { Cursor }
+import ./volume { Entry, Volume }
+
+pub type Record =
+  | file
+  | file_with_lower_data  // Its attributes or its name changed, and its bytes weren't copied.
+  | directory             // It's merged with any directory beneath it.
+  | opaque_directory      // It hides whatever is beneath it.
+  // A directory that's merged with the one that the layers beneath show at this path.
+  | redirect(Text)
+  | whiteout
+
+pub data Change { path: Text, record: Record }
+
+// Returns every entry below the root. Each directory is followed by its entries, in order of name.
+internal fn changes_in(holder: Volume) -> List<Change> {
+  var changes = List<Change>()
+
+  // For each directory that's being walked, its path and its next name.
+  var pending = List<(Text, Cursor<Entry>)>()
+  if holder.directory(holder.root).entries.first_after("") is some(first) {
+    pending.push(("", first))
+  }
+
+  while pending.pop() is some((parent, cursor)) {
+    path = "{parent}/{cursor.name}"
+    changes.push(Change { path, record: record_of(holder, cursor.value()) })
+    if cursor.next() is some(sibling) { pending.push((parent, sibling)) }
+    :directory(id) = cursor.value() else continue
+    if holder.directory(id).entries.first_after("") is some(child) { pending.push((path, child)) }
+  }
+
+  changes
+}
+
+fn record_of(holder: Volume, entry: Entry) -> Record {
+  match entry {
+    :file(file) => if file.source is :own(_) { :file } else { :file_with_lower_data }
+    :directory(id) => match holder.directory(id).beneath {
+      :same_name => :directory
+      :opaque => :opaque_directory
+      :redirect(names) => :redirect("/{names.join("/")}")
+    }
+    :whiteout => :whiteout
+  }
+}
