@@ -1,0 +1,128 @@
+// Runs the same calls on a union and on a plain tree, while sealing and restacking the union's
+// layers.
+
+import random
+import unionfs { Layer, Reason, Union }
+import ./model { Call, Tree }
+
+fn apply(edit union: Union, call: Call) {
+  match call {
+    :write(path, bytes) => union.write("/{path}", bytes)
+    :append(path, bytes) => union.append("/{path}", bytes)
+    :write_at(path, offset, bytes) => union.write_at("/{path}", offset, bytes)
+    :resize(path, size) => union.resize("/{path}", size)
+    :make_directory(path) => union.make_directory("/{path}")
+    :make_directories(path) => union.make_directories("/{path}")
+    :set_owner(path, owner) => union.set_attributes("/{path}", owner: owner)
+    :remove(path) => union.remove("/{path}")
+    :remove_all(path) => union.remove_all("/{path}")
+    :rename(old_path, new_path) => union.rename("/{old_path}", "/{new_path}")
+  }
+}
+
+// With so few, a new name has often been used before.
+const names = ["a", "b", "c"]
+
+fn expect_same(union: Union, tree: Tree) {
+  for path, node in tree.nodes {
+    status = union.status("/{path}") else panic("{path} is missing")
+    expect status.attributes == node.attributes
+    if node.bytes is some(bytes) {
+      expect status.kind is :file and status.size == bytes.size and union.read(path) == bytes
+      continue
+    }
+
+    children = tree.children(path)
+    expect status.kind is :directory
+    expect union.list("/{path}").map(item => "{path}/{item.name}") == children
+    expect union.list("/{path}").all(item => union.status("{path}/{item.name}") == item.status)
+    for name in names {
+      child = "{path}/{name}"
+      expect (union.status(child) is not none) == children.has(child)
+      rest = union.list("/{path}", after: name).map(item => "{path}/{item.name}")
+      expect rest == children.filter(other => other > child)
+    }
+  }
+}
+
+// A layer, with the stack that it was sealed on and what that showed.
+data Sealed { layer: Layer, stack: List<Layer>, tree: Tree }
+
+data World { union: Union = Union(), tree: Tree = Tree(), sealed: List<Sealed> = [] }
+
+fn World.call(edit self, call: Call) {
+  changes = @union.changes()
+  stored = @union.stored_bytes()
+
+  var refusal: Reason? = none, expected: Reason? = none
+  apply(edit @union, call) catch e { refusal = e.reason }
+  @tree.apply(call) catch reason { expected = reason }
+  expect refusal == expected
+
+  if refusal is not none { expect @union.changes() == changes }
+  if refusal is not none or call is :set_owner(_, _) { expect @union.stored_bytes() == stored }
+  if call is :rename(_, _) { expect @union.stored_bytes() <= stored }
+}
+
+fn World.seal(edit self) {
+  layer = @union.seal()
+  stack = @union.layers + [layer]
+  @sealed.push(Sealed { layer, stack, tree: @tree })
+  @union = Union(stack)
+}
+
+// Stacks some of the layers in any order, even twice, so that their markers meet other bases.
+fn World.restack(edit self, edit rng: random.Rng) {
+  var stack = List<Layer>()
+  @tree = Tree()
+  for _ in 0..rng.below(9) {
+    chosen = rng.choice(@sealed) else break
+    stack.push(chosen.layer)
+    @tree = @tree.beneath(chosen.layer.changes(), chosen.tree)
+  }
+
+  @union = Union(stack)
+}
+
+// Returns a path that exists, with up to `most_added` more names after it.
+fn pick_path(tree: Tree, edit rng: random.Rng, most_added: Size) -> Text {
+  var path = copy tree.nodes.key_at(rng.below(tree.nodes.size))
+  for _ in 0..rng.below(most_added + 1) { path.add("/{names[rng.below(names.size)]}") }
+  path
+}
+
+fn pick_call(tree: Tree, edit rng: random.Rng) -> Call {
+  path = pick_path(tree, edit rng, Size(Int(rng.below(4) == 0)))
+  new_path = pick_path(tree, edit rng, 2)
+  bytes = List.filled(rng.below(4), u8(1 + rng.below(255)))
+  match rng.below(16) {
+    0 => :write(new_path, bytes)
+    1 => :append(new_path, bytes)
+    2 => :write_at(path, rng.below(6), bytes)
+    3 => :resize(path, rng.below(6))
+    4 => :make_directory(new_path)
+    5..=7 => :make_directories(new_path)
+    8 => :set_owner(path, u32(rng.below(1000)))
+    9 => :remove(path)
+    10 => :remove_all(path)
+    else => :rename(path, new_path)
+  }
+}
+
+test "a union can't be told from a plain tree" (seed: u32, restacks: Bool) {
+  set_time_limit(120s)
+  var rng = random.new(seed), world = World {}
+  calls_per_layer = 2 + rng.below(30)
+  for _ in 0..150 {
+    world.call(pick_call(world.tree, edit rng))
+    expect_same(world.union, world.tree)
+    if rng.below(calls_per_layer) == 0 {
+      world.seal()
+      if restacks and rng.below(3) == 0 { world.restack(edit rng) }
+      expect_same(world.union, world.tree)
+    }
+  }
+
+  // Nothing that was done above a layer has changed it.
+  for sealed in world.sealed { expect_same(Union(sealed.stack), sealed.tree) }
+}

@@ -1,0 +1,150 @@
+// A plain file system with no layers, which a union has to be indistinguishable from. It keeps one
+// Map from whole paths, and shares no code with the package.
+
+import unionfs { Attributes, Change, Reason }
+
+// A directory has no bytes.
+pub data Node { attributes: Attributes, bytes: List<u8>? }
+
+// The root's path is "", and every other is its parent's, a slash and a name.
+pub data Tree { nodes: Map<Text, Node> }
+
+pub type Call =
+  | write(Text, List<u8>)
+  | append(Text, List<u8>)
+  | write_at(Text, Size, List<u8>)
+  | resize(Text, Size)
+  | make_directory(Text)
+  | make_directories(Text)
+  | set_owner(Text, u32)
+  | remove(Text)
+  | remove_all(Text)
+  | rename(Text, Text)
+
+fn new_directory() -> Node { Node { attributes: Attributes { mode: 0o755 }, bytes: none } }
+
+pub fn Tree.new() -> Tree { Tree { nodes: Map.of_pairs([("", new_directory())]) } }
+
+fn parent_of(path: Str) -> Str { path.cut_last('/').0 }
+fn is_inside(path: Str, ancestor: Str) -> Bool { path.starts_with("{ancestor}/") }
+
+pub fn Tree.is_directory(self, path: Str) -> Bool {
+  @nodes.get(path) is some(node) and node.bytes is none
+}
+
+pub fn Tree.children(self, path: Str) -> List<Text> {
+  @nodes.keys().filter(other => other != "" and parent_of(other) == path).sorted()
+}
+
+fn Tree.is_under_file(self, path: Str) -> Bool {
+  @nodes.any((other, node) => node.bytes is not none and is_inside(path, other))
+}
+
+fn Tree.must_exist(self, path: Str) {
+  if @is_under_file(path) { fail Reason.not_a_directory }
+  if not @nodes.has(path) { fail Reason.missing }
+}
+
+fn Tree.must_have_parent(self, path: Str) {
+  if @is_under_file(path) { fail Reason.not_a_directory }
+  if not @nodes.has(parent_of(path)) { fail Reason.missing }
+}
+
+fn Tree.bytes(edit self, path: Str, creates: Bool) -> edit List<u8> fails Reason {
+  if creates { @must_have_parent(path) } else { @must_exist(path) }
+  edit node = @nodes.get_or_insert(path, Node { attributes: Attributes { mode: 0o644 }, bytes: [] })
+  edit bytes = node.bytes else fail Reason.is_a_directory
+  bytes
+}
+
+fn Tree.erase(edit self, path: Str) {
+  @nodes.retain((other, _) => other != path and not is_inside(other, path))
+}
+
+fn Tree.copy_inside(edit self, source: Tree, old_path: Str, new_path: Str) {
+  for path, node in source.nodes {
+    if is_inside(path, old_path) { @nodes["{new_path}{path[old_path.size..]}"] = node }
+  }
+}
+
+pub fn Tree.apply(edit self, call: Call) {
+  match call {
+    :write(path, bytes) => {
+      edit stored = @bytes(path, true)
+      stored = bytes
+    }
+    :append(path, bytes) => @bytes(path, true).extend(bytes)
+    :write_at(path, offset, bytes) => {
+      edit stored = @bytes(path, false)
+      for at, byte in bytes {
+        stored.grow_to(offset + at + 1, 0)
+        stored[offset + at] = byte
+      }
+    }
+    :resize(path, size) => {
+      edit stored = @bytes(path, false)
+      stored.truncate(size)
+      stored.grow_to(size, 0)
+    }
+    :make_directory(path) => {
+      if @nodes.has(path) { fail Reason.exists }
+      @must_have_parent(path)
+      @nodes[path] = new_directory()
+    }
+    :make_directories(path) => {
+      if @is_under_file(path) { fail Reason.not_a_directory }
+      if @is_directory(path) { return }
+      if not @nodes.has(path) { @apply(:make_directories(parent_of(path))) }
+      @apply(:make_directory(path))
+    }
+    :set_owner(path, owner) => {
+      @must_exist(path)
+      @nodes[path].attributes.owner = owner
+    }
+    :remove(path) => {
+      if path != "" and not @children(path).is_empty() { fail Reason.not_empty }
+      @apply(:remove_all(path))
+    }
+    :remove_all(path) => {
+      if path == "" { fail Reason.is_root }
+      @must_exist(path)
+      @erase(path)
+    }
+    :rename(old_path, new_path) => @rename(old_path, new_path)
+  }
+}
+
+fn Tree.rename(edit self, old_path: Str, new_path: Str) {
+  @must_exist(old_path)
+  if old_path == "" or new_path == "" { fail Reason.is_root }
+  if old_path == new_path { return }
+  if @is_directory(old_path) and is_inside(new_path, old_path) { fail Reason.into_itself }
+  @must_have_parent(new_path)
+  if @nodes.has(new_path) {
+    if @is_directory(old_path) and not @is_directory(new_path) { fail Reason.not_a_directory }
+    if @is_directory(new_path) and not @is_directory(old_path) { fail Reason.is_a_directory }
+    if not @children(new_path).is_empty() { fail Reason.not_empty }
+  }
+
+  before = copy self
+  @erase(old_path)
+  @nodes[new_path] = before.nodes[old_path]
+  @copy_inside(before, old_path, new_path)
+}
+
+// Returns this tree with a layer unpacked over it. The layer's files and attributes are taken from
+// `sealed`, which is what its union showed when it was sealed.
+pub fn Tree.beneath(self, changes: [Change], sealed: Tree) -> Tree {
+  var merged = copy self
+  merged.nodes[""] = sealed.nodes[""]
+  for change in changes {
+    if not (change.record is :directory and merged.is_directory(change.path)) {
+      merged.erase(change.path)
+    }
+
+    if change.record is not :whiteout { merged.nodes[change.path] = sealed.nodes[change.path] }
+    if change.record is :redirect(target) { merged.copy_inside(self, target, change.path) }
+  }
+
+  merged
+}
