@@ -12,6 +12,10 @@ pub fn Union.set_attributes(
   group: u32? = none,
   modified: Moment? = none,
 ) fails Error {
+  // The writable volume holds exactly the file data that it held before.
+  claim identical(@upper.contents, old @upper.contents)
+  claim @stored_bytes() == (old self).stored_bytes()
+
   location = Location.parse(path)
   match @find(location.names) {
     :file(found) => {

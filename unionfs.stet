@@ -28,6 +28,12 @@ pub type Kind = file | directory
 pub data Status { kind: Kind, size: Size, attributes: Attributes }
 
 pub type Union { pub readonly layers: List<Layer>, upper: Volume }
+  // The layers are never written.
+  claim every pub method { identical(@layers, old @layers) }
+  // A call that fails changes nothing.
+  claim every pub method {
+    if fails { identical(self, old self) }
+  }
 
 // Puts an empty writable volume on top of the layers, which are given lowest first.
 pub fn Union.new(take layers: List<Layer> = []) -> Union {
