@@ -5,13 +5,13 @@ pub module
 
 part lookup, copy_up, files, directories, listing, removal, attributes, renaming
 
-import idmap { Id }
 import system
 import ./changes
 import ./contents { Contents }
 import ./errors
 import ./location { Location }
 import ./name_table { Cursor }
+import ./pool { Id }
 import ./volume { Beneath, Directory, Entry, File, Volume }
 
 pub type Attributes = volume.Attributes

@@ -2,10 +2,10 @@
 //
 // A volume knows nothing of the others in its stack. lookup.stet works out what they show together.
 
-import idmap { Id, IdMap }
 import ./changes { Change, changes_in }
 import ./contents { Contents }
 import ./name_table { NameTable }
+import ./pool { Id, Pool }
 
 // Permission bits, with set-user-ID, set-group-ID and sticky.
 pub type Mode = u16 where it <= 0o7777
@@ -42,16 +42,12 @@ internal data Directory {
 }
 
 // Directories refer to each other by id, so that copying or dropping a deep tree doesn't recurse.
-internal data Volume {
-  root: Id<Directory>,
-  directories: IdMap<Directory>,
-  contents: IdMap<Contents>,
-}
+internal data Volume { root: Id<Directory>, directories: Pool<Directory>, contents: Pool<Contents> }
 
 internal fn Volume.new(root_attributes: Attributes) -> Volume {
-  var directories = IdMap<Directory>.new()
+  var directories = Pool<Directory>.new()
   root = directories.add(Directory { attributes: root_attributes })
-  Volume { root, directories, contents: IdMap.new() }
+  Volume { root, directories, contents: Pool.new() }
 }
 
 internal fn Volume.directory(self, id: Id<Directory>) -> edit Directory { @directories.at(id) }
@@ -67,9 +63,7 @@ internal fn Volume.contents_of(self, file: File) -> read Contents {
   }
 }
 
-internal fn Volume.stored_bytes(self) -> Int {
-  @contents.values.sum(contents => contents.stored_bytes())
-}
+internal fn Volume.stored_bytes(self) -> Int { @contents.sum(contents => contents.stored_bytes()) }
 
 // Adds an empty directory, under a name that's unused or whited out.
 internal fn Volume.add_directory(
@@ -116,7 +110,7 @@ internal fn Volume.discard(edit self, take entry: Entry) {
     match next {
       :file(file) => if file.source is :own(id) { _ = @contents.remove(id) }
       :directory(id) => {
-        directory = @directories.remove(id) else panic("only one entry refers to a directory")
+        directory = @directories.remove(id)
         pending.append(directory.entries.values())
       }
       :whiteout => {}
