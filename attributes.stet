@@ -15,6 +15,7 @@ pub fn Union.set_attributes(
   // The writable volume holds exactly the file data that it held before.
   claim identical(@upper.contents, old @upper.contents)
   claim @stored_bytes() == (old self).stored_bytes()
+
   // Whatever the union shows can have its attributes changed.
   claim if (old self).status(path) returns found { succeeds == (found is not none) }
 
