@@ -17,3 +17,17 @@
 5. I never lose data to the layering. A file that I edit keeps the bytes that I didn't touch, and a
    directory that I rename keeps all that was in it.
 6. A call that fails changes nothing.
+
+## Other rules
+- A new file has mode 644 and a new directory 755, with owner and group 0 and the time 1970.
+  Copying up keeps attributes, and a union's root starts with those of its highest layer.
+- Doubled slashes, a trailing slash and "." are ignored, even after a file's name. No name is reserved.
+- A file or a whiteout hides every directory of that name beneath it, even from a directory above it.
+- A write that adds no bytes, or a resize to the same size, copies nothing up. `write` copies none of
+  the old bytes, and `resize` only those that it keeps.
+- A file can be up to 2^56 bytes long. A write past that fails with `too_large`.
+- Deleting a name that no layer has leaves no record, and a directory made there isn't opaque.
+- The root can't be removed, renamed or replaced. `remove_all` fails if the path is missing.
+- A layer may be stacked on other layers than those it was made over. Its markers then apply to
+  those, and a redirect that finds no directory shows only the layer's own names.
+- A file whose data wasn't copied keeps that data on any base, and so keeps its layer in memory.

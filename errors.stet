@@ -9,7 +9,7 @@ pub table Reason  | message: Str {
   is_root         | "the root can't be removed, renamed or replaced"
   into_itself     | "a directory can't be moved into itself"
   invalid_path    | "a path can't be empty, or contain \"..\" or a NUL"
-  too_large       | "file too large"
+  too_large       | "file too large for max_size, or over 2^56 bytes"
 }
 
 // The path is spelled as the caller spelled it.
