@@ -6,6 +6,8 @@
 - The spec doesn't say which attributes there are, or that they're enforced. They are a mode, an
   owner, a group and a modification time, which are stored and never acted on. The package reads no
   clock, so a write leaves the time as it was.
+- The spec gives no size limit, so `read` has none unless the caller passes `max_size`. Reading a
+  huge sparse file whole then runs the program out of memory. Should there be a default limit?
 
 ## Rules that must always hold
 1. Nothing that I do in my sandbox changes a lower layer, or shows up in another sandbox.
@@ -23,8 +25,8 @@
   Copying up keeps attributes, and a union's root starts with those of its highest layer.
 - Doubled slashes, a trailing slash and "." are ignored, even after a file's name. No name is reserved.
 - A file or a whiteout hides every directory of that name beneath it, even from a directory above it.
-- A write that adds no bytes, or a resize to the same size, copies nothing up. `write` copies none of
-  the old bytes, and `resize` only those that it keeps.
+- A `write_at` or `append` of no bytes, or a `resize` to the same size, copies nothing up. `write`
+  copies none of the old bytes, and `resize` only those that it keeps.
 - A file can be up to 2^56 bytes long. A write past that fails with `too_large`.
 - Deleting a name that no layer has leaves no record, and a directory made there isn't opaque.
 - The root can't be removed, renamed or replaced. `remove_all` fails if the path is missing.
