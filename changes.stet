@@ -12,6 +12,20 @@ pub type Record =
   | redirect(Text)
   | whiteout
 
+// Without this, a project that has added the package couldn't print a Record.
+Record is Shown {
+  fn text(self) -> Text {
+    match self {
+      :file => "file"
+      :file_with_lower_data => "file_with_lower_data"
+      :directory => "directory"
+      :opaque_directory => "opaque_directory"
+      :redirect(path) => "redirect(\"{path}\")"
+      :whiteout => "whiteout"
+    }
+  }
+}
+
 pub data Change { path: Text, record: Record }
 
 // Returns every entry below the root. Each directory is followed by its entries, in order of name.
