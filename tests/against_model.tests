@@ -2,8 +2,8 @@
 // layers.
 
 import random
-import unionfs { Layer, Reason, Union }
-import ./model { Call, Tree }
+import unionfs { Layer, Mode, Reason, Union }
+import ./model { Call, Given, Tree }
 
 fn apply(edit union: Union, call: Call) {
   match call {
@@ -13,7 +13,9 @@ fn apply(edit union: Union, call: Call) {
     :resize(path, size) => union.resize("/{path}", size)
     :make_directory(path) => union.make_directory("/{path}")
     :make_directories(path) => union.make_directories("/{path}")
-    :set_owner(path, owner) => union.set_attributes("/{path}", owner: owner)
+    :set_attributes(path, given) => {
+      union.set_attributes("/{path}", given.mode, given.owner, given.group, given.modified)
+    }
     :remove(path) => union.remove("/{path}")
     :remove_all(path) => union.remove_all("/{path}")
     :rename(old_path, new_path) => union.rename("/{old_path}", "/{new_path}")
@@ -60,8 +62,12 @@ fn World.call(edit self, call: Call) {
   expect refusal == expected
 
   if refusal is not none { expect @union.changes() == changes }
-  if refusal is not none or call is :set_owner(_, _) { expect @union.stored_bytes() == stored }
+  if refusal is not none or call is :set_attributes(_, _) { expect @union.stored_bytes() == stored }
   if call is :rename(_, _) { expect @union.stored_bytes() <= stored }
+
+  // The writable volume keeps no data for a file that has gone.
+  own_files = @union.changes().filter(change => change.record is :file)
+  expect @union.stored_bytes() <= own_files.sum(file => @tree.nodes[file.path].bytes?.size else 0)
 }
 
 fn World.seal(edit self) {
@@ -91,6 +97,16 @@ fn pick_path(tree: Tree, edit rng: random.Rng, most_added: Size) -> Text {
   path
 }
 
+// Gives any of the attributes, or none of them.
+fn pick_attributes(edit rng: random.Rng) -> Given {
+  Given {
+    mode: if rng.below(2) == 0 { Mode(rng.below(0o10000)) } else { none },
+    owner: if rng.below(2) == 0 { u32(rng.below(1000)) } else { none },
+    group: if rng.below(2) == 0 { u32(rng.below(1000)) } else { none },
+    modified: if rng.below(2) == 0 { Moment.from_seconds(rng.below(1000)) } else { none },
+  }
+}
+
 fn pick_call(tree: Tree, edit rng: random.Rng) -> Call {
   path = pick_path(tree, edit rng, Size(Int(rng.below(4) == 0)))
   new_path = pick_path(tree, edit rng, 2)
@@ -102,7 +118,7 @@ fn pick_call(tree: Tree, edit rng: random.Rng) -> Call {
     3 => :resize(path, rng.below(6))
     4 => :make_directory(new_path)
     5..=7 => :make_directories(new_path)
-    8 => :set_owner(path, u32(rng.below(1000)))
+    8 => :set_attributes(path, pick_attributes(edit rng))
     9 => :remove(path)
     10 => :remove_all(path)
     else => :rename(path, new_path)
@@ -124,5 +140,49 @@ test "a union can't be told from a plain tree" (seed: u32, restacks: Bool) {
   }
 
   // Nothing that was done above a layer has changed it.
+  for sealed in world.sealed { expect_same(Union(sealed.stack), sealed.tree) }
+}
+
+// The package stores a file in blocks of this size.
+const block_size = 16_384
+
+// No block of this is like another, and it has no zeros, so a lost or misplaced block shows.
+const pattern = List.filled_by(4 * block_size, i => u8(1 + i % 251))
+
+// Returns a number that's at or beside the edge of one of the first few blocks.
+fn pick_edge(edit rng: random.Rng) -> Size { max(rng.below(4) * block_size + rng.below(5) - 2, 0) }
+
+fn pick_large_call(edit rng: random.Rng) -> Call {
+  path = "/{names[rng.below(2)]}"
+  bytes = copy pattern[rng.below(251)..].first_items(pick_edge(edit rng))
+  match rng.below(8) {
+    0 => :write(path, bytes)
+    1 => :append(path, bytes)
+    2 | 3 => :write_at(path, pick_edge(edit rng), bytes)
+    4 | 5 => :resize(path, pick_edge(edit rng))
+    6 => :set_attributes(path, pick_attributes(edit rng))
+    else => :rename(path, "/{names[rng.below(2)]}")
+  }
+}
+
+test "files of several blocks, with holes, are copied up whole" (seed: u32) {
+  set_time_limit(120s)
+  var rng = random.new(seed), world = World {}
+  for name in names[..2] { world.call(:write("/{name}", copy pattern)) }
+  for _ in 0..20 {
+    if rng.below(2) == 0 { world.seal() }
+    world.call(pick_large_call(edit rng))
+    expect_same(world.union, world.tree)
+
+    for path, node in world.tree.nodes {
+      bytes = node.bytes else continue
+      offset = pick_edge(edit rng)
+      var buffer = List.filled(pick_edge(edit rng), u8(0xff))
+      expected = bytes[min(offset, bytes.size)..].first_items(buffer.size)
+      buffer.truncate(world.union.read_at(path, offset, edit buffer))
+      expect buffer == expected
+    }
+  }
+
   for sealed in world.sealed { expect_same(Union(sealed.stack), sealed.tree) }
 }

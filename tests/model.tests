@@ -1,13 +1,16 @@
 // A plain file system with no layers, which a union has to be indistinguishable from. It keeps one
 // Map from whole paths, and shares no code with the package.
 
-import unionfs { Attributes, Change, Reason }
+import unionfs { Attributes, Change, Mode, Reason }
 
 // A directory has no bytes.
 pub data Node { attributes: Attributes, bytes: List<u8>? }
 
 // The root's path is "", and every other is its parent's, a slash and a name.
 pub data Tree { nodes: Map<Text, Node> }
+
+// The attributes that a call gives.
+pub data Given { mode: Mode?, owner: u32?, group: u32?, modified: Moment? }
 
 pub type Call =
   | write(Text, List<u8>)
@@ -16,7 +19,7 @@ pub type Call =
   | resize(Text, Size)
   | make_directory(Text)
   | make_directories(Text)
-  | set_owner(Text, u32)
+  | set_attributes(Text, Given)
   | remove(Text)
   | remove_all(Text)
   | rename(Text, Text)
@@ -76,10 +79,9 @@ pub fn Tree.apply(edit self, call: Call) {
     :append(path, bytes) => @bytes(path, true).extend(bytes)
     :write_at(path, offset, bytes) => {
       edit stored = @bytes(path, false)
-      for at, byte in bytes {
-        stored.grow_to(offset + at + 1, 0)
-        stored[offset + at] = byte
-      }
+      if bytes.is_empty() { return }
+      stored.grow_to(offset + bytes.size, 0)
+      stored[offset..offset + bytes.size].copy_from(bytes)
     }
     :resize(path, size) => {
       edit stored = @bytes(path, false)
@@ -97,9 +99,13 @@ pub fn Tree.apply(edit self, call: Call) {
       if not @nodes.has(path) { @apply(:make_directories(parent_of(path))) }
       @apply(:make_directory(path))
     }
-    :set_owner(path, owner) => {
+    :set_attributes(path, given) => {
       @must_exist(path)
-      @nodes[path].attributes.owner = owner
+      edit attributes = @nodes[path].attributes
+      if given.mode is some(mode) { attributes.mode = mode }
+      if given.owner is some(owner) { attributes.owner = owner }
+      if given.group is some(group) { attributes.group = group }
+      if given.modified is some(modified) { attributes.modified = modified }
     }
     :remove(path) => {
       if path != "" and not @children(path).is_empty() { fail Reason.not_empty }
