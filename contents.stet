@@ -5,8 +5,42 @@
 
 const block_size = 16_384
 
-// No block holds bytes at or beyond `size`, so a file that grows again shows only zeros there.
 internal type Contents { internal readonly size: Size = 0, blocks: Map<Int, List<u8>> = Map() }
+  // No block holds bytes at or beyond `size`, so a file that grows again shows only zeros there.
+  claim every number, block in @blocks {
+    number >= 0
+      and block.size <= block_size
+      and (block.is_empty() or number * block_size + block.size <= @size)
+  }
+
+// The byte at an offset. It's 0 in a hole, and past the end.
+internal spec fn Contents.byte(self, at: Int) -> u8 {
+  require at >= 0
+  claim if at >= @size { result == 0 }
+
+  byte_of(@blocks, at)
+}
+
+spec fn byte_of(blocks: Map<Int, List<u8>>, at: Int) -> u8 {
+  if blocks.get(at / block_size) is some(block) { byte_in(block, at % block_size) } else { 0 }
+}
+
+spec fn byte_in(block: [u8], at: Int) -> u8 { block.get(at) else 0 }
+
+// Whether these are the contents `before`, with the bytes written at the offset and no other
+// change.
+internal spec fn Contents.is_written(self, before: Contents, offset: Int, bytes: [u8]) -> Bool {
+  @size == (if bytes.is_empty() { before.size } else { max(before.size, offset + bytes.size) })
+    and every at in 0..@size {
+      @byte(at)
+        == if offset <= at < offset + bytes.size { bytes[at - offset] } else { before.byte(at) }
+    }
+}
+
+// Whether these are the contents `before`, cut short or extended with zeros.
+internal spec fn Contents.is_resized(self, before: Contents, size: Int) -> Bool {
+  @size == size and every at in 0..size { @byte(at) == before.byte(at) }
+}
 
 internal fn Contents.new() -> Contents { Contents {} }
 
@@ -19,10 +53,19 @@ internal fn Contents.stored_bytes(self) -> Int {
 // Fills the start of the buffer, and returns how many bytes that took.
 internal fn Contents.read_at(self, offset: Size, edit buffer: [u8]) -> Size {
   claim result == min(buffer.size, max(@size - offset, 0))
+  claim buffer.size == old buffer.size
+  claim every at in 0..buffer.size {
+    buffer[at] == if at < result { @byte(offset + at) } else { (old buffer)[at] }
+  }
 
   count = min(buffer.size, max(@size - offset, 0))
   var done = 0
   while done < count {
+    invariant 0 <= done <= count
+    invariant every at in 0..buffer.size {
+      buffer[at] == if at < done { @byte(offset + at) } else { (old buffer)[at] }
+    }
+
     start = (offset + done) % block_size
     end = min(count, done + block_size - start)
     if @blocks.get((offset + done) / block_size) is some(block) and start < block.size {
@@ -40,10 +83,24 @@ internal fn Contents.read_at(self, offset: Size, edit buffer: [u8]) -> Size {
 
 internal fn Contents.write_at(edit self, offset: Size, bytes: [u8]) {
   require Size.of(offset + bytes.size) is not none
+  claim @is_written(old self, offset, bytes)
 
   if bytes.is_empty() { return }
   var done = 0
   while done < bytes.size {
+    invariant 0 <= done <= bytes.size and @size == old @size
+    invariant every number, block in @blocks {
+      number >= 0
+        and block.size <= block_size
+        and (block.is_empty()
+          or number * block_size + block.size <= max(@size, offset + bytes.size))
+    }
+
+    invariant every at in 0..max(@size, offset + bytes.size) {
+      byte_of(@blocks, at)
+        == if offset <= at < offset + done { bytes[at - offset] } else { byte_of(old @blocks, at) }
+    }
+
     start = (offset + done) % block_size
     end = min(bytes.size, done + block_size - start)
     write_in_block(
@@ -58,6 +115,12 @@ internal fn Contents.write_at(edit self, offset: Size, bytes: [u8]) {
 }
 
 fn write_in_block(edit block: List<u8>, start: Size, bytes: [u8]) {
+  claim block.size == max(old block.size, start + bytes.size)
+  claim every at in 0..block.size {
+    block[at]
+      == if start <= at < start + bytes.size { bytes[at - start] } else { byte_in(old block, at) }
+  }
+
   block.grow_to(start, 0)
   overlap = min(block.size - start, bytes.size)
   block[start..start + overlap].copy_from(bytes[..overlap])
@@ -65,6 +128,8 @@ fn write_in_block(edit block: List<u8>, start: Size, bytes: [u8]) {
 }
 
 internal fn Contents.resize(edit self, size: Size) {
+  claim @is_resized(old self, size)
+
   if size < @size {
     @drop_blocks_from(size.ceil_div(block_size))
     if edit @blocks.get(size / block_size) is some(block) { block.truncate(size % block_size) }
@@ -74,6 +139,16 @@ internal fn Contents.resize(edit self, size: Size) {
 }
 
 fn Contents.drop_blocks_from(edit self, first: Int) {
+  proved require first >= 0
+  claim @size == old @size
+  claim every number: Int {
+    if number < first {
+      @blocks.get(number) == (old @blocks).get(number)
+    } else {
+      (@blocks.get(number)?.size else 0) == 0
+    }
+  }
+
   // This visits whichever is fewer: the numbers that are cut off, or the blocks that exist.
   end = @size.ceil_div(block_size)
   if end - first < @blocks.size {
@@ -85,8 +160,21 @@ fn Contents.drop_blocks_from(edit self, first: Int) {
 
 // Returns what `resize` would leave, without copying the bytes that it would cut off.
 internal fn Contents.resized_copy(self, size: Size) -> Contents {
+  claim result.is_resized(self, size)
+
   var blocks = Map<Int, List<u8>>()
   for number, block in @blocks {
+    invariant every done, kept in blocks {
+      not _rest.has(done)
+        and @blocks.get(done) is some(whole)
+        and done * block_size < size
+        and kept == whole.first_items(size - done * block_size)
+    }
+
+    invariant every done, _ in @blocks {
+      _rest.has(done) or done * block_size >= size or blocks.has(done)
+    }
+
     room = size - number * block_size
     if room > 0 { blocks[number] = copy block.first_items(room) }
   }
