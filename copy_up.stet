@@ -14,9 +14,10 @@ fn Union.copy_up_directory(edit self, names: [Str]) -> Id<Directory> {
 
   if present == names.size { return id }
 
-  var attributes = List<Attributes>()
-  _ = @search(Route(names), @layers.size + 1, directory => attributes.push(directory.attributes))
-  for at in present..names.size { id = @upper.add_directory(id, names[at], attributes[at]) }
+  var route = Route(names)
+  route.keeps_trail = true
+  _ = route.search(self, @layers.size + 1)
+  for at in present..names.size { id = @upper.add_directory(id, names[at], route.trail[at]) }
   id
 }
 

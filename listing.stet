@@ -37,7 +37,7 @@ fn Union.merge(self, names: [Str], after: Str) -> Listing {
   var heads = List<Head>(), route = Route(names)
   for level in reverse 0..@layers.size + 1 {
     if route.is_closed { break }
-    :directory(directory) = route.cross(@volume(level), _ => {}) else continue
+    :directory(directory) = route.cross(@volume(level)) else continue
     cursor = directory.entries.first_after(after) else continue
     heads.push(Head { cursor, level, volume: @volume(level) })
   }

@@ -22,6 +22,31 @@ type Route {
   unsettled: Size,
   // Something on the way hides all lower volumes.
   is_closed: Bool = false,
+  // If it's asked for, the attributes of each directory that has been found on the way.
+  keeps_trail: Bool = false,
+  trail: List<Attributes> = [],
+}
+  claim @unsettled <= @names.size
+
+// Where the route leads without its last `count` names, or none if it's closed.
+spec fn Route.ancestor(self, count: Int) -> [Str]? {
+  require 0 <= count <= @names.size
+
+  if @is_closed { none } else { ancestor(@names, count) }
+}
+
+// Whether a node is the directory that was found `count` names before the end of the route.
+spec fn Route.has_passed(self, count: Int, node: Node?) -> Bool {
+  node is some(:directory(attributes))
+    and (not @keeps_trail or @trail.get(@trail.size + @unsettled - 1 - count) == attributes)
+}
+
+// Whether this route is `earlier`, with more of its names settled.
+spec fn Route.continues(self, earlier: Route) -> Bool {
+  @unsettled <= earlier.unsettled
+    and @keeps_trail == earlier.keeps_trail
+    and earlier.trail.is_prefix_of(@trail)
+    and (not @keeps_trail or @trail.size + @unsettled == earlier.trail.size + earlier.unsettled)
 }
 
 fn Route.new(names: [Str]) -> Route { Route { names: copy names, unsettled: names.size } }
@@ -29,14 +54,45 @@ fn Route.new(names: [Str]) -> Route { Route { names: copy names, unsettled: name
 // What one volume has at the end of a route.
 type Stop = file(read File) | directory(read Directory) | under_file | nothing
 
-// Follows the route through a volume, and leaves it ready for the next. It calls `visit` with each
-// directory on the way that no higher volume has.
-fn Route.cross(edit self, take volume: read Volume, visit: fn(Directory)) -> Stop {
+// Follows the route through a volume, and leaves it ready for the next.
+fn Route.cross(edit self, take volume: read Volume) -> Stop {
   from volume
+  spec path = old @names
+
+  proved require not @is_closed
+  claim @continues(old self) and @ancestor(0) == path_beneath(volume, path)
+  claim every count in @unsettled..old @unsettled {
+    @has_passed(count, node_at(volume, ancestor(path, count)))
+  }
+
+  claim match result {
+    :file(file) => @unsettled == 1 and identical(entry_at(volume, path), some(:file(file)))
+    :directory(directory) => @unsettled == 0 and is_directory_at(volume, path, directory)
+    :under_file =>
+      @unsettled > 1 and entry_at(volume, ancestor(path, @unsettled - 1)) is some(:file(_))
+    :nothing =>
+      entry_at(volume, path) is not some(:directory(_)) and (@unsettled > 0 or old @unsettled == 0)
+  }
+
+  // The names that are still unsettled are left to the next volume.
+  claim every count in 0..@unsettled {
+    @ancestor(count) == path_beneath(volume, ancestor(path, count))
+      and (node_at(volume, ancestor(path, count)) is none
+        or (count == @unsettled - 1 and result is not :nothing))
+  }
 
   // This counts the names that are left, since a redirect replaces those that have been followed.
   var directory: read Directory = volume.directory(volume.root)
   for left in reverse 0..@names.size {
+    invariant left <= @names.size and @names[@names.size - left..] == path[path.size - left..]
+    invariant @continues(old self) and @unsettled == min(old @unsettled, left)
+    invariant is_directory_at(volume, ancestor(path, left), directory)
+    invariant @ancestor(left) == path_beneath(volume, ancestor(path, left))
+    invariant every count in @unsettled..old @unsettled {
+      @has_passed(count, node_at(volume, ancestor(path, count)))
+    }
+
+    proof crossing_step(volume, path, left, directory)
     entry = directory.entries.get(@names[@names.size - 1 - left]) else return :nothing
     is_highest = left < @unsettled
     match entry {
@@ -52,7 +108,7 @@ fn Route.cross(edit self, take volume: read Volume, visit: fn(Directory)) -> Sto
         directory = volume.directory(id)
         if is_highest {
           @unsettled = left
-          visit(directory)
+          if @keeps_trail { @trail.push(directory.attributes) }
         }
 
         match directory.beneath {
@@ -71,6 +127,9 @@ fn Route.cross(edit self, take volume: read Volume, visit: fn(Directory)) -> Sto
 // an opaque directory.
 fn Route.redirect(edit self, target: [Text], left: Size) {
   from target
+  proved require @unsettled <= left <= @names.size
+  claim @names == target + (old @names)[old @names.size - left..] and not @is_closed
+  claim @unsettled == old @unsettled and @keeps_trail == old @keeps_trail and @trail == old @trail
 
   var names = List<Str>()
   for name in target { names.push(name) }
@@ -86,17 +145,86 @@ fn Union.volume(self, level: Size) -> read Volume {
 
 fn Union.find(self, names: [Str]) -> Found {
   from self
+  claim @is_found(result, @shown(names))
+  claim if result is :file(found) {
+    (found.level == @layers.size) == (entry_at(@upper, names) is some(:file(_)))
+      and (found.level < @layers.size
+        or identical(entry_at(@upper, names), some(:file(found.file))))
+  }
 
-  @search(Route(names), @layers.size + 1, _ => {})
+  claim if result is :missing(count) {
+    1 <= count <= names.size
+      and @shown(ancestor(names, count)) is some(:directory(_))
+      and every fewer in 0..count { @shown(ancestor(names, fewer)) is none }
+  }
+
+  claim if result is :under_file {
+    names.size > 1 and @shown(ancestor(names, 1)) is not some(:directory(_))
+  }
+
+  var route = Route(names)
+  route.search(self, @layers.size + 1)
 }
 
-// Searches the volumes below `top`, and calls `visit` with each directory on the way.
-fn Union.search(self, take route: Route, top: Size, visit: fn(Directory)) -> Found {
-  from self
+// Whether a search's answer stands for this node.
+spec fn Union.is_found(self, found: Found, node: Node?) -> Bool {
+  match found {
+    :file(FoundFile { level, file }) => level <= @layers.size
+      and identical(node, some(:file(file.attributes, @volume(level).bytes_of(file))))
+    :directory(directory) => identical(node, some(:directory(directory.attributes)))
+    :missing(_) | :under_file => node is none
+  }
+}
+
+// Searches the volumes below `top`.
+fn Route.search(edit self, take union: read Union, top: Size) -> Found {
+  from union
+  spec start = old self
+
+  proved require top <= union.layers.size + 1
+  proved require @unsettled > 0 or (@names.is_empty() and not @is_closed and top > 0)
+  claim union.is_found(result, union.shown_below(top, start.ancestor(0)))
+  claim @continues(start)
+  claim every count in @unsettled..start.unsettled {
+    @has_passed(count, union.shown_below(top, start.ancestor(count)))
+  }
+
+  claim match result {
+    :file(found) => found.level < top
+      and (top <= union.layers.size
+        or if found.level == union.layers.size {
+          identical(entry_at(union.upper, start.names), some(:file(found.file)))
+        } else {
+          node_at(union.upper, start.names) is none
+        })
+    :directory(_) => @unsettled == 0
+    :missing(count) => count == @unsettled
+      and count > 0
+      and every fewer in 0..count { union.shown_below(top, start.ancestor(fewer)) is none }
+    :under_file =>
+      @unsettled > 1 and union.shown_below(top, start.ancestor(1)) is not some(:directory(_))
+  }
 
   for level in reverse 0..top {
-    if route.is_closed { break }
-    match route.cross(@volume(level), visit) {
+    invariant @continues(start)
+    invariant if level == top { identical(self, start) } else { @unsettled > 0 }
+    invariant if level < top and top > union.layers.size {
+      node_at(union.upper, start.names) is none
+    }
+
+    invariant every count in @unsettled..start.unsettled {
+      @has_passed(count, union.shown_below(top, start.ancestor(count)))
+    }
+
+    invariant every count in 0..@unsettled {
+      identical(
+        union.shown_below(top, start.ancestor(count)),
+        union.shown_below(level, @ancestor(count)),
+      )
+    }
+
+    if @is_closed { break }
+    match @cross(union.volume(level)) {
       :file(file) => return :file(FoundFile { level, file })
       :directory(directory) => return :directory(directory)
       :under_file => return :under_file
@@ -104,14 +232,17 @@ fn Union.search(self, take route: Route, top: Size, visit: fn(Directory)) -> Fou
     }
   }
 
-  :missing(route.unsettled)
+  :missing(@unsettled)
 }
 
 // Returns the route to what the layers would show at a location, if the upper volume had no entry
 // for it. Its parent has to be a directory.
 fn Union.route_beneath(self, location: Location) -> Route {
+  claim result.unsettled > 0
+  claim result.ancestor(0) == inherited_path(@upper, location.names)
+
   var route = Route(location.parent())
-  _ = route.cross(@upper, _ => {})
+  _ = route.cross(@upper)
   route.names.push(location.name())
   route.unsettled += 1
   route
@@ -119,7 +250,11 @@ fn Union.route_beneath(self, location: Location) -> Route {
 
 // Whether the layers have something at a location, which would show if nothing covered it.
 fn Union.has_beneath(self, location: Location) -> Bool {
-  @search(@route_beneath(location), @layers.size, _ => {}) is :file(_) | :directory(_)
+  claim result
+    == (shown_by(@layers, @layers.size, inherited_path(@upper, location.names)) is not none)
+
+  var route = @route_beneath(location)
+  route.search(self, @layers.size) is :file(_) | :directory(_)
 }
 
 fn Union.require_file(self, location: Location) -> FoundFile {

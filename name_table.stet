@@ -47,6 +47,9 @@ spec fn is_listed(runs: [List<u32>], position: Int) -> Bool {
 // An index into a table's runs. The end of the table is the start of the run after the last.
 data Rank { run: Size, at: Size }
 
+// The same as `get`, for a proof's names, which may be of any length.
+internal spec fn NameTable.value(self, name: Str) -> V? { @by_name.get(name) }
+
 internal fn NameTable.new() -> NameTable<V> { NameTable { by_name: Map(), runs: [] } }
 
 internal fn NameTable.get(self, name: Str) -> edit V? { @by_name.get(name) }

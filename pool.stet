@@ -7,6 +7,9 @@ internal type Id<T> { index: u32 }
 
 internal type Pool<T: Owned> { slots: List<T?>, vacant: List<u32> }
 
+// The value that has this id, if one does.
+internal spec fn Pool.get(self, id: Id<T>) -> T? { try @slots.get(id.index) }
+
 internal fn Pool.new() -> Pool<T> { Pool { slots: [], vacant: [] } }
 
 internal fn Pool.size(self) -> Int { @slots.size - @vacant.size }

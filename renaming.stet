@@ -52,9 +52,10 @@ fn Union.prepare_to_move(edit self, source: Location, target: Location) -> Id<Di
 }
 
 fn Union.beneath_after_move(self, source: Location, target: Location) -> Beneath {
-  route = @route_beneath(source)
-  if @search(route, @layers.size, _ => {}) is :directory(_) {
-    :redirect(route.names.map(name => copy name))
+  var route = @route_beneath(source)
+  lower_path = route.names.map(name => copy name)
+  if route.search(self, @layers.size) is :directory(_) {
+    :redirect(lower_path)
   } else if @has_beneath(target) {
     :opaque
   } else {

@@ -4,6 +4,7 @@
 pub module
 
 part lookup, copy_up, files, directories, listing, removal, attributes, renaming
+part meaning, proofs/paths
 
 import system
 import ./changes
@@ -57,6 +58,10 @@ pub fn Union.changes(self) -> List<Change> { changes.changes_in(@upper) }
 
 // Returns none if there's nothing at the path.
 pub fn Union.status(self, path: Str) -> Status? fails Error {
+  claim if Location.parse(path) returns location {
+    succeeds and result == status_of(@shown(location.names))
+  }
+
   match @find(Location.parse(path).names) {
     :file(found) => file_status(@volume(found.level), found.file)
     :directory(directory) => directory_status(directory)

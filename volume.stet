@@ -44,6 +44,27 @@ internal data Directory {
 // Directories refer to each other by id, so that copying or dropping a deep tree doesn't recurse.
 internal data Volume { root: Id<Directory>, directories: Pool<Directory>, contents: Pool<Contents> }
 
+// Claims read a volume through these, which have an answer even for an id that isn't in use.
+
+internal spec fn Volume.entry_in(self, parent: Id<Directory>, name: Str) -> Entry? {
+  (try @directories.get(parent)).entries.value(name)
+}
+
+internal spec fn Volume.attributes_of(self, id: Id<Directory>) -> Attributes {
+  @directories.get(id)?.attributes else new_directory_attributes
+}
+
+internal spec fn Volume.beneath_of(self, id: Id<Directory>) -> Beneath {
+  @directories.get(id)?.beneath else :opaque
+}
+
+internal spec fn Volume.bytes_of(self, file: File) -> Contents {
+  match file.source {
+    :own(id) => @contents.get(id) else Contents()
+    :lower(layer, id) => layer.volume.contents.get(id) else Contents()
+  }
+}
+
 internal fn Volume.new(root_attributes: Attributes) -> Volume {
   var directories = Pool<Directory>.new()
   root = directories.add(Directory { attributes: root_attributes })

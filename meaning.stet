@@ -1,0 +1,87 @@
+// What a stack of volumes shows at each path. The package's claims are written in these terms, and
+// none of this is compiled.
+
+part of unionfs
+
+spec type Node = file(Attributes, Contents) | directory(Attributes)
+
+// The upper volume's file or directory, or else what the layers show beneath it.
+spec fn Union.shown(self, path: [Str]) -> Node? {
+  node_at(@upper, path) else shown_by(@layers, @layers.size, path_beneath(@upper, path))
+}
+
+// What the volumes below level `top` show.
+spec fn Union.shown_below(self, top: Int, path: [Str]?) -> Node? {
+  if top > @layers.size { @shown(try path) } else { shown_by(@layers, top, path) }
+}
+
+// What the lowest `count` layers show.
+spec fn shown_by(layers: [Layer], count: Int, path: [Str]?) -> Node? {
+  decreases count
+
+  if count <= 0 or count > layers.size { return none }
+  names = try path
+  top = layers[count - 1].volume.value
+  node_at(top, names) else shown_by(layers, count - 1, path_beneath(top, names))
+}
+
+// The file or the directory that one volume has itself.
+spec fn node_at(holder: Volume, path: [Str]) -> Node? {
+  match try entry_at(holder, path) {
+    :file(file) => :file(file.attributes, holder.bytes_of(file))
+    :directory(id) => :directory(holder.attributes_of(id))
+    :whiteout => none
+  }
+}
+
+spec fn entry_at(holder: Volume, path: [Str]) -> Entry? {
+  decreases path.size
+
+  if path.is_empty() { return :directory(holder.root) }
+  some(:directory(parent)) = entry_at(holder, path[..path.size - 1]) else return none
+  holder.entry_in(parent, path[path.size - 1])
+}
+
+// The path in the lower volumes that lies beneath this one, or none if they're hidden there.
+spec fn path_beneath(holder: Volume, path: [Str]) -> [Str]? {
+  decreases path.size
+
+  if path.is_empty() { return path }
+  inherited = joined(path_beneath(holder, path[..path.size - 1]), [path[path.size - 1]])
+  entry = entry_at(holder, path) else return inherited
+  match entry {
+    :file(_) | :whiteout => none
+    :directory(id) => match holder.beneath_of(id) {
+      :same_name => inherited
+      :opaque => none
+      :redirect(target) => target
+    }
+  }
+}
+
+// What would lie beneath a path if the volume had no entry for it.
+spec fn inherited_path(holder: Volume, path: [Str]) -> [Str]? {
+  if path.is_empty() { return path }
+  joined(path_beneath(holder, ancestor(path, 1)), [path[path.size - 1]])
+}
+
+spec fn is_directory_at(holder: Volume, path: [Str], directory: Directory) -> Bool {
+  entry_at(holder, path) is some(:directory(id))
+    and identical(holder.directories.get(id), some(directory))
+}
+
+// The path that's left when the last `count` names are dropped.
+spec fn ancestor(path: [Str], count: Int) -> [Str] {
+  require 0 <= count <= path.size
+
+  path[..path.size - count]
+}
+
+spec fn joined(path: [Str]?, rest: [Str]) -> [Str]? { (try path) + rest }
+
+spec fn status_of(node: Node?) -> Status? {
+  match try node {
+    :file(attributes, contents) => Status { kind: :file, size: contents.size, attributes }
+    :directory(attributes) => Status { kind: :directory, size: 0, attributes }
+  }
+}
