@@ -6,6 +6,14 @@ part of unionfs
 // you don't trust whoever wrote it. A larger file fails with :too_large.
 pub fn Union.read(self, path: Str, max_size: Size = system.default_decode_limit) -> List<u8>
     fails Error {
+  spec node = @shown(names_of(path))
+
+  claim succeeds
+    == (is_valid_path(path) and node is some(:file(_, shown)) and shown.size <= max_size)
+  claim if succeeds and node is some(:file(_, shown)) {
+    result.size == shown.size and every at in 0..result.size { result[at] == shown.byte(at) }
+  }
+
   location = Location.parse(path)
   contents = @contents_of(@require_file(location))
   if contents.size > max_size { fail location.error(:too_large) }
@@ -17,6 +25,14 @@ pub fn Union.read(self, path: Str, max_size: Size = system.default_decode_limit)
 
 // Fills the buffer, or as much of it as the file has left, and returns how many bytes that took.
 pub fn Union.read_at(self, path: Str, offset: Size, edit buffer: [u8]) -> Size fails Error {
+  spec node = @shown(names_of(path))
+
+  claim succeeds == (is_valid_path(path) and node is some(:file(_, _)))
+  claim if succeeds and node is some(:file(_, shown)) {
+    result == min(buffer.size, max(shown.size - offset, 0))
+      and every at in 0..result { buffer[at] == shown.byte(offset + at) }
+  }
+
   @contents_of(@require_file(Location.parse(path))).read_at(offset, edit buffer)
 }
 

@@ -4,8 +4,22 @@ import ./errors { Error, Reason }
 
 internal data Location { path: Str, names: List<Str> }
 
+internal spec fn is_valid_path(path: Str) -> Bool {
+  not path.is_empty() and not path.has(0) and not path.parts('/').has("..")
+}
+
+internal spec fn names_of(path: Str) -> [Str] {
+  if Location.parse(path) returns location { location.names } else { [] }
+}
+
 // Every path starts at the root, with or without a slash. Doubled slashes and "." are skipped.
 internal fn Location.parse(path: Str) -> Location {
+  claim succeeds == is_valid_path(path)
+  claim if succeeds {
+    result.names.map(name => name.bytes)
+      == path.parts('/').filter(name => not name.is_empty() and name != ".")
+  }
+
   // An empty path is usually an unset variable, and a name with a NUL would be cut short on a real
   // disk. A ".." would lead out of a directory that the caller has checked by its prefix.
   if path.is_empty() or path.has(0) { fail Error { path, reason: :invalid_path } }

@@ -146,11 +146,7 @@ fn Union.volume(self, level: Size) -> read Volume {
 fn Union.find(self, names: [Str]) -> Found {
   from self
   claim @is_found(result, @shown(names))
-  claim if result is :file(found) {
-    (found.level == @layers.size) == (entry_at(@upper, names) is some(:file(_)))
-      and (found.level < @layers.size
-        or identical(entry_at(@upper, names), some(:file(found.file))))
-  }
+  claim if result is :file(found) { @is_file_at(names, found) }
 
   claim if result is :missing(count) {
     1 <= count <= names.size
@@ -174,6 +170,16 @@ spec fn Union.is_found(self, found: Found, node: Node?) -> Bool {
     :directory(directory) => identical(node, some(:directory(directory.attributes)))
     :missing(_) | :under_file => node is none
   }
+}
+
+// Whether this is the file that the union shows at a path.
+spec fn Union.is_file_at(self, path: [Str], found: FoundFile) -> Bool {
+  @is_found(:file(found), @shown(path))
+    and if found.level == @layers.size {
+      identical(entry_at(@upper, path), some(:file(found.file)))
+    } else {
+      node_at(@upper, path) is none
+    }
 }
 
 // Searches the volumes below `top`.
@@ -259,6 +265,8 @@ fn Union.has_beneath(self, location: Location) -> Bool {
 
 fn Union.require_file(self, location: Location) -> FoundFile {
   from self
+  claim succeeds == (@shown(location.names) is some(:file(_, _)))
+  claim if succeeds { @is_file_at(location.names, result) }
 
   match @find(location.names) {
     :file(found) => found

@@ -10,7 +10,7 @@ import system
 import ./changes
 import ./contents { Contents }
 import ./errors
-import ./location { Location }
+import ./location { Location, is_valid_path, names_of }
 import ./name_table { Cursor }
 import ./pool { Id }
 import ./volume { Beneath, Directory, Entry, File, Volume }
@@ -58,9 +58,8 @@ pub fn Union.changes(self) -> List<Change> { changes.changes_in(@upper) }
 
 // Returns none if there's nothing at the path.
 pub fn Union.status(self, path: Str) -> Status? fails Error {
-  claim if Location.parse(path) returns location {
-    succeeds and result == status_of(@shown(location.names))
-  }
+  claim succeeds == is_valid_path(path)
+  claim if succeeds { result == status_of(@shown(names_of(path))) }
 
   match @find(Location.parse(path).names) {
     :file(found) => file_status(@volume(found.level), found.file)
