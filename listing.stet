@@ -8,8 +8,12 @@ pub data Item { name: Str, status: Status }
 // An iterator over a directory, in the byte order of its names. It holds one cursor for each
 // volume, however many names there are, and allocates nothing as it goes.
 pub type Listing {
-  heads: List<Head>,  // A binary heap, in the order of comes_before.
+  heads: List<Head>,        // A binary heap, in the order of comes_before.
+  place: ProofOnly<Place>,  // The directory that's being listed.
+  last: ProofOnly<Text>,    // Only names that are greater than this are still to come.
 }
+  claim is_heap(@heads) and @place.is_covered_by(@heads, @last)
+  claim every head in @heads { head.cursor.name > @last }
 
 // The next name in one volume's part of the directory.
 data Head { cursor: Cursor<Entry>, level: Size, volume: read Volume }
@@ -22,6 +26,10 @@ fn comes_before(a: Head, b: Head) -> Bool {
 // union partway, drop the listing and ask for a new one after the last name that you saw.
 pub fn Union.list(self, path: Str, after: Str = "") -> Listing fails Error {
   from self
+  spec names = names_of(path)
+
+  claim succeeds == (is_valid_path(path) and @shown(names) is some(:directory(_)))
+  claim if succeeds { result.starts_after(self, names, after) }
 
   location = Location.parse(path)
   match @find(location.names) {
@@ -31,28 +39,68 @@ pub fn Union.list(self, path: Str, after: Str = "") -> Listing fails Error {
   }
 }
 
+spec fn Listing.starts_after(self, union: Union, path: [Str], after: Str) -> Bool {
+  identical(@place, Place { union, path }) and @last == after
+}
+
 fn Union.merge(self, names: [Str], after: Str) -> Listing {
   from self
+  claim result.starts_after(self, names, after)
 
+  spec place = Place { union: self, path: names }
   var heads = List<Head>(), route = Route(names)
   for level in reverse 0..@layers.size + 1 {
-    if route.is_closed { break }
+    invariant route.ancestor(0) == place.path_in(level - 1)
+    invariant every head in heads { place.has_head(head) and head.cursor.name > after }
+    invariant every higher in level..@layers.size + 1 { place.is_reached(heads, higher, after) }
+
+    if route.is_closed {
+      proof stays_hidden(place, level)
+      break
+    }
+
     :directory(directory) = route.cross(@volume(level)) else continue
     cursor = directory.entries.first_after(after) else continue
     heads.push(Head { cursor, level, volume: @volume(level) })
   }
 
   heads.sort_with(comes_before)  // A sorted list is a heap.
-  Listing { heads }
+  Listing { heads, place: proof_only(place), last: proof_only(after) }
 }
 
-fn Union.is_empty_directory(self, names: [Str]) -> Bool { @merge(names, "").first() is none }
+fn Union.is_empty_directory(self, names: [Str]) -> Bool {
+  claim result == @shows_no_names_in(names)
+
+  var listing = @merge(names, "")
+  listing.next() is none
+}
 
 pub Listing is Iterator {
   fn next(edit self) -> Item? {
     claim never allocates
+    claim identical(@place, old @place)
+
+    // Names only go up, so none comes twice. Each has the status that the union shows for it.
+    claim if result is some(item) {
+      old @last < item.name and @last == item.name and @place.status(item.name) == item.status
+    }
+
+    // No name that the union shows is passed over.
+    claim every name: Text {
+      if name > old @last and @place.status(name) is not none {
+        result is some(item) and item.name <= name
+      }
+    }
+
+    // Once it has ended, it stays ended.
+    claim @last >= old @last
 
     while @pop_name() is some(highest) {
+      invariant identical(@place, old @place) and @last >= old @last
+      invariant every name: Text {
+        if old @last < name <= @last { @place.status(name) is none }
+      }
+
       status = match highest.cursor.value() {
         :file(file) => file_status(highest.volume, file)
         :directory(id) => directory_status(highest.volume.directory(id))
@@ -68,27 +116,66 @@ pub Listing is Iterator {
 
 // Moves every volume past the least name, and returns the highest one's entry for it.
 fn Listing.pop_name(edit self) -> Head? {
+  claim identical(@place, old @place)
+  claim if result is some(head) {
+    old @last < @last
+      and @last == head.cursor.name
+      and @place.status(@last) == status_of(node_of(head.volume, head.cursor.table.value(@last)))
+  } else {
+    @last == old @last
+  }
+
+  claim every name: Text {
+    if name > old @last and @place.status(name) is not none { result is not none and @last <= name }
+  }
+
+  proof least_head_is_next(@place, @heads, @last)
   if @heads.is_empty() { return none }
-  highest = @pop_head()
-  while not @heads.is_empty() and @heads[0].cursor.name == highest.cursor.name { _ = @pop_head() }
+  @last = proof_only(@heads[0].cursor.name)
+  highest = pop_head(edit @heads, @place)
+  while not @heads.is_empty() and @heads[0].cursor.name == highest.cursor.name {
+    invariant is_heap(@heads) and @place.is_covered_by(@heads, highest.cursor.name)
+    invariant every head in @heads { head.cursor.name >= highest.cursor.name }
+
+    _ = pop_head(edit @heads, @place)
+  }
+
+  proof first_is_least(@heads)
   highest
 }
 
-fn Listing.pop_head(edit self) -> Head {
-  head = copy @heads[0]
+// Moves the first head to its volume's next name, and returns it as it was.
+fn pop_head(edit heads: List<Head>, place: ProofOnly<Place>) -> Head {
+  proved require not heads.is_empty() and is_heap(heads)
+  proved require place.is_covered_by(heads, heads[0].cursor.name)
+  claim identical(result, (old heads)[0])
+  claim is_heap(heads) and place.is_covered_by(heads, result.cursor.name)
+  claim every other in heads { other.cursor.name >= result.cursor.name }
+
+  proof first_is_least(heads)
+  head = copy heads[0]
   match head.cursor.next() {
-    some(cursor) => @heads[0].cursor = cursor
-    none => _ = @heads.swap_remove(0)
+    some(cursor) => heads[0].cursor = cursor
+    none => _ = heads.swap_remove(0)
   }
 
-  sift_down(edit @heads)
+  prove place.is_covered_by(heads, head.cursor.name)
+  prove every other in heads { other.cursor.name >= head.cursor.name }
+  spec unsorted = heads
+  sift_down(edit heads)
+  proof order_is_ignored(place, unsorted, heads, head.cursor.name)
   head
 }
 
 // Mends a binary heap whose first item has changed.
 fn sift_down(edit heads: [Head]) {
+  proved require is_heap_except(heads, 0)
+  claim is_heap(heads) and is_permutation(heads, old heads)
+
   var parent = 0
   while 2 * parent + 1 < heads.size {
+    invariant parent >= 0 and is_heap_except(heads, parent) and is_permutation(heads, old heads)
+
     var child = 2 * parent + 1
     if child + 1 < heads.size and comes_before(heads[child + 1], heads[child]) { child += 1 }
     if comes_before(heads[parent], heads[child]) { return }

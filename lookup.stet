@@ -166,7 +166,7 @@ fn Union.find(self, names: [Str]) -> Found {
 spec fn Union.is_found(self, found: Found, node: Node?) -> Bool {
   match found {
     :file(FoundFile { level, file }) => level <= @layers.size
-      and identical(node, some(:file(file.attributes, @volume(level).bytes_of(file))))
+      and identical(node, some(:file(file.attributes, @volume_at(level).bytes_of(file))))
     :directory(directory) => identical(node, some(:directory(directory.attributes)))
     :missing(_) | :under_file => node is none
   }

@@ -10,6 +10,9 @@ spec fn Union.shown(self, path: [Str]) -> Node? {
   node_at(@upper, path) else shown_by(@layers, @layers.size, path_beneath(@upper, path))
 }
 
+// The same as `volume`, with an answer for any level.
+spec fn Union.volume_at(self, level: Int) -> Volume { @layers.get(level)?.volume.value else @upper }
+
 // What the volumes below level `top` show.
 spec fn Union.shown_below(self, top: Int, path: [Str]?) -> Node? {
   if top > @layers.size { @shown(try path) } else { shown_by(@layers, top, path) }
@@ -26,8 +29,10 @@ spec fn shown_by(layers: [Layer], count: Int, path: [Str]?) -> Node? {
 }
 
 // The file or the directory that one volume has itself.
-spec fn node_at(holder: Volume, path: [Str]) -> Node? {
-  match try entry_at(holder, path) {
+spec fn node_at(holder: Volume, path: [Str]) -> Node? { node_of(holder, entry_at(holder, path)) }
+
+spec fn node_of(holder: Volume, entry: Entry?) -> Node? {
+  match try entry {
     :file(file) => :file(file.attributes, holder.bytes_of(file))
     :directory(id) => :directory(holder.attributes_of(id))
     :whiteout => none
@@ -84,4 +89,15 @@ spec fn status_of(node: Node?) -> Status? {
     :file(attributes, contents) => Status { kind: :file, size: contents.size, attributes }
     :directory(attributes) => Status { kind: :directory, size: 0, attributes }
   }
+}
+
+// A path in a union.
+spec data Place { union: Union, path: [Str] }
+
+// What the union shows for a name in the directory that's at this place.
+spec fn Place.status(self, name: Str) -> Status? { status_of(@union.shown(@path + [name])) }
+
+// No path has an empty name.
+spec fn Union.shows_no_names_in(self, path: [Str]) -> Bool {
+  every name: Text { name.is_empty() or @shown(path + [name]) is none }
 }

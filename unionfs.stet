@@ -4,14 +4,14 @@
 pub module
 
 part lookup, copy_up, files, directories, listing, removal, attributes, renaming
-part meaning, proofs/paths
+part meaning, rules, proofs/paths, proofs/merging
 
 import system
 import ./changes
 import ./contents { Contents }
 import ./errors
 import ./location { Location, is_valid_path, names_of }
-import ./name_table { Cursor }
+import ./name_table { Cursor, NameTable }
 import ./pool { Id }
 import ./volume { Beneath, Directory, Entry, File, Volume }
 

@@ -34,3 +34,17 @@ proof fn crossing_step(holder: Volume, path: [Str], left: Int, directory: Direct
     passes_through(holder, path, here.size, path.size - count)
   }
 }
+
+// What a volume has for a name in a directory, and what it leaves to the volumes beneath.
+proof fn child_step(holder: Volume, path: [Str], name: Str) {
+  claim identical(
+    entry_at(holder, path + [name]),
+    if entry_at(holder, path) is some(:directory(id)) { holder.entry_in(id, name) } else { none },
+  )
+  claim inherited_path(holder, path + [name]) == joined(path_beneath(holder, path), [name])
+  claim match entry_at(holder, path + [name]) {
+    none => path_beneath(holder, path + [name]) == joined(path_beneath(holder, path), [name])
+    some(:directory(_)) => true
+    else => path_beneath(holder, path + [name]) is none
+  }
+}

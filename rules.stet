@@ -1,0 +1,50 @@
+// The rules of SPEC.md that take more than one call to state. Each function makes the calls that a
+// user would, and its claims say what they see. Nothing calls these.
+
+part of unionfs
+
+// A listing shows each visible name exactly once, from the highest layer that has it.
+fn whole_listing(union: Union, path: Str, after: Str) -> List<Item> {
+  from union
+  spec place = Place { union, path: names_of(path) }
+
+  claim if succeeds {
+    every later in 0..result.size {
+      every earlier in 0..later { result[earlier].name < result[later].name }
+    }
+  }
+
+  claim if succeeds {
+    every item in result { item.name > after and place.status(item.name) == item.status }
+  }
+
+  claim if succeeds {
+    every name: Text {
+      if name > after and place.status(name) is not none {
+        any item in result { item.name == name }
+      }
+    }
+  }
+
+  var listing = union.list(path, after), items = List<Item>()
+  while listing.next() is some(item) {
+    invariant identical(listing.place, place) and listing.last >= after
+    invariant every seen in items {
+      after < seen.name <= listing.last and place.status(seen.name) == seen.status
+    }
+
+    invariant every later in 0..items.size {
+      every earlier in 0..later { items[earlier].name < items[later].name }
+    }
+
+    invariant every name: Text {
+      if after < name <= listing.last and place.status(name) is not none {
+        any seen in items { seen.name == name }
+      }
+    }
+
+    items.push(item)
+  }
+
+  items
+}
