@@ -25,12 +25,12 @@ pub fn Union.set_attributes(
       var file = @refer_to(found)
       file.attributes = changed(file.attributes, mode, owner, group, modified)
       parent = @copy_up_directory(location.parent())
-      _ = @upper.directory(parent).entries.put(location.name(), :file(file))
+      _ = @upper.put(parent, location.name(), :file(file))
     }
     :directory(_) => {
       id = @copy_up_directory(location.names)
-      edit directory = @upper.directory(id)
-      directory.attributes = changed(directory.attributes, mode, owner, group, modified)
+      attributes = changed(@upper.directory(id).attributes, mode, owner, group, modified)
+      @upper.set_attributes(id, attributes)
     }
     :missing(_) => fail location.error(:missing)
     :under_file => fail location.error(:not_a_directory)

@@ -32,10 +32,10 @@ fn Union.refer_to(self, found: FoundFile) -> File {
 
 // Returns the file's bytes, in the upper volume and resized to `size`. Of a lower file, only the
 // bytes before `size` are copied.
-fn Union.copy_up_contents(edit self, location: Location, file: File, size: Size) -> edit Contents {
+fn Union.copy_up_contents(edit self, location: Location, file: File, size: Size) -> Id<Contents> {
   if file.source is :own(id) {
-    @upper.contents.at(id).resize(size)
-    return @upper.contents.at(id)
+    @upper.resize(id, size)
+    return id
   }
 
   @add_file(location, file.attributes, @upper.contents_of(file).resized_copy(size))
@@ -46,8 +46,7 @@ fn Union.add_file(
   location: Location,
   attributes: Attributes,
   take contents: Contents,
-) -> edit Contents {
+) -> Id<Contents> {
   parent = @copy_up_directory(location.parent())
-  id = @upper.add_file(parent, location.name(), attributes, contents)
-  @upper.contents.at(id)
+  @upper.add_file(parent, location.name(), attributes, contents)
 }

@@ -40,7 +40,10 @@ pub fn Union.read_at(self, path: Str, offset: Size, edit buffer: [u8]) -> Size f
 pub fn Union.write(edit self, path: Str, bytes: [u8]) fails Error {
   location = Location.parse(path)
   match @file_or_vacancy(location) {
-    some(file) => @copy_up_contents(location, file, 0).write_at(0, bytes)
+    some(file) => {
+      id = @copy_up_contents(location, file, 0)
+      @upper.write_at(id, 0, bytes)
+    }
     none => @create_file(location, bytes)
   }
 }
@@ -79,11 +82,13 @@ fn Union.file_or_vacancy(self, location: Location) -> File? {
 }
 
 fn Union.create_file(edit self, location: Location, bytes: [u8]) {
-  @add_file(location, volume.new_file_attributes, Contents()).write_at(0, bytes)
+  id = @add_file(location, volume.new_file_attributes, Contents())
+  @upper.write_at(id, 0, bytes)
 }
 
 fn Union.write_into(edit self, location: Location, file: File, offset: Size, bytes: [u8]) {
   if Size.of(offset + bytes.size) is none { fail location.error(:too_large) }
   if bytes.is_empty() { return }
-  @copy_up_contents(location, file, @upper.contents_of(file).size).write_at(offset, bytes)
+  id = @copy_up_contents(location, file, @upper.contents_of(file).size)
+  @upper.write_at(id, offset, bytes)
 }

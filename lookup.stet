@@ -93,6 +93,9 @@ fn Route.cross(edit self, take volume: read Volume) -> Stop {
     }
 
     proof crossing_step(volume, path, left, directory)
+    prove @names[@names.size - 1 - left] == path[path.size - 1 - left]
+    prove @ancestor(0)
+      == joined(inherited_path(volume, ancestor(path, left)), path[path.size - left..])
     entry = directory.entries.get(@names[@names.size - 1 - left]) else return :nothing
     is_highest = left < @unsettled
     match entry {

@@ -6,6 +6,10 @@
 internal type Id<T> { index: u32 }
 
 internal type Pool<T: Owned> { slots: List<T?>, vacant: List<u32> }
+  claim every index in @vacant { index < @slots.size and @slots[index] is none }
+  claim every later in 0..@vacant.size {
+    every earlier in 0..later { @vacant[earlier] != @vacant[later] }
+  }
 
 // The value that has this id, if one does.
 internal spec fn Pool.get(self, id: Id<T>) -> T? { try @slots.get(id.index) }
@@ -15,6 +19,11 @@ internal fn Pool.new() -> Pool<T> { Pool { slots: [], vacant: [] } }
 internal fn Pool.size(self) -> Int { @slots.size - @vacant.size }
 
 internal fn Pool.add(edit self, take value: T) -> Id<T> {
+  claim (old self).get(result) is none and identical(@get(result), some(value))
+  claim every other: Id<T> {
+    other == result or identical(@get(other), (old self).get(other))
+  }
+
   if @vacant.pop() is some(index) {
     @slots[index] = value
     return Id { index }
@@ -31,6 +40,9 @@ internal fn Pool.at(self, id: Id<T>) -> edit T {
 }
 
 internal fn Pool.remove(edit self, id: Id<T>) -> T {
+  claim identical((old self).get(id), some(result)) and @get(id) is none
+  claim every other: Id<T> { other == id or identical(@get(other), (old self).get(other)) }
+
   value = @slots[id.index].take() else panic("a value is removed only once")
   @vacant.push(id.index)
   value

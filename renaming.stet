@@ -18,9 +18,7 @@ pub fn Union.rename(edit self, old_path: Str, new_path: Str) fails Error {
 
   _ = @detach(source)
   parent = @copy_up_directory(target.parent())
-  if @upper.directory(parent).entries.put(target.name(), entry) is some(replaced) {
-    @upper.discard(replaced)
-  }
+  if @upper.put(parent, target.name(), entry) is some(replaced) { @upper.discard(replaced) }
 }
 
 fn Union.check_target(self, target: Location, source: Location, kind: Kind) {
@@ -45,7 +43,7 @@ fn Union.prepare_to_move(edit self, source: Location, target: Location) -> Id<Di
 
   // The other kinds mean the same wherever the directory is.
   if @upper.directory(id).beneath is :same_name {
-    @upper.directory(id).beneath = @beneath_after_move(source, target)
+    @upper.set_beneath(id, @beneath_after_move(source, target))
   }
 
   id

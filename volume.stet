@@ -2,6 +2,8 @@
 //
 // A volume knows nothing of the others in its stack. lookup.stet works out what they show together.
 
+part volume_shape
+
 import ./changes { Change, changes_in }
 import ./contents { Contents }
 import ./name_table { NameTable }
@@ -42,12 +44,17 @@ internal data Directory {
 }
 
 // Directories refer to each other by id, so that copying or dropping a deep tree doesn't recurse.
-internal data Volume { root: Id<Directory>, directories: Pool<Directory>, contents: Pool<Contents> }
+internal type Volume {
+  internal readonly root: Id<Directory>,
+  internal readonly directories: Pool<Directory>,
+  internal readonly contents: Pool<Contents>,
+}
+  claim is_tree(@root, @directories, @contents)
 
 // Claims read a volume through these, which have an answer even for an id that isn't in use.
 
 internal spec fn Volume.entry_in(self, parent: Id<Directory>, name: Str) -> Entry? {
-  (try @directories.get(parent)).entries.value(name)
+  entry_among(@directories, parent, name)
 }
 
 internal spec fn Volume.attributes_of(self, id: Id<Directory>) -> Attributes {
@@ -71,9 +78,9 @@ internal fn Volume.new(root_attributes: Attributes) -> Volume {
   Volume { root, directories, contents: Pool.new() }
 }
 
-internal fn Volume.directory(self, id: Id<Directory>) -> edit Directory { @directories.at(id) }
+internal fn Volume.directory(self, id: Id<Directory>) -> read Directory { @directories.at(id) }
 
-internal fn Volume.entry(self, parent: Id<Directory>, name: Str) -> edit Entry? {
+internal fn Volume.entry(self, parent: Id<Directory>, name: Str) -> read Entry? {
   @directories.at(parent).entries.get(name)
 }
 
@@ -86,6 +93,16 @@ internal fn Volume.contents_of(self, file: File) -> read Contents {
 
 internal fn Volume.stored_bytes(self) -> Int { @contents.sum(contents => contents.stored_bytes()) }
 
+// Returns the entry that this one replaces, if there was one.
+internal fn Volume.put(edit self, parent: Id<Directory>, name: Str, take entry: Entry) -> Entry? {
+  proved require @can_put(parent, name, entry)
+  claim identical(result, (old self).entry_in(parent, name))
+  claim identical(@entry_in(parent, name), some(entry)) and @keeps_all_but(old self, parent, name)
+  claim identical(@contents, old @contents)
+
+  @directories.at(parent).entries.put(name, entry)
+}
+
 // Adds an empty directory, under a name that's unused or whited out.
 internal fn Volume.add_directory(
   edit self,
@@ -93,10 +110,17 @@ internal fn Volume.add_directory(
   name: Str,
   attributes: Attributes,
 ) -> Id<Directory> {
+  claim @entry_in(parent, name) is some(:directory(id)) and id == result
+  claim @attributes_of(result) == attributes and @keeps_all_but(old self, parent, name)
+  claim (old self).directories.get(result) is none
+  claim @beneath_of(result)
+    == if (old self).entry_in(parent, name) is some(:whiteout) { :opaque } else { :same_name }
+  claim identical(@contents, old @contents)
+
   // What the whiteout hid has to stay hidden.
   beneath: Beneath = if @entry(parent, name) is some(:whiteout) { :opaque } else { :same_name }
   id = @directories.add(Directory { attributes, beneath })
-  _ = @directory(parent).entries.put(name, :directory(id))
+  _ = @put(parent, name, :directory(id))
   id
 }
 
@@ -108,10 +132,27 @@ internal fn Volume.add_file(
   attributes: Attributes,
   take contents: Contents,
 ) -> Id<Contents> {
+  claim identical(@entry_in(parent, name), some(:file(File { attributes, source: :own(result) })))
+  claim identical(@contents.get(result), some(contents)) and @keeps_all_but(old self, parent, name)
+
   id = @contents.add(contents)
-  _ = @directory(parent).entries.put(name, :file(File { attributes, source: :own(id) }))
+  _ = @put(parent, name, :file(File { attributes, source: :own(id) }))
   id
 }
+
+internal fn Volume.set_attributes(edit self, id: Id<Directory>, attributes: Attributes) {
+  @directories.at(id).attributes = attributes
+}
+
+internal fn Volume.set_beneath(edit self, id: Id<Directory>, take beneath: Beneath) {
+  @directories.at(id).beneath = beneath
+}
+
+internal fn Volume.write_at(edit self, id: Id<Contents>, offset: Size, bytes: [u8]) {
+  @contents.at(id).write_at(offset, bytes)
+}
+
+internal fn Volume.resize(edit self, id: Id<Contents>, size: Size) { @contents.at(id).resize(size) }
 
 // Takes a name out of a directory, and returns its entry for the caller to place or discard.
 internal fn Volume.detach(
@@ -120,14 +161,25 @@ internal fn Volume.detach(
   name: Str,
   needs_whiteout: Bool,
 ) -> Entry? {
-  edit entries = @directory(parent).entries
+  claim identical(result, (old self).entry_in(parent, name))
+  claim if result is some(entry) { @is_detached(entry) }
+  claim identical(@entry_in(parent, name), if needs_whiteout { some(:whiteout) } else { none })
+  claim @keeps_all_but(old self, parent, name) and identical(@contents, old @contents)
+
+  edit entries = @directories.at(parent).entries
   if needs_whiteout { entries.put(name, :whiteout) } else { entries.remove(name) }
 }
 
 // Frees all that a detached entry holds.
 internal fn Volume.discard(edit self, take entry: Entry) {
+  proved require @is_detached(entry)
+  claim @is_pruned_from(old self)
+
   var pending: List<Entry> = [entry]
   while pending.pop() is some(next) {
+    invariant is_tree(@root, @directories, @contents) and @is_pruned_from(old self)
+    invariant every other in pending { @is_detached(other) }
+
     match next {
       :file(file) => if file.source is :own(id) { _ = @contents.remove(id) }
       :directory(id) => {

@@ -24,6 +24,12 @@ proof fn crossing_step(holder: Volume, path: [Str], left: Int, directory: Direct
   claim identical(entry_at(holder, here), directory.entries.value(name))
   claim inherited_path(holder, here)
     == joined(path_beneath(holder, ancestor(path, left + 1)), [name])
+  claim if entry_at(holder, here) is not some(:directory(_)) {
+    path_beneath(holder, path) == joined(path_beneath(holder, here), path[here.size..])
+  } by {
+    passes_through(holder, path, here.size, path.size)
+  }
+
   claim every count in 0..left {
     if entry_at(holder, here) is not some(:directory(_)) {
       entry_at(holder, ancestor(path, count)) is none
