@@ -12,6 +12,22 @@ pub fn Union.set_attributes(
   group: u32? = none,
   modified: Moment? = none,
 ) fails Error {
+  spec names = names_of(path)
+
+  // It has the attributes that were given, and keeps its others and its bytes. Nothing else
+  // changes.
+  claim if succeeds {
+    match ((old self).shown(names), @shown(names)) {
+      (some(:file(before, old_bytes)), some(:file(after, bytes))) =>
+        is_changed(before, after, mode, owner, group, modified) and identical(bytes, old_bytes)
+      (some(:directory(before)), some(:directory(after))) =>
+        is_changed(before, after, mode, owner, group, modified)
+      else => false
+    }
+  }
+
+  claim @differs_only_at(old self, names)
+
   // The writable volume holds exactly the file data that it held before.
   claim identical(@upper.contents, old @upper.contents)
   claim @stored_bytes() == (old self).stored_bytes()
@@ -24,17 +40,52 @@ pub fn Union.set_attributes(
     :file(found) => {
       var file = @refer_to(found)
       file.attributes = changed(file.attributes, mode, owner, group, modified)
-      parent = @copy_up_directory(location.parent())
-      _ = @upper.put(parent, location.name(), :file(file))
+      @put_file(location, file)
     }
     :directory(_) => {
       id = @copy_up_directory(location.names)
       attributes = changed(@upper.directory(id).attributes, mode, owner, group, modified)
+      spec before = self
       @upper.set_attributes(id, attributes)
+      proof attributes_set(before, self, location.names, id)
     }
     :missing(_) => fail location.error(:missing)
     :under_file => fail location.error(:not_a_directory)
   }
+}
+
+// Puts a file in place of one that has the same bytes.
+fn Union.put_file(edit self, location: Location, take file: File) {
+  spec path = location.names
+
+  proved require @shown(path) is some(:file(_, _)) and @may_refer_to(path, file)
+  claim identical(@shown(path), some(:file(file.attributes, (old @upper).bytes_of(file))))
+  claim @differs_only_at(old self, path) and identical(@upper.contents, old @upper.contents)
+
+  proof parent_is_directory(self, path)
+  parent = @copy_up_directory(location.parent())
+  spec before = self
+  proof may_be_put(self, path, parent, file)
+  _ = @upper.put(parent, location.name(), :file(file))
+  proof file_put(before, self, path, parent)
+}
+
+spec fn is_changed(
+  before: Attributes,
+  after: Attributes,
+  mode: Mode?,
+  owner: u32?,
+  group: u32?,
+  modified: Moment?,
+) -> Bool {
+  (if mode is some(given) { after.mode == given } else { after.mode == before.mode })
+    and (if owner is some(given) { after.owner == given } else { after.owner == before.owner })
+    and (if group is some(given) { after.group == given } else { after.group == before.group })
+    and if modified is some(given) {
+      after.modified == given
+    } else {
+      after.modified == before.modified
+    }
 }
 
 fn changed(

@@ -6,23 +6,62 @@ part of unionfs
 // Makes sure that the upper volume has a directory that the union shows, and all of its ancestors.
 // Only their attributes are copied.
 fn Union.copy_up_directory(edit self, names: [Str]) -> Id<Directory> {
+  proved require @shown(names) is some(:directory(_))
+  claim entry_at(@upper, names) is some(:directory(id)) and id == result
+  claim @is_copy_up_of(old self) and identical(@upper.contents, old @upper.contents)
+
   var id = @upper.root, present = 0
   while present < names.size and @upper.entry(id, names[present]) is some(:directory(child)) {
+    invariant present <= names.size
+    invariant entry_at(@upper, names[..present]) is some(:directory(reached)) and reached == id
+
     id = child
     present += 1
   }
 
   if present == names.size { return id }
 
+  trail = @attributes_along(names)
+  for at in present..names.size {
+    invariant @is_copy_up_of(old self) and identical(@upper.contents, old @upper.contents)
+    invariant entry_at(@upper, names[..at]) is some(:directory(reached)) and reached == id
+    invariant at == names.size or @upper.entry_in(id, names[at]) is not some(:directory(_))
+
+    spec before = self
+    spec parent = id
+    id = @upper.add_directory(id, names[at], trail[at])
+    proof directory_copied_up(old self, before, self, names[..at + 1], parent)
+  }
+
+  id
+}
+
+// Returns the attributes of each directory that a path names, after the root.
+fn Union.attributes_along(self, names: [Str]) -> List<Attributes> {
+  proved require @shown(names) is some(:directory(_))
+  claim result.size == names.size
+  claim every at in 0..names.size {
+    identical(@shown(names[..at + 1]), some(:directory(result[at])))
+  } by {
+    prove ancestor(names, names.size - 1 - at) == names[..at + 1]
+  }
+
   var route = Route(names)
   route.keeps_trail = true
   _ = route.search(self, @layers.size + 1)
-  for at in present..names.size { id = @upper.add_directory(id, names[at], route.trail[at]) }
-  id
+  route.trail
 }
 
 // Returns a file as the upper volume would refer to it, with its bytes left where they are.
 fn Union.refer_to(self, found: FoundFile) -> File {
+  claim result.attributes == found.file.attributes
+  claim identical(@upper.bytes_of(result), @volume_at(found.level).bytes_of(found.file))
+  claim if found.level < @layers.size {
+    result.source is :lower(_, _)
+  } else {
+    identical(result, found.file)
+  }
+
   if found.level < @layers.size and found.file.source is :own(id) {
     File { attributes: found.file.attributes, source: :lower(@layers[found.level], id) }
   } else {

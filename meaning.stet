@@ -82,6 +82,10 @@ spec fn ancestor(path: [Str], count: Int) -> [Str] {
   path[..path.size - count]
 }
 
+spec fn is_inside(path: [Str], outer: [Str]) -> Bool {
+  path.size > outer.size and outer.is_prefix_of(path)
+}
+
 spec fn joined(path: [Str]?, rest: [Str]) -> [Str]? { (try path) + rest }
 
 spec fn status_of(node: Node?) -> Status? {
@@ -100,4 +104,13 @@ spec fn Place.status(self, name: Str) -> Status? { status_of(@union.shown(@path 
 // No path has an empty name.
 spec fn Union.shows_no_names_in(self, path: [Str]) -> Bool {
   every name: Text { name.is_empty() or @shown(path + [name]) is none }
+}
+
+// This lets a claim range over paths of any length.
+spec data AnyPath { names: [Str] }
+
+spec fn Union.differs_only_at(self, before: Union, path: [Str]) -> Bool {
+  every other: AnyPath {
+    other.names == path or identical(@shown(other.names), before.shown(other.names))
+  }
 }

@@ -4,7 +4,7 @@
 pub module
 
 part lookup, copy_up, files, directories, listing, removal, attributes, renaming
-part meaning, rules, proofs/paths, proofs/merging
+part meaning, rules, proofs/paths, proofs/merging, proofs/edits
 
 import system
 import ./changes
@@ -13,7 +13,7 @@ import ./errors
 import ./location { Location, is_valid_path, names_of }
 import ./name_table { Cursor, NameTable }
 import ./pool { Id }
-import ./volume { Beneath, Directory, Entry, File, Volume }
+import ./volume { Beneath, Directory, Entry, File, Volume, shares_storage }
 
 pub type Attributes = volume.Attributes
 pub type Change = changes.Change

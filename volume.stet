@@ -141,6 +141,13 @@ internal fn Volume.add_file(
 }
 
 internal fn Volume.set_attributes(edit self, id: Id<Directory>, attributes: Attributes) {
+  claim @keeps_entries(old self) and identical(@contents, old @contents)
+  claim every other: Id<Directory> {
+    @attributes_of(other)
+        == (if other == id { attributes } else { (old self).attributes_of(other) })
+      and @beneath_of(other) == (old self).beneath_of(other)
+  }
+
   @directories.at(id).attributes = attributes
 }
 

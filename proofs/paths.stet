@@ -54,3 +54,78 @@ proof fn child_step(holder: Volume, path: [Str], name: Str) {
     else => path_beneath(holder, path + [name]) is none
   }
 }
+
+// Only a directory shows anything inside it.
+proof fn parent_is_directory(union: Union, path: [Str]) {
+  claim path.is_empty()
+    or union.shown(path) is none
+    or union.shown(ancestor(path, 1)) is some(:directory(_))
+
+  if not path.is_empty() {
+    child_step(union.upper, ancestor(path, 1), path[path.size - 1])
+    prove ancestor(path, 1) + [path[path.size - 1]] == path
+    if path_beneath(union.upper, ancestor(path, 1)) is some(lower) {
+      lower_parent_is_directory(union.layers, union.layers.size, lower, path[path.size - 1])
+    }
+  }
+}
+
+proof fn lower_parent_is_directory(layers: [Layer], count: Int, path: [Str], name: Str) {
+  decreases count
+  claim shown_by(layers, count, path + [name]) is none
+    or shown_by(layers, count, path) is some(:directory(_))
+
+  if 0 < count <= layers.size {
+    child_step(layers[count - 1].volume.value, path, name)
+    if path_beneath(layers[count - 1].volume.value, path) is some(lower) {
+      lower_parent_is_directory(layers, count - 1, lower, name)
+    }
+  }
+}
+
+proof fn nothing_is_inside(union: Union, path: [Str], other: [Str]) {
+  decreases other.size
+  claim if is_inside(other, path) and union.shown(path) is not some(:directory(_)) {
+    union.shown(other) is none
+  }
+
+  if is_inside(other, path) {
+    parent_is_directory(union, other)
+    nothing_is_inside(union, path, ancestor(other, 1))
+  }
+}
+
+// What a path leads to hasn't been freed.
+proof fn is_stored_at(holder: Volume, path: [Str]) {
+  claim match entry_at(holder, path) {
+    some(:directory(id)) =>
+      holder.directories.get(id) is not none and (id == holder.root) == path.is_empty()
+    some(:file(File { source: :own(id), .. })) => holder.contents.get(id) is not none
+    else => true
+  }
+
+  if not path.is_empty() and entry_at(holder, ancestor(path, 1)) is some(:directory(parent)) {
+    volume.is_tree_at(holder, parent, path[path.size - 1])
+  }
+
+  volume.has_root(holder)
+}
+
+// Only one path leads to a directory, or to a file's own bytes.
+proof fn has_one_path(holder: Volume, path: [Str], other: [Str]) {
+  decreases path.size
+  claim if entry_at(holder, path) is some(entry)
+      and shares_storage(entry, entry_at(holder, other)) {
+    path == other
+  }
+
+  is_stored_at(holder, path)
+  is_stored_at(holder, other)
+  if not path.is_empty() and not other.is_empty() {
+    has_one_path(holder, ancestor(path, 1), ancestor(other, 1))
+    if entry_at(holder, ancestor(path, 1)) is some(:directory(parent))
+        and entry_at(holder, ancestor(other, 1)) is some(:directory(other_parent)) {
+      volume.is_not_shared(holder, parent, path[path.size - 1], other_parent, other[other.size - 1])
+    }
+  }
+}
