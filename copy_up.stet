@@ -72,8 +72,15 @@ fn Union.refer_to(self, found: FoundFile) -> File {
 // Returns the file's bytes, in the upper volume and resized to `size`. Of a lower file, only the
 // bytes before `size` are copied.
 fn Union.copy_up_contents(edit self, location: Location, file: File, size: Size) -> Id<Contents> {
+  spec path = location.names
+
+  proved require @stands_for(path, file)
+  claim @owns_bytes(path, result) and @edits_file(old self, path)
+  claim @bytes_at(path).is_resized((old self).bytes_at(path), size)
+
   if file.source is :own(id) {
     @upper.resize(id, size)
+    proof bytes_changed(old self, self, path, id)
     return id
   }
 
@@ -86,6 +93,16 @@ fn Union.add_file(
   attributes: Attributes,
   take contents: Contents,
 ) -> Id<Contents> {
+  spec path = location.names
+
+  proved require @shows_file(path) or @is_vacant(path)
+  claim @owns_bytes(path, result) and @differs_only_at(old self, path)
+  claim identical(@shown(path), some(:file(attributes, contents)))
+
+  proof parent_is_directory(self, path)
   parent = @copy_up_directory(location.parent())
-  @upper.add_file(parent, location.name(), attributes, contents)
+  spec before = self
+  id = @upper.add_file(parent, location.name(), attributes, contents)
+  proof file_put(before, self, path, parent)
+  id
 }

@@ -114,3 +114,23 @@ spec fn Union.differs_only_at(self, before: Union, path: [Str]) -> Bool {
     other.names == path or identical(@shown(other.names), before.shown(other.names))
   }
 }
+
+// Whether a path is free, in a directory that exists.
+spec fn Union.is_vacant(self, path: [Str]) -> Bool {
+  not path.is_empty() and @shown(path) is none and @shown(ancestor(path, 1)) is some(:directory(_))
+}
+
+spec fn Union.shows_file(self, path: [Str]) -> Bool { @shown(path) is some(:file(_, _)) }
+
+// The bytes of the file at a path. They're empty if there's no file.
+spec fn Union.bytes_at(self, path: [Str]) -> Contents {
+  if @shown(path) is some(:file(_, contents)) { contents } else { Contents() }
+}
+
+// Whether this is `before`, with no change but to one file's bytes. That file may be new.
+spec fn Union.edits_file(self, before: Union, path: [Str]) -> Bool {
+  @differs_only_at(before, path)
+    and @shown(path) is some(:file(attributes, _))
+    and attributes
+      == if before.shown(path) is some(:file(kept, _)) { kept } else { volume.new_file_attributes }
+}

@@ -156,10 +156,22 @@ internal fn Volume.set_beneath(edit self, id: Id<Directory>, take beneath: Benea
 }
 
 internal fn Volume.write_at(edit self, id: Id<Contents>, offset: Size, bytes: [u8]) {
+  claim @keeps_all_but_bytes(old self, id)
+  claim (old @contents).get(id) is some(before)
+    and @contents.get(id) is some(after)
+    and after.is_written(before, offset, bytes)
+
   @contents.at(id).write_at(offset, bytes)
 }
 
-internal fn Volume.resize(edit self, id: Id<Contents>, size: Size) { @contents.at(id).resize(size) }
+internal fn Volume.resize(edit self, id: Id<Contents>, size: Size) {
+  claim @keeps_all_but_bytes(old self, id)
+  claim (old @contents).get(id) is some(before)
+    and @contents.get(id) is some(after)
+    and after.is_resized(before, size)
+
+  @contents.at(id).resize(size)
+}
 
 // Takes a name out of a directory, and returns its entry for the caller to place or discard.
 internal fn Volume.detach(

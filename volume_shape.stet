@@ -102,6 +102,15 @@ internal spec fn Volume.keeps_all_but(
     }
 }
 
+// Whether this volume is `before`, but for the bytes of one file.
+internal spec fn Volume.keeps_all_but_bytes(self, before: Volume, id: Id<Contents>) -> Bool {
+  @root == before.root
+    and identical(@directories, before.directories)
+    and every other: Id<Contents> {
+      other == id or identical(@contents.get(other), before.contents.get(other))
+    }
+}
+
 // Whether this volume has the same entries as `before`, in each of its directories.
 internal spec fn Volume.keeps_entries(self, before: Volume) -> Bool {
   @root == before.root and every id: Id<Directory> {

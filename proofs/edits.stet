@@ -34,6 +34,17 @@ spec fn Union.may_refer_to(self, path: [Str], file: File) -> Bool {
   file.source is :lower(_, _) or shares_storage(:file(file), entry_at(@upper, path))
 }
 
+// Whether `file` is the one that's shown at a path, as the upper volume would refer to it.
+spec fn Union.stands_for(self, path: [Str], file: File) -> Bool {
+  @may_refer_to(path, file)
+    and identical(@shown(path), some(:file(file.attributes, @upper.bytes_of(file))))
+}
+
+// Whether the upper volume holds the bytes of the file at a path, under this id.
+spec fn Union.owns_bytes(self, path: [Str], id: Id<Contents>) -> Bool {
+  entry_at(@upper, path) is some(:file(File { source: :own(own), .. })) and own == id
+}
+
 // A change to one entry doesn't reach any path that doesn't pass through it.
 proof fn agrees_outside(
   before: Union,
@@ -182,6 +193,22 @@ proof fn attributes_set(before: Union, after: Union, path: [Str], id: Id<Directo
 
   claim identical(after.shown(path), some(:directory(after.upper.attributes_of(id))))
   claim after.differs_only_at(before, path)
+
+  has_same_entries(before.upper, after.upper, path)
+  prove every other: AnyPath {
+    other.names == path or identical(after.shown(other.names), before.shown(other.names))
+  } by {
+    has_same_entries(before.upper, after.upper, other.names)
+    has_one_path(before.upper, path, other.names)
+  }
+}
+
+proof fn bytes_changed(before: Union, after: Union, path: [Str], id: Id<Contents>) {
+  require identical(after.layers, before.layers), after.upper.keeps_all_but_bytes(before.upper, id)
+  require before.owns_bytes(path, id)
+  claim after.owns_bytes(path, id) and after.edits_file(before, path)
+  claim identical(before.bytes_at(path), before.upper.contents.get(id) else Contents())
+  claim identical(after.bytes_at(path), after.upper.contents.get(id) else Contents())
 
   has_same_entries(before.upper, after.upper, path)
   prove every other: AnyPath {
