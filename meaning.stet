@@ -134,3 +134,13 @@ spec fn Union.edits_file(self, before: Union, path: [Str]) -> Bool {
     and attributes
       == if before.shown(path) is some(:file(kept, _)) { kept } else { volume.new_file_attributes }
 }
+
+// Whether this is `before`, without what was at a path or inside it.
+spec fn Union.deletes(self, before: Union, path: [Str]) -> Bool {
+  every other: AnyPath {
+    identical(
+      @shown(other.names),
+      if path.is_prefix_of(other.names) { none } else { before.shown(other.names) },
+    )
+  }
+}

@@ -4,6 +4,14 @@ part of unionfs
 
 // Removes a file or an empty directory.
 pub fn Union.remove(edit self, path: Str) fails Error {
+  spec names = names_of(path)
+
+  claim succeeds
+    == (is_valid_path(path)
+      and (old self).is_movable(names)
+      and ((old self).shows_file(names) or (old self).shows_no_names_in(names)))
+  claim if succeeds { @deletes(old self, names) }
+
   location = Location.parse(path)
   if @require_movable(location) is :directory and not @is_empty_directory(location.names) {
     fail location.error(:not_empty)
@@ -14,13 +22,23 @@ pub fn Union.remove(edit self, path: Str) fails Error {
 
 // Removes a file, or a directory and all that's in it. One whiteout hides a lower tree of any size.
 pub fn Union.remove_all(edit self, path: Str) fails Error {
+  claim succeeds == (is_valid_path(path) and (old self).is_movable(names_of(path)))
+  claim if succeeds { @deletes(old self, names_of(path)) }
+
   location = Location.parse(path)
   _ = @require_movable(location)
   @delete(location)
 }
 
+spec fn Union.is_movable(self, path: [Str]) -> Bool {
+  not path.is_empty() and @shown(path) is not none
+}
+
 // Fails unless there's something at the location that can be taken out of its parent.
 fn Union.require_movable(self, location: Location) -> Kind {
+  claim succeeds == @is_movable(location.names)
+  claim if succeeds { (result is :file) == @shows_file(location.names) }
+
   if location.names.is_empty() { fail location.error(:is_root) }
 
   match @find(location.names) {
@@ -32,13 +50,39 @@ fn Union.require_movable(self, location: Location) -> Kind {
 }
 
 fn Union.delete(edit self, location: Location) {
-  if @detach(location) is some(entry) { @upper.discard(entry) }
+  proved require @is_movable(location.names)
+  claim @deletes(old self, location.names)
+
+  if @detach(location) is some(entry) { @discard(entry) }
 }
 
 // Makes a name disappear, and returns the upper volume's entry for it if there was one. A whiteout
 // is left only where it hides something, so a build's temporary files leave no trace.
 fn Union.detach(edit self, location: Location) -> Entry? {
+  spec path = location.names
+
+  proved require @is_movable(path)
+  claim @deletes(old self, path)
+  claim if result is some(entry) { @upper.is_detached(entry) }
+
+  proof parent_is_directory(self, path)
   needs_whiteout = @has_beneath(location)
   parent = @copy_up_directory(location.parent())
-  @upper.detach(parent, location.name(), needs_whiteout)
+  prove @is_copy_up_at(old self, AnyPath { names: ancestor(path, 1) }.names)
+  spec before = self
+  entry = @upper.detach(parent, location.name(), needs_whiteout)
+  proof entry_detached(before, self, path, parent)
+  entry
+}
+
+fn Union.discard(edit self, take entry: Entry) {
+  proved require @upper.is_detached(entry)
+  claim @upper.is_pruned_from(old @upper)
+  claim every other: AnyPath {
+    identical(@shown(other.names), (old self).shown(other.names))
+  } by {
+    agrees_when_pruned(old @upper, @upper, other.names)
+  }
+
+  @upper.discard(entry)
 }

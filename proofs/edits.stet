@@ -218,3 +218,41 @@ proof fn bytes_changed(before: Union, after: Union, path: [Str], id: Id<Contents
     has_one_path(before.upper, path, other.names)
   }
 }
+
+// Whether a path has a whiteout, or else no entry and nothing beneath it.
+spec fn Union.is_cleared(self, path: [Str], entry: Entry?) -> Bool {
+  entry is some(:whiteout)
+    or (entry is none and shown_by(@layers, @layers.size, inherited_path(@upper, path)) is none)
+}
+
+proof fn entry_detached(before: Union, after: Union, path: [Str], parent: Id<Directory>) {
+  require after.changes_entry(before, path, parent)
+  require before.is_cleared(path, after.upper.entry_in(parent, path[path.size - 1]))
+  claim after.deletes(before, path)
+
+  entry_changed(before, after, path, parent)
+  prove after.shown(path) is none
+  prove every other: AnyPath {
+    identical(
+      after.shown(other.names),
+      if path.is_prefix_of(other.names) { none } else { before.shown(other.names) },
+    )
+  } by {
+    agrees_outside(before, after, path, parent, other.names)
+    nothing_is_inside(after, path, other.names)
+  }
+}
+
+// What's left of a volume is still a tree, so no path led to what was freed.
+proof fn agrees_when_pruned(before: Volume, after: Volume, path: [Str]) {
+  require after.is_pruned_from(before)
+  decreases path.size
+  claim agree_at(after, before, path)
+
+  is_stored_at(after, path)
+  if not path.is_empty() {
+    agrees_when_pruned(before, after, ancestor(path, 1))
+    is_stored_at(after, ancestor(path, 1))
+    prove identical(entry_at(after, path), entry_at(before, path))
+  }
+}
