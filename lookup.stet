@@ -158,7 +158,7 @@ fn Union.find(self, names: [Str]) -> Found {
   }
 
   claim if result is :under_file {
-    names.size > 1 and @shown(ancestor(names, 1)) is not some(:directory(_))
+    @is_under_file(names) and @shown(ancestor(names, 1)) is not some(:directory(_))
   }
 
   var route = Route(names)
@@ -210,8 +210,9 @@ fn Route.search(edit self, take union: read Union, top: Size) -> Found {
     :missing(count) => count == @unsettled
       and count > 0
       and every fewer in 0..count { union.shown_below(top, start.ancestor(fewer)) is none }
-    :under_file =>
-      @unsettled > 1 and union.shown_below(top, start.ancestor(1)) is not some(:directory(_))
+    :under_file => @unsettled > 1
+      and union.shown_below(top, start.ancestor(@unsettled - 1)) is some(:file(_, _))
+      and union.shown_below(top, start.ancestor(1)) is not some(:directory(_))
   }
 
   for level in reverse 0..top {

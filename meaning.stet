@@ -122,6 +122,10 @@ spec fn Union.is_vacant(self, path: [Str]) -> Bool {
 
 spec fn Union.shows_file(self, path: [Str]) -> Bool { @shown(path) is some(:file(_, _)) }
 
+spec fn Union.is_under_file(self, path: [Str]) -> Bool {
+  any count in 1..path.size { @shows_file(ancestor(path, count)) }
+}
+
 // The bytes of the file at a path. They're empty if there's no file.
 spec fn Union.bytes_at(self, path: [Str]) -> Contents {
   if @shown(path) is some(:file(_, contents)) { contents } else { Contents() }
@@ -142,5 +146,25 @@ spec fn Union.deletes(self, before: Union, path: [Str]) -> Bool {
       @shown(other.names),
       if path.is_prefix_of(other.names) { none } else { before.shown(other.names) },
     )
+  }
+}
+
+// Whether this is `before`, with a new directory wherever a path or an ancestor of it was missing.
+spec fn Union.makes_directories(self, before: Union, path: [Str]) -> Bool {
+  every other: AnyPath {
+    identical(
+      @shown(other.names),
+      if other.names.is_prefix_of(path) and before.shown(other.names) is none {
+        some(:directory(volume.new_directory_attributes))
+      } else {
+        before.shown(other.names)
+      },
+    )
+  }
+}
+
+spec fn Union.shows_nothing_inside(self, path: [Str]) -> Bool {
+  every other: AnyPath {
+    not is_inside(other.names, path) or @shown(other.names) is none
   }
 }

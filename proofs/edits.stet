@@ -256,3 +256,66 @@ proof fn agrees_when_pruned(before: Volume, after: Volume, path: [Str]) {
     prove identical(entry_at(after, path), entry_at(before, path))
   }
 }
+
+// A new directory is opaque if a whiteout was hiding something, and otherwise has nothing beneath
+// it.
+proof fn new_directory_is_empty(
+  before: Union,
+  after: Union,
+  path: [Str],
+  parent: Id<Directory>,
+  other: [Str],
+) {
+  require after.adds_directory(before, path, parent), before.shown(path) is none
+  require is_inside(other, path)
+  claim after.shown(other) is none
+
+  entry_changed(before, after, path, parent)
+  prove other[..path.size + 1] == path + [other[path.size]]
+  new_directory_is_bare(before, after, path, parent, other[path.size])
+  has_nothing_inside(after.upper, path, other)
+  if path_beneath(after.upper, path) is some(lower) {
+    prove shown_by(after.layers, after.layers.size, lower) is none
+    nothing_is_inside_lower(after.layers, lower, other[path.size..])
+  }
+}
+
+proof fn directory_made(
+  start: Union,
+  before: Union,
+  after: Union,
+  path: [Str],
+  parent: Id<Directory>,
+) {
+  require after.adds_directory(before, path, parent), start.shown(path) is none
+  require before.makes_directories(start, ancestor(path, 1))
+  require identical(
+    node_of(after.upper, after.upper.entry_in(parent, path[path.size - 1])),
+    some(:directory(volume.new_directory_attributes)),
+  )
+  claim after.makes_directories(start, path)
+  claim identical(entry_at(after.upper, path), after.upper.entry_in(parent, path[path.size - 1]))
+
+  entry_changed(before, after, path, parent)
+  prove before.shown(AnyPath { names: path }.names) is none
+  prove every other: AnyPath {
+    other.names == path or identical(after.shown(other.names), before.shown(other.names))
+  } by {
+    agrees_outside(before, after, path, parent, other.names)
+    nothing_is_inside(before, path, other.names)
+    if is_inside(other.names, path) {
+      new_directory_is_empty(before, after, path, parent, other.names)
+    }
+  }
+}
+
+proof fn made_directory_is_empty(before: Union, after: Union, path: [Str]) {
+  require after.makes_directories(before, path), before.shown(path) is none
+  claim after.shows_nothing_inside(path)
+
+  prove every other: AnyPath {
+    not is_inside(other.names, path) or after.shown(other.names) is none
+  } by {
+    nothing_is_inside(before, path, other.names)
+  }
+}

@@ -129,3 +129,37 @@ proof fn has_one_path(holder: Volume, path: [Str], other: [Str]) {
     }
   }
 }
+
+// Whatever is shown is inside directories all the way up.
+proof fn ancestors_are_directories(union: Union, path: [Str]) {
+  claim every other: AnyPath {
+    if is_inside(path, other.names) and union.shown(path) is not none {
+      union.shown(other.names) is some(:directory(_))
+    }
+  } by {
+    nothing_is_inside(union, other.names, path)
+  }
+
+  claim every count in 1..path.size {
+    if union.shows_file(ancestor(path, count)) {
+      every fewer in 0..count { union.shown(ancestor(path, fewer)) is none }
+    }
+  } by {
+    prove every fewer in 0..count { union.shown(ancestor(path, fewer)) is none } by {
+      nothing_is_inside(union, ancestor(path, count), ancestor(path, fewer))
+    }
+  }
+}
+
+proof fn nothing_is_inside_lower(layers: [Layer], path: [Str], rest: [Str]) {
+  decreases rest.size
+  claim rest.is_empty()
+    or shown_by(layers, layers.size, path) is some(:directory(_))
+    or shown_by(layers, layers.size, path + rest) is none
+
+  if not rest.is_empty() {
+    prove path + rest == (path + ancestor(rest, 1)) + [rest[rest.size - 1]]
+    lower_parent_is_directory(layers, layers.size, path + ancestor(rest, 1), rest[rest.size - 1])
+    nothing_is_inside_lower(layers, path, ancestor(rest, 1))
+  }
+}
