@@ -16,6 +16,10 @@ internal spec fn names_of(path: Str) -> [Str] {
 internal fn Location.parse(path: Str) -> Location {
   claim succeeds == is_valid_path(path)
   claim if succeeds {
+    every name in result.names { not name.is_empty() }
+  }
+
+  claim if succeeds {
     result.names.map(name => name.bytes)
       == path.parts('/').filter(name => not name.is_empty() and name != ".")
   }

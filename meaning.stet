@@ -168,3 +168,15 @@ spec fn Union.shows_nothing_inside(self, path: [Str]) -> Bool {
     not is_inside(other.names, path) or @shown(other.names) is none
   }
 }
+
+// Whether this is `before`, with what was at or inside `source` now at or inside `target`.
+spec fn Union.moves(self, before: Union, source: [Str], target: [Str]) -> Bool {
+  every other: AnyPath {
+    identical(@shown(other.names), before.shown_after_move(source, target, other.names))
+  }
+}
+
+spec fn Union.shown_after_move(self, source: [Str], target: [Str], path: [Str]) -> Node? {
+  if target.is_prefix_of(path) { return @shown(source + path[target.size..]) }
+  if source.is_prefix_of(path) { none } else { @shown(path) }
+}

@@ -49,30 +49,21 @@ fn Union.require_movable(self, location: Location) -> Kind {
   }
 }
 
+// A whiteout is left only where it hides something, so a build's temporary files leave no trace.
 fn Union.delete(edit self, location: Location) {
-  proved require @is_movable(location.names)
-  claim @deletes(old self, location.names)
-
-  if @detach(location) is some(entry) { @discard(entry) }
-}
-
-// Makes a name disappear, and returns the upper volume's entry for it if there was one. A whiteout
-// is left only where it hides something, so a build's temporary files leave no trace.
-fn Union.detach(edit self, location: Location) -> Entry? {
   spec path = location.names
 
   proved require @is_movable(path)
   claim @deletes(old self, path)
-  claim if result is some(entry) { @upper.is_detached(entry) }
 
   proof parent_is_directory(self, path)
   needs_whiteout = @has_beneath(location)
   parent = @copy_up_directory(location.parent())
   prove @is_copy_up_at(old self, AnyPath { names: ancestor(path, 1) }.names)
   spec before = self
-  entry = @upper.detach(parent, location.name(), needs_whiteout)
+  detached = @upper.detach(parent, location.name(), needs_whiteout)
   proof entry_detached(before, self, path, parent)
-  entry
+  if detached is some(entry) { @discard(entry) }
 }
 
 fn Union.discard(edit self, take entry: Entry) {

@@ -4,7 +4,7 @@
 pub module
 
 part lookup, copy_up, files, directories, listing, removal, attributes, renaming
-part meaning, rules, proofs/paths, proofs/merging, proofs/edits
+part meaning, rules, proofs/paths, proofs/merging, proofs/edits, proofs/moves
 
 import system
 import ./changes

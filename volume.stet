@@ -99,6 +99,7 @@ internal fn Volume.put(edit self, parent: Id<Directory>, name: Str, take entry: 
   claim identical(result, (old self).entry_in(parent, name))
   claim identical(@entry_in(parent, name), some(entry)) and @keeps_all_but(old self, parent, name)
   claim identical(@contents, old @contents)
+  claim if result is some(replaced) { shares_storage(replaced, entry) or @is_detached(replaced) }
 
   @directories.at(parent).entries.put(name, entry)
 }
@@ -152,6 +153,12 @@ internal fn Volume.set_attributes(edit self, id: Id<Directory>, attributes: Attr
 }
 
 internal fn Volume.set_beneath(edit self, id: Id<Directory>, take beneath: Beneath) {
+  claim @keeps_entries(old self) and identical(@contents, old @contents)
+  claim every other: Id<Directory> {
+    @beneath_of(other) == (if other == id { beneath } else { (old self).beneath_of(other) })
+      and @attributes_of(other) == (old self).attributes_of(other)
+  }
+
   @directories.at(id).beneath = beneath
 }
 
@@ -187,6 +194,38 @@ internal fn Volume.detach(
 
   edit entries = @directories.at(parent).entries
   if needs_whiteout { entries.put(name, :whiteout) } else { entries.remove(name) }
+}
+
+// Takes one name out of a directory, and puts `entry` under another. Returns what that replaces.
+internal fn Volume.move(
+  edit self,
+  old_parent: Id<Directory>,
+  old_name: Str,
+  needs_whiteout: Bool,
+  new_parent: Id<Directory>,
+  new_name: Str,
+  take entry: Entry,
+) -> Entry? {
+  proved require @can_put(old_parent, old_name, entry)
+  proved require old_parent != new_parent or old_name != new_name
+  claim if result is some(replaced) { @is_detached(replaced) }
+  claim identical(
+    @entry_in(old_parent, old_name),
+    if needs_whiteout { some(:whiteout) } else { none },
+  )
+  claim identical(@entry_in(new_parent, new_name), some(entry))
+  claim @root == old @root and identical(@contents, old @contents)
+  claim every id: Id<Directory> {
+    if (old @directories).get(id) is not none {
+      @attributes_of(id) == (old self).attributes_of(id)
+        and @beneath_of(id) == (old self).beneath_of(id)
+    }
+  }
+
+  claim @keeps_entries_but(old self, old_parent, old_name, new_parent, new_name)
+
+  _ = @detach(old_parent, old_name, needs_whiteout)
+  @put(new_parent, new_name, entry)
 }
 
 // Frees all that a detached entry holds.

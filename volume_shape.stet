@@ -118,15 +118,36 @@ internal spec fn Volume.keeps_entries(self, before: Volume) -> Bool {
   }
 }
 
+// Whether this volume has the same entries as `before`, but for two.
+internal spec fn Volume.keeps_entries_but(
+  self,
+  before: Volume,
+  parent: Id<Directory>,
+  name: Str,
+  other_parent: Id<Directory>,
+  other_name: Str,
+) -> Bool {
+  every id: Id<Directory> {
+    every kept: Text {
+      (id == parent and kept == name)
+        or (id == other_parent and kept == other_name)
+        or identical(@entry_in(id, kept), before.entry_in(id, kept))
+    }
+  }
+}
+
+// Whether all the file data in this volume was in `before`, just as it is now.
+internal spec fn Volume.adds_no_data(self, before: Volume) -> Bool {
+  every id: Id<Contents> {
+    @contents.get(id) is none or identical(@contents.get(id), before.contents.get(id))
+  }
+}
+
 // Whether this volume is `before`, with some things freed and none added or changed.
 internal spec fn Volume.is_pruned_from(self, before: Volume) -> Bool {
-  @root == before.root
-    and (every id: Id<Contents> {
-      @contents.get(id) is none or identical(@contents.get(id), before.contents.get(id))
-    })
-    and every id: Id<Directory> {
-      @directories.get(id) is none or identical(@directories.get(id), before.directories.get(id))
-    }
+  @root == before.root and @adds_no_data(before) and every id: Id<Directory> {
+    @directories.get(id) is none or identical(@directories.get(id), before.directories.get(id))
+  }
 }
 
 // These lemmas give other modules the parts of `is_tree`.
