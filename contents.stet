@@ -42,7 +42,11 @@ internal spec fn Contents.is_resized(self, before: Contents, size: Int) -> Bool 
   @size == size and every at in 0..size { @byte(at) == before.byte(at) }
 }
 
-internal fn Contents.new() -> Contents { Contents {} }
+internal fn Contents.new() -> Contents {
+  claim result.size == 0
+
+  Contents {}
+}
 
 internal fn Contents.stored_bytes(self) -> Int {
   var total = 0

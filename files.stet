@@ -33,6 +33,10 @@ pub fn Union.read_at(self, path: Str, offset: Size, edit buffer: [u8]) -> Size f
       and every at in 0..result { buffer[at] == shown.byte(offset + at) }
   }
 
+  claim every at in (if succeeds { result } else { 0 })..buffer.size {
+    buffer[at] == (old buffer)[at]
+  }
+
   @contents_of(@require_file(Location.parse(path))).read_at(offset, edit buffer)
 }
 

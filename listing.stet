@@ -30,6 +30,7 @@ pub fn Union.list(self, path: Str, after: Str = "") -> Listing fails Error {
 
   claim succeeds == (is_valid_path(path) and @shown(names) is some(:directory(_)))
   claim if succeeds { result.starts_after(self, names, after) }
+  claim if succeeds { result.heads.size <= @layers.size + 1 }
 
   location = Location.parse(path)
   match @find(location.names) {
@@ -45,12 +46,13 @@ spec fn Listing.starts_after(self, union: Union, path: [Str], after: Str) -> Boo
 
 fn Union.merge(self, names: [Str], after: Str) -> Listing {
   from self
-  claim result.starts_after(self, names, after)
+  claim result.starts_after(self, names, after) and result.heads.size <= @layers.size + 1
 
   spec place = Place { union: self, path: names }
   var heads = List<Head>(), route = Route(names)
   for level in reverse 0..@layers.size + 1 {
     invariant route.ancestor(0) == place.path_in(level - 1)
+    invariant heads.size <= @layers.size + 1 - level
     invariant every head in heads { place.has_head(head) and head.cursor.name > after }
     invariant every higher in level..@layers.size + 1 { place.is_reached(heads, higher, after) }
 

@@ -59,3 +59,20 @@ fn remade_directory_is_empty(take union: Union, path: Str) -> Bool {
   var listing = union.list(path)
   listing.next() is none
 }
+
+// Sealing a union, and stacking that layer on its layers, changes nothing that it shows. So what
+// was deleted stays deleted, and what was written or renamed stays so.
+fn restacked(union: Union) -> Union {
+  claim every path: AnyPath { identical(result.shown(path.names), union.shown(path.names)) } by {
+    ignores_higher_layers(
+      union.layers,
+      result.layers,
+      union.layers.size,
+      path_beneath(union.upper, path.names),
+    )
+  }
+
+  var layers = copy union.layers
+  layers.push((copy union).seal())
+  Union(layers)
+}

@@ -38,6 +38,16 @@ pub type Union { pub readonly layers: List<Layer>, upper: Volume }
 
 // Puts an empty writable volume on top of the layers, which are given lowest first.
 pub fn Union.new(take layers: List<Layer> = []) -> Union {
+  claim identical(result.layers, old layers)
+
+  // It shows just what its layers show. With none, that's an empty root.
+  claim every path: AnyPath {
+    (layers.is_empty() and path.names.is_empty())
+      or identical(result.shown(path.names), shown_by(layers, layers.size, path.names))
+  } by {
+    shows_its_layers(result, path.names)
+  }
+
   var root_attributes = volume.new_directory_attributes
   if layers.last() is some(top) {
     root_attributes = top.volume.directories.at(top.volume.root).attributes
@@ -48,7 +58,11 @@ pub fn Union.new(take layers: List<Layer> = []) -> Union {
 
 // Makes the writable volume a layer, which can be stacked on this union's layers. No data is
 // copied, unless the union is used again afterward.
-pub fn Union.seal(take self) -> Layer { @upper.seal() }
+pub fn Union.seal(take self) -> Layer {
+  claim identical(result.volume.value, old @upper)
+
+  @upper.seal()
+}
 
 // How many bytes of file data the writable volume holds. Holes and the layers don't count.
 pub fn Union.stored_bytes(self) -> Int { @upper.stored_bytes() }

@@ -163,3 +163,31 @@ proof fn nothing_is_inside_lower(layers: [Layer], path: [Str], rest: [Str]) {
     nothing_is_inside_lower(layers, path, ancestor(rest, 1))
   }
 }
+
+// An upper volume with no entries passes every path through.
+proof fn shows_its_layers(union: Union, path: [Str]) {
+  require every name: Text { union.upper.entry_in(union.upper.root, name) is none }
+  claim path.is_empty()
+    or identical(union.shown(path), shown_by(union.layers, union.layers.size, path))
+
+  if not path.is_empty() {
+    prove entry_at(union.upper, path[..1]) is none
+    has_nothing_inside(union.upper, [], path)
+  }
+}
+
+// What the lowest layers show doesn't depend on those above them.
+proof fn ignores_higher_layers(layers: [Layer], more: [Layer], count: Int, path: [Str]?) {
+  require layers.is_prefix_of(more), count <= layers.size
+  decreases count
+  claim identical(shown_by(more, count, path), shown_by(layers, count, path))
+
+  if count > 0 and path is some(names) {
+    ignores_higher_layers(
+      layers,
+      more,
+      count - 1,
+      path_beneath(layers[count - 1].volume.value, names),
+    )
+  }
+}
