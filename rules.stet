@@ -1,5 +1,5 @@
 // The rules of SPEC.md that take more than one call to state. Each function makes the calls that a
-// user would, and its claims say what they see. Nothing calls these.
+// user would, and its claims say what they see. Only a test calls these.
 
 part of unionfs
 

@@ -46,3 +46,23 @@ test "removing a tree frees all that was in it" {
   expect union.upper.directories.size() == 1 and union.upper.contents.size() == 0
   expect union.upper.entry(union.upper.root, "a") is none
 }
+
+test "a rename frees what it replaces" {
+  var union = Union([layer_of(["full/lower"], 1)])
+  union.remove("full/lower")
+  union.make_directory("new")
+  union.write("new/a", "kept")
+  union.write("new/b", "replaced")
+  union.rename("new/a", "new/b")
+  union.rename("new", "full")
+  expect union.upper.directories.size() == 2 and union.upper.contents.size() == 1
+}
+
+// Their claims only cover calls that return.
+test "the calls in rules.stet return" {
+  var union = Union([layer_of(["d/a", "d/b"], 1), layer_of(["d/b", "d/c"], 2)])
+  union.remove("d/c")
+  expect whole_listing(restacked(union), "d", "").map(item => (item.name, item.status.size))
+    == [("a", 1), ("b", 2)]
+  expect remade_directory_is_empty(union, "d")
+}
