@@ -65,11 +65,6 @@ internal fn Contents.read_at(self, offset: Size, edit buffer: [u8]) -> Size {
   count = min(buffer.size, max(@size - offset, 0))
   var done = 0
   while done < count {
-    invariant 0 <= done <= count
-    invariant every at in 0..buffer.size {
-      buffer[at] == if at < done { @byte(offset + at) } else { (old buffer)[at] }
-    }
-
     start = (offset + done) % block_size
     end = min(count, done + block_size - start)
     if @blocks.get((offset + done) / block_size) is some(block) and start < block.size {

@@ -12,7 +12,6 @@ fn Union.copy_up_directory(edit self, names: [Str]) -> Id<Directory> {
 
   var id = @upper.root, present = 0
   while present < names.size and @upper.entry(id, names[present]) is some(:directory(child)) {
-    invariant present <= names.size
     invariant entry_at(@upper, names[..present]) is some(:directory(reached)) and reached == id
 
     id = child
@@ -23,6 +22,7 @@ fn Union.copy_up_directory(edit self, names: [Str]) -> Id<Directory> {
 
   trail = @attributes_along(names)
   for at in present..names.size {
+    // Each new directory has the attributes that were shown, so no path shows anything new.
     invariant @is_copy_up_of(old self) and identical(@upper.contents, old @upper.contents)
     invariant entry_at(@upper, names[..at]) is some(:directory(reached)) and reached == id
     invariant at == names.size or @upper.entry_in(id, names[at]) is not some(:directory(_))

@@ -136,6 +136,7 @@ fn Listing.pop_name(edit self) -> Head? {
   @last = proof_only(@heads[0].cursor.name)
   highest = pop_head(edit @heads, @place)
   while not @heads.is_empty() and @heads[0].cursor.name == highest.cursor.name {
+    // Only the lower volumes' copies of this name are dropped.
     invariant is_heap(@heads) and @place.is_covered_by(@heads, highest.cursor.name)
     invariant every head in @heads { head.cursor.name >= highest.cursor.name }
 
@@ -161,8 +162,6 @@ fn pop_head(edit heads: List<Head>, place: ProofOnly<Place>) -> Head {
     none => _ = heads.swap_remove(0)
   }
 
-  prove place.is_covered_by(heads, head.cursor.name)
-  prove every other in heads { other.cursor.name >= head.cursor.name }
   spec unsorted = heads
   sift_down(edit heads)
   proof order_is_ignored(place, unsorted, heads, head.cursor.name)

@@ -59,7 +59,6 @@ fn Union.delete(edit self, location: Location) {
   proof parent_is_directory(self, path)
   needs_whiteout = @has_beneath(location)
   parent = @copy_up_directory(location.parent())
-  prove @is_copy_up_at(old self, AnyPath { names: ancestor(path, 1) }.names)
   spec before = self
   detached = @upper.detach(parent, location.name(), needs_whiteout)
   proof entry_detached(before, self, path, parent)

@@ -23,10 +23,7 @@ pub fn Union.rename(edit self, old_path: Str, new_path: Str) fails Error {
   source = Location.parse(old_path)
   target = Location.parse(new_path)
   kind = @require_movable(source)
-  if source.names == target.names {
-    proof stays_in_place(self, old_names)
-    return
-  }
+  if source.names == target.names { return }
 
   @check_target(target, source, kind)
   proof ends_are_apart(self, source, new_names)
@@ -36,9 +33,7 @@ pub fn Union.rename(edit self, old_path: Str, new_path: Str) fails Error {
     :directory => :directory(@copy_up_directory(source.names))
   }
 
-  prove @is_copy_up_of(old self)
   spec copied = self
-  proof still_fits(old self, self, old_names, new_names)
   @move(source, target, entry)
   proof moves_after_copy_up(old self, copied, self, old_names, new_names)
 }

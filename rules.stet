@@ -33,10 +33,6 @@ fn whole_listing(union: Union, path: Str, after: Str) -> List<Item> {
       after < seen.name <= listing.last and place.status(seen.name) == seen.status
     }
 
-    invariant every later in 0..items.size {
-      every earlier in 0..later { items[earlier].name < items[later].name }
-    }
-
     invariant every name: Text {
       if after < name <= listing.last and place.status(name) is not none {
         any seen in items { seen.name == name }

@@ -149,24 +149,3 @@ internal spec fn Volume.is_pruned_from(self, before: Volume) -> Bool {
     @directories.get(id) is none or identical(@directories.get(id), before.directories.get(id))
   }
 }
-
-// These lemmas give other modules the parts of `is_tree`.
-
-internal proof fn has_root(holder: Volume) { claim holder.directories.get(holder.root) is not none }
-
-internal proof fn is_tree_at(holder: Volume, parent: Id<Directory>, name: Str) {
-  claim if holder.entry_in(parent, name) is some(entry) { holder.can_put(parent, name, entry) }
-}
-
-internal proof fn is_not_shared(
-  holder: Volume,
-  parent: Id<Directory>,
-  name: Str,
-  other_parent: Id<Directory>,
-  other_name: Str,
-) {
-  claim if holder.entry_in(parent, name) is some(entry)
-      and shares_storage(entry, holder.entry_in(other_parent, other_name)) {
-    parent == other_parent and name == other_name
-  }
-}

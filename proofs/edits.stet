@@ -61,7 +61,6 @@ proof fn agrees_outside(
   if not other.is_empty() and not path.is_prefix_of(other) {
     agrees_outside(before, after, path, parent, ancestor(other, 1))
     has_one_path(before.upper, ancestor(path, 1), ancestor(other, 1))
-    prove identical(entry_at(after.upper, other), entry_at(before.upper, other))
   }
 }
 
@@ -81,11 +80,6 @@ proof fn has_nothing_inside(holder: Volume, path: [Str], other: [Str]) {
   require entry_at(holder, other[..path.size + 1]) is none
   claim entry_at(holder, other) is none
   claim path_beneath(holder, other) == joined(path_beneath(holder, path), other[path.size..])
-
-  prove other[..path.size + 1] == path + [other[path.size]]
-
-  child_step(holder, path, other[path.size])
-  passes_through(holder, other, path.size + 1, other.size)
 }
 
 // Whether this is `before`, with a new directory that has no entries.
@@ -113,7 +107,6 @@ proof fn new_directory_is_bare(
 
   entry_changed(before, after, path, parent)
   is_stored_at(before.upper, ancestor(path, 1))
-  child_step(after.upper, path, name)
 }
 
 proof fn directory_copied_up(
@@ -133,13 +126,9 @@ proof fn directory_copied_up(
   claim identical(entry_at(after.upper, path), after.upper.entry_in(parent, path[path.size - 1]))
 
   entry_changed(before, after, path, parent)
-  prove before.is_copy_up_at(start, AnyPath { names: path }.names)
-  prove entry_at(before.upper, path) is none
-  prove after.is_copy_up_at(before, path)
   prove every other: AnyPath { after.is_copy_up_at(before, other.names) } by {
     agrees_outside(before, after, path, parent, other.names)
     if is_inside(other.names, path) {
-      prove other.names[..path.size + 1] == path + [other.names[path.size]]
       new_directory_is_bare(before, after, path, parent, other.names[path.size])
       has_nothing_inside(after.upper, path, other.names)
       has_nothing_inside(before.upper, path, other.names)
@@ -151,8 +140,6 @@ proof fn may_be_put(union: Union, path: [Str], parent: Id<Directory>, file: File
   require not path.is_empty(), union.may_refer_to(path, file)
   require identical(entry_at(union.upper, ancestor(path, 1)), some(:directory(parent)))
   claim union.upper.can_put(parent, path[path.size - 1], :file(file))
-
-  volume.is_tree_at(union.upper, parent, path[path.size - 1])
 }
 
 proof fn file_put(before: Union, after: Union, path: [Str], parent: Id<Directory>) {
@@ -210,11 +197,9 @@ proof fn bytes_changed(before: Union, after: Union, path: [Str], id: Id<Contents
   claim identical(before.bytes_at(path), before.upper.contents.get(id) else Contents())
   claim identical(after.bytes_at(path), after.upper.contents.get(id) else Contents())
 
-  has_same_entries(before.upper, after.upper, path)
   prove every other: AnyPath {
     other.names == path or identical(after.shown(other.names), before.shown(other.names))
   } by {
-    has_same_entries(before.upper, after.upper, other.names)
     has_one_path(before.upper, path, other.names)
   }
 }
@@ -231,7 +216,6 @@ proof fn entry_detached(before: Union, after: Union, path: [Str], parent: Id<Dir
   claim after.deletes(before, path)
 
   entry_changed(before, after, path, parent)
-  prove after.shown(path) is none
   prove every other: AnyPath {
     identical(
       after.shown(other.names),
@@ -253,7 +237,6 @@ proof fn agrees_when_pruned(before: Volume, after: Volume, path: [Str]) {
   if not path.is_empty() {
     agrees_when_pruned(before, after, ancestor(path, 1))
     is_stored_at(after, ancestor(path, 1))
-    prove identical(entry_at(after, path), entry_at(before, path))
   }
 }
 
@@ -271,11 +254,9 @@ proof fn new_directory_is_empty(
   claim after.shown(other) is none
 
   entry_changed(before, after, path, parent)
-  prove other[..path.size + 1] == path + [other[path.size]]
   new_directory_is_bare(before, after, path, parent, other[path.size])
   has_nothing_inside(after.upper, path, other)
   if path_beneath(after.upper, path) is some(lower) {
-    prove shown_by(after.layers, after.layers.size, lower) is none
     nothing_is_inside_lower(after.layers, lower, other[path.size..])
   }
 }
@@ -297,7 +278,6 @@ proof fn directory_made(
   claim identical(entry_at(after.upper, path), after.upper.entry_in(parent, path[path.size - 1]))
 
   entry_changed(before, after, path, parent)
-  prove before.shown(AnyPath { names: path }.names) is none
   prove every other: AnyPath {
     other.names == path or identical(after.shown(other.names), before.shown(other.names))
   } by {

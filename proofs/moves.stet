@@ -85,16 +85,6 @@ spec fn Move.leads_to(self, after: Union) -> Bool {
     and identical(after.upper.entry_in(@new_parent, new_name), some(@entry))
 }
 
-proof fn stays_in_place(union: Union, path: [Str]) {
-  claim union.moves(union, path, path)
-
-  prove every other: AnyPath {
-    identical(union.shown(other.names), union.shown_after_move(path, path, other.names))
-  } by {
-    if path.is_prefix_of(other.names) { prove path + other.names[path.size..] == other.names }
-  }
-}
-
 // A good target is neither inside the source nor around it.
 proof fn ends_are_apart(union: Union, location: Location, target: [Str]) {
   spec source = location.names
@@ -105,11 +95,9 @@ proof fn ends_are_apart(union: Union, location: Location, target: [Str]) {
   claim union.has_room_to_move(source, target)
 
   parent_is_directory(union, source)
-  parent_is_directory(union, target)
   nothing_is_inside(union, source, ancestor(target, 1))
   nothing_is_inside(union, target, source)
   if is_inside(source, target) {
-    prove source[..target.size + 1] == target + [source[target.size]]
     prove not source[target.size].is_empty()
     prove union.shown(target + [source[target.size]]) is none
     nothing_is_inside(union, target + [source[target.size]], source)
@@ -119,17 +107,12 @@ proof fn ends_are_apart(union: Union, location: Location, target: [Str]) {
 proof fn still_fits(before: Union, after: Union, source: [Str], target: [Str]) {
   require after.is_copy_up_of(before), before.has_room_to_move(source, target)
   claim after.has_room_to_move(source, target)
-
-  prove after.is_copy_up_at(before, AnyPath { names: ancestor(source, 1) }.names)
-  prove after.is_copy_up_at(before, AnyPath { names: ancestor(target, 1) }.names)
 }
 
 proof fn still_has_entry(before: Union, after: Union, path: [Str], entry: Entry) {
   require after.is_copy_up_of(before), identical(after.upper.contents, before.upper.contents)
   require before.has_entry_for(path, entry)
   claim after.has_entry_for(path, entry)
-
-  prove after.is_copy_up_at(before, AnyPath { names: path }.names)
 }
 
 proof fn moves_after_copy_up(
@@ -141,18 +124,6 @@ proof fn moves_after_copy_up(
 ) {
   require before.is_copy_up_of(start), after.moves(before, source, target)
   claim after.moves(start, source, target)
-
-  prove every other: AnyPath {
-    identical(after.shown(other.names), start.shown_after_move(source, target, other.names))
-  } by {
-    prove before.is_copy_up_at(start, other.names)
-    if target.is_prefix_of(other.names) {
-      prove before.is_copy_up_at(
-        start,
-        AnyPath { names: source + other.names[target.size..] }.names,
-      )
-    }
-  }
 }
 
 proof fn entry_is_free_to_move(move: Move) {
@@ -163,7 +134,6 @@ proof fn entry_is_free_to_move(move: Move) {
   claim move.before.upper.can_put(move.old_parent, old_name, move.entry)
   claim move.old_parent != move.new_parent or old_name != move.target[move.target.size - 1]
 
-  volume.is_tree_at(move.before.upper, move.old_parent, old_name)
   has_one_path(move.before.upper, ancestor(move.source, 1), ancestor(move.target, 1))
 }
 
@@ -195,13 +165,9 @@ proof fn agrees_outside_move(move: Move, after: Union, path: [Str]) {
   decreases path.size
   claim agree_at(after.upper, move.before.upper, path)
 
-  if path.is_empty() {
-    is_stored_at(move.before.upper, path)
-  } else {
-    prove ancestor(path, 1) + [path[path.size - 1]] == path
+  if not path.is_empty() {
     agrees_outside_move(move, after, ancestor(path, 1))
     keeps_entry(move, after, ancestor(path, 1), path[path.size - 1])
-    prove identical(entry_at(after.upper, path), entry_at(move.before.upper, path))
   }
 }
 
@@ -219,8 +185,6 @@ proof fn ends_of_move(move: Move, after: Union) {
   agrees_outside_move(move, after, ancestor(move.source, 1))
   agrees_outside_move(move, after, ancestor(move.target, 1))
   is_stored_at(move.before.upper, move.source)
-  prove inherited_path(after.upper, move.source) == inherited_path(move.before.upper, move.source)
-  prove inherited_path(after.upper, move.target) == inherited_path(move.before.upper, move.target)
 }
 
 // Whether `after` has at `path` what `before` had at `old_path`, with the same things beneath it.
@@ -241,10 +205,7 @@ proof fn child_arrives(move: Move, after: Union, rest: [Str], name: Str) {
 
   claim has_arrived(move.before, old_path + [name], after, path + [name])
 
-  prove move.source.is_prefix_of(old_path + [name])
   keeps_entry(move, after, old_path, name)
-  child_step(move.before.upper, old_path, name)
-  child_step(after.upper, path, name)
   prove identical(
     entry_at(after.upper, path + [name]),
     entry_at(move.before.upper, old_path + [name]),
@@ -265,14 +226,11 @@ proof fn tree_arrives(move: Move, after: Union, rest: [Str]) {
 
   if rest.is_empty() {
     ends_of_move(move, after)
-    prove move.source + rest == move.source and move.target + rest == move.target
   } else {
     spec inner = ancestor(rest, 1)
     spec name = rest[rest.size - 1]
     tree_arrives(move, after, inner)
     child_arrives(move, after, inner, name)
-    prove move.source + rest == (move.source + inner) + [name]
-    prove move.target + rest == (move.target + inner) + [name]
   }
 }
 
@@ -283,12 +241,9 @@ proof fn path_after_move(move: Move, after: Union, path: [Str]) {
   ends_of_move(move, after)
   if move.target.is_prefix_of(path) {
     spec rest = path[move.target.size..]
-    prove move.target + rest == path
     if move.entry is :directory(_) {
       tree_arrives(move, after, rest)
-    } else if rest.is_empty() {
-      prove move.source + rest == move.source and path == move.target
-    } else {
+    } else if not rest.is_empty() {
       nothing_is_inside(after, move.target, path)
       nothing_is_inside(move.before, move.source, move.source + rest)
     }

@@ -61,12 +61,8 @@ proof fn parent_is_directory(union: Union, path: [Str]) {
     or union.shown(path) is none
     or union.shown(ancestor(path, 1)) is some(:directory(_))
 
-  if not path.is_empty() {
-    child_step(union.upper, ancestor(path, 1), path[path.size - 1])
-    prove ancestor(path, 1) + [path[path.size - 1]] == path
-    if path_beneath(union.upper, ancestor(path, 1)) is some(lower) {
-      lower_parent_is_directory(union.layers, union.layers.size, lower, path[path.size - 1])
-    }
+  if not path.is_empty() and path_beneath(union.upper, ancestor(path, 1)) is some(lower) {
+    lower_parent_is_directory(union.layers, union.layers.size, lower, path[path.size - 1])
   }
 }
 
@@ -75,11 +71,9 @@ proof fn lower_parent_is_directory(layers: [Layer], count: Int, path: [Str], nam
   claim shown_by(layers, count, path + [name]) is none
     or shown_by(layers, count, path) is some(:directory(_))
 
-  if 0 < count <= layers.size {
-    child_step(layers[count - 1].volume.value, path, name)
-    if path_beneath(layers[count - 1].volume.value, path) is some(lower) {
-      lower_parent_is_directory(layers, count - 1, lower, name)
-    }
+  if 0 < count <= layers.size
+      and path_beneath(layers[count - 1].volume.value, path) is some(lower) {
+    lower_parent_is_directory(layers, count - 1, lower, name)
   }
 }
 
@@ -103,12 +97,6 @@ proof fn is_stored_at(holder: Volume, path: [Str]) {
     some(:file(File { source: :own(id), .. })) => holder.contents.get(id) is not none
     else => true
   }
-
-  if not path.is_empty() and entry_at(holder, ancestor(path, 1)) is some(:directory(parent)) {
-    volume.is_tree_at(holder, parent, path[path.size - 1])
-  }
-
-  volume.has_root(holder)
 }
 
 // Only one path leads to a directory, or to a file's own bytes.
@@ -119,14 +107,8 @@ proof fn has_one_path(holder: Volume, path: [Str], other: [Str]) {
     path == other
   }
 
-  is_stored_at(holder, path)
-  is_stored_at(holder, other)
   if not path.is_empty() and not other.is_empty() {
     has_one_path(holder, ancestor(path, 1), ancestor(other, 1))
-    if entry_at(holder, ancestor(path, 1)) is some(:directory(parent))
-        and entry_at(holder, ancestor(other, 1)) is some(:directory(other_parent)) {
-      volume.is_not_shared(holder, parent, path[path.size - 1], other_parent, other[other.size - 1])
-    }
   }
 }
 
@@ -136,8 +118,6 @@ proof fn ancestors_are_directories(union: Union, path: [Str]) {
     if is_inside(path, other.names) and union.shown(path) is not none {
       union.shown(other.names) is some(:directory(_))
     }
-  } by {
-    nothing_is_inside(union, other.names, path)
   }
 
   claim every count in 1..path.size {
@@ -158,7 +138,6 @@ proof fn nothing_is_inside_lower(layers: [Layer], path: [Str], rest: [Str]) {
     or shown_by(layers, layers.size, path + rest) is none
 
   if not rest.is_empty() {
-    prove path + rest == (path + ancestor(rest, 1)) + [rest[rest.size - 1]]
     lower_parent_is_directory(layers, layers.size, path + ancestor(rest, 1), rest[rest.size - 1])
     nothing_is_inside_lower(layers, path, ancestor(rest, 1))
   }
@@ -170,10 +149,7 @@ proof fn shows_its_layers(union: Union, path: [Str]) {
   claim path.is_empty()
     or identical(union.shown(path), shown_by(union.layers, union.layers.size, path))
 
-  if not path.is_empty() {
-    prove entry_at(union.upper, path[..1]) is none
-    has_nothing_inside(union.upper, [], path)
-  }
+  if not path.is_empty() { has_nothing_inside(union.upper, [], path) }
 }
 
 // What the lowest layers show doesn't depend on those above them.
