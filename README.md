@@ -53,21 +53,57 @@ A call that's refused fails with `Error { path, reason }`. Paths start at the ro
 empty or contain `..` or a NUL. There are no symbolic or hard links.
 
 ## What's proved
+meaning.stet defines what a stack of volumes *shows* at each path: the highest volume's file or
+directory, after whiteouts, opaque directories and redirects. The claims are written in those terms,
+and hold for any layers in any order.
+
+**Layers and failures**
 - No call changes a union's layers.
 - A call that fails leaves the union exactly as it was.
-- Changing attributes leaves the file data in the writable volume exactly as it was. With a valid
-  path, it succeeds just when `status` finds something there.
-- In a native build, a listing allocates no memory once it has started.
+- Each call that takes a path succeeds just when it should, so none of this holds by refusing.
+- A new union shows what its layers show. Sealing a union, and stacking that layer on its layers,
+  changes nothing that's shown.
+
+**Reading**
+- `status`, `read` and `read_at` return what's shown.
+- A listing has each visible name exactly once, in byte order, with the status from the highest
+  layer that has it. With `after`, it has just the greater names.
+- A listing starts with at most one cursor for each volume. In a native build, it allocates no
+  memory once it has started.
+
+**Changing**
+- A call changes only what it names, what's inside that, and the ancestors that `make_directories`
+  adds. Every other path shows what it did before.
+- `write`, `append`, `write_at` and `resize` leave the bytes that were asked for. A file keeps its
+  attributes and every byte that wasn't touched, whether or not it's copied up.
+- `set_attributes` sets those that are given, and keeps the others and the file's bytes. The file
+  data in the writable volume stays exactly as it was.
+- `remove` and `remove_all` leave nothing at the path or inside it.
+- A new directory starts empty, whatever lies beneath it. One that's deleted can be made again, and
+  then lists nothing.
+- `rename` shows at the new path just what was at or inside the old one, and leaves nothing there.
+  It adds no file data to the writable volume.
+
+The proofs cover calls that return. They don't show that a call ends or never panics: indexes,
+arithmetic and ids that aren't proved safe are checked at run time.
 
 ## What's only tested
-What a union *shows* is only tested: that a listing has each name once and from the highest layer,
-that a directory made again starts empty, and that edits and renames lose nothing. Random calls are
-compared with a plain tree that has no layers, while the union's layers are sealed and restacked
-(tests/against_model.tests). Three sandboxes are also run at once on one base.
+- That the definition in meaning.stet is the one that a user expects, above all for a layer that's
+  stacked on another base than its own.
+- That a new file has mode 644, and a new directory 755.
+- Which reason and path a refusal gives.
+- What `changes()` and `stored_bytes()` report.
+- That no more is stored than is needed: what's deleted or replaced is freed, holes take no room, a
+  write that changes nothing copies nothing, and a renamed directory's names aren't copied up.
+
+Random calls are compared with a plain tree that has no layers, while the union's layers are sealed
+and restacked (tests/against_model.tests). That covers every attribute, and files of several blocks.
+Three sandboxes are also run at once on one base. test/as_dependency.sh adds the package to a new
+project, and runs the example above and the demo there.
 
 test/full_size.stet measures memory. Listing a million names takes under 1 MiB, and 1,000 sandboxes
 change the mode and name of a 256 MiB file in under 16 MiB. It also tries 200,000 nested directories
-and 2,000 layers. Indexes and arithmetic that aren't proved safe are checked at run time.
+and 2,000 layers.
 
 ## Speed
 bench/main.stet times a million files, which are spread over ten layers that all have the same
