@@ -51,3 +51,16 @@ The neighbor still sees:
     cache/
       old.o: stale
 END
+
+cat > src/main.stet <<'END'
+import local/unionfs { Union }
+
+fn main() {
+  var union = Union()
+  union.write("a", "x")
+  Console.print("{union.changes()}")
+}
+END
+expect_output <<'END'
+[Change { path: "/a", record: file }]
+END
