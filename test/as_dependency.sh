@@ -64,3 +64,14 @@ END
 expect_output <<'END'
 [Change { path: "/a", record: file }]
 END
+
+# Every public type can be printed, apart from the three whose fields are private.
+{
+  echo 'import local/unionfs'
+  echo 'fn main() {}'
+  sed -nE 's/^pub (data|type|table) ([A-Za-z]+).*/\2/p' "$package"/*.stet | sort -u |
+    grep -vxE 'Layer|Listing|Union' |
+    awk '{ print "pub fn show_" tolower($1) "(value: unionfs." $1 ") -> Text { \"{value}\" }" }'
+} > src/main.stet
+grep -q unionfs.Status src/main.stet
+stet check --fix
