@@ -1,5 +1,6 @@
 // Shows what one volume records, with the markers that a union hides.
 
+import json
 import ./name_table { Cursor }
 import ./volume { Entry, Volume }
 
@@ -12,7 +13,7 @@ pub type Record =
   | redirect(Text)
   | whiteout
 
-// Without this, a project that has added the package couldn't print a Record.
+// A project that has added the package can print a type that holds a string only if it is Shown.
 Record is Shown {
   fn text(self) -> Text {
     match self {
@@ -20,13 +21,17 @@ Record is Shown {
       :file_with_lower_data => "file_with_lower_data"
       :directory => "directory"
       :opaque_directory => "opaque_directory"
-      :redirect(path) => "redirect(\"{path}\")"
+      :redirect(path) => "redirect({json.quote(path)})"
       :whiteout => "whiteout"
     }
   }
 }
 
 pub data Change { path: Text, record: Record }
+
+Change is Shown {
+  fn text(self) -> Text { "Change \{ path: {json.quote(@path)}, record: {@record} }" }
+}
 
 // Returns every entry below the root. Each directory is followed by its entries, in order of name.
 internal fn changes_in(holder: Volume) -> List<Change> {

@@ -5,6 +5,10 @@ part of unionfs
 // The name is borrowed from the union.
 pub data Item { name: Str, status: Status }
 
+Item is Shown {
+  fn text(self) -> Text { "Item \{ name: {json.quote(@name)}, status: {@status} }" }
+}
+
 // An iterator over a directory, in the byte order of its names. It holds one cursor for each
 // volume, however many names there are, and allocates nothing as it goes.
 pub type Listing {

@@ -6,6 +6,7 @@ pub module
 part lookup, copy_up, files, directories, listing, removal, attributes, renaming
 part meaning, rules, proofs/paths, proofs/merging, proofs/edits, proofs/moves
 
+import json
 import system
 import ./changes
 import ./contents { Contents }

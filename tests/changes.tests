@@ -1,5 +1,5 @@
 import unionfs { Change, Union }
-import ./helpers { base }
+import ./helpers { base, layer_with }
 
 test "each kind of change leaves its own record" {
   var union = Union([base()])
@@ -28,4 +28,12 @@ test "temporary files leave no record" {
   union.remove_all("a")
   union.remove("tmp")
   expect union.changes().is_empty()
+}
+
+test "a name that's printed can't end its quotes or its line" {
+  var union = Union([layer_with([("a\"\n/file", "")])])
+  union.rename("a\"\n", "b\"\n")
+  expect "{union.changes()[1]}" == `Change { path: "/b\"\n", record: redirect("/a\"\n") }`
+  item = union.list("/").first() else panic("nothing is listed")
+  expect "{item}" == `Item { name: "b\"\n", status: ` + "{item.status} }"
 }
