@@ -3,9 +3,15 @@
 // A file is sparse. It's cut into blocks, and each block holds bytes only up to the last one that
 // was written. All the rest read as zeros, so a huge size or offset costs no memory.
 
+import ./peak { Peak }
+
 const block_size = 16_384
 
-internal type Contents { internal readonly size: Size = 0, blocks: Map<Int, List<u8>> = Map() }
+internal type Contents {
+  internal readonly size: Size = 0,
+  blocks: Map<Int, List<u8>> = Map(),
+  peak: Peak = Peak(),
+}
   // No block holds bytes at or beyond `size`, so a file that grows again shows only zeros there.
   claim every number, block in @blocks {
     number >= 0
@@ -131,7 +137,10 @@ internal fn Contents.resize(edit self, size: Size) {
 
   if size < @size {
     @drop_blocks_from(size.ceil_div(block_size))
-    if edit @blocks.get(size / block_size) is some(block) { block.truncate(size % block_size) }
+    if edit @blocks.get(size / block_size) is some(block) {
+      block.truncate(size % block_size)
+      block.shrink_to_fit()
+    }
   }
 
   @size = size
@@ -150,11 +159,14 @@ fn Contents.drop_blocks_from(edit self, first: Int) {
 
   // This visits whichever is fewer: the numbers that are cut off, or the blocks that exist.
   end = @size.ceil_div(block_size)
-  if end - first < @blocks.size {
+  count = @blocks.size
+  if end - first < count {
     for number in first..end { @blocks.swap_remove(number) }
   } else {
     @blocks.retain((number, _) => number < first)
   }
+
+  if @peak.note_removal(count, @blocks.size) { @blocks.shrink_to_fit() }
 }
 
 // Returns what `resize` would leave, without copying the bytes that it would cut off.

@@ -4,6 +4,8 @@
 // layers as it goes, so it needs their names in order. This table keeps both, and stores each name
 // only once.
 
+import ./peak { Peak }
+
 // An insertion shifts at most this many positions.
 const max_run_size = 512
 
@@ -11,6 +13,7 @@ internal type NameTable<V: Owned> {
   by_name: Map<Text, V>,
   // Each position in `by_name`, in the order of its name, cut into runs that are never empty.
   runs: List<List<u32>>,
+  peak: Peak = Peak(),
 }
   claim are_positions(@runs, @by_name.size)
   claim are_in_order(@runs, @by_name)
@@ -79,6 +82,18 @@ internal fn NameTable.remove(edit self, name: Str) -> V? {
     other == name or identical(@get(other), (old self).get(other))
   }
 
+  value = try @take_out(name)
+  if @peak.note_removal(@by_name.size + 1, @by_name.size) { @shrink_to_fit() }
+  value
+}
+
+fn NameTable.take_out(edit self, name: Str) -> V? {
+  claim identical(result, (old self).get(name))
+  claim @get(name) is none
+  claim every other: Text {
+    other == name or identical(@get(other), (old self).get(other))
+  }
+
   position = try @by_name.position(name)
 
   // The Map fills the gap with its last entry.
@@ -101,6 +116,20 @@ internal fn NameTable.remove(edit self, name: Str) -> V? {
   }
 
   @by_name.swap_remove(name)
+}
+
+fn NameTable.shrink_to_fit(edit self) {
+  claim every name: Text { identical(@get(name), (old self).get(name)) }
+
+  @by_name.shrink_to_fit()
+  shrink_runs(edit @runs)
+}
+
+fn shrink_runs(edit runs: List<List<u32>>) {
+  claim identical(runs, old runs)
+
+  runs.shrink_to_fit()
+  for edit run in runs { run.shrink_to_fit() }
 }
 
 fn insert_position(edit runs: List<List<u32>>, rank: Rank, position: u32) {
