@@ -186,8 +186,9 @@ internal fn Contents.resized_copy(self, size: Size) -> Contents {
       _rest.has(done) or done * block_size >= size or blocks.has(done)
     }
 
-    room = size - number * block_size
-    if room > 0 { blocks[number] = copy block.first_items(room) }
+    if number < size.ceil_div(block_size) {
+      blocks[number] = copy block.first_items(size - number * block_size)
+    }
   }
 
   Contents { size, blocks }

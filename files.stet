@@ -163,7 +163,7 @@ fn Union.write_own(
   offset: Size,
   bytes: [u8],
 ) {
-  proved require @owns_bytes(path, id)
+  proved require @owns_bytes(path, id) and offset + bytes.size <= 1 << 56
   claim @edits_file(old self, path)
   claim @bytes_at(path).is_written((old self).bytes_at(path), offset, bytes)
 

@@ -38,8 +38,17 @@ internal fn Location.parse(path: Str) -> Location {
 }
 
 // The root has no name and no parent.
-internal fn Location.name(self) -> Str { @names[@names.size - 1] }
-internal fn Location.parent(self) -> [Str] { @names[..@names.size - 1] }
+internal fn Location.name(self) -> Str {
+  proved require not @names.is_empty()
+
+  @names[@names.size - 1]
+}
+
+internal fn Location.parent(self) -> [Str] {
+  proved require not @names.is_empty()
+
+  @names[..@names.size - 1]
+}
 
 internal fn Location.is_within(self, other: Location) -> Bool {
   @names.first_items(other.names.size) == other.names

@@ -143,6 +143,8 @@ fn Route.redirect(edit self, target: [Text], left: Size) {
 
 // The lowest layer is at level 0, and the upper volume is one above the highest.
 fn Union.volume(self, level: Size) -> read Volume {
+  proved require level <= @layers.size
+
   if level == @layers.size { @upper } else { @layers[level].volume.value }
 }
 
@@ -248,6 +250,7 @@ fn Route.search(edit self, take union: read Union, top: Size) -> Found {
 // Returns the route to what the layers would show at a location, if the upper volume had no entry
 // for it. Its parent has to be a directory.
 fn Union.route_beneath(self, location: Location) -> Route {
+  proved require not location.names.is_empty()
   claim result.unsettled > 0
   claim result.ancestor(0) == inherited_path(@upper, location.names)
 
@@ -260,6 +263,7 @@ fn Union.route_beneath(self, location: Location) -> Route {
 
 // Whether the layers have something at a location, which would show if nothing covered it.
 fn Union.has_beneath(self, location: Location) -> Bool {
+  proved require not location.names.is_empty()
   claim result
     == (shown_by(@layers, @layers.size, inherited_path(@upper, location.names)) is not none)
 
@@ -281,5 +285,7 @@ fn Union.require_file(self, location: Location) -> FoundFile {
 }
 
 fn Union.contents_of(self, found: FoundFile) -> read Contents {
+  proved require found.level <= @layers.size
+
   @volume(found.level).contents_of(found.file)
 }

@@ -133,6 +133,8 @@ fn shrink_runs(edit runs: List<List<u32>>) {
 }
 
 fn insert_position(edit runs: List<List<u32>>, rank: Rank, position: u32) {
+  proved require rank.run == runs.size or (rank.run < runs.size and rank.at < runs[rank.run].size)
+
   if rank.run == runs.size {
     // Names that arrive in order, as from an archive, leave each run full.
     if edit runs.last() is some(run) and run.size < max_run_size {

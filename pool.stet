@@ -29,13 +29,14 @@ internal fn Pool.add(edit self, take value: T) -> Id<T> {
     return Id { index }
   }
 
-  index = u32(@slots.size)
+  index = u32.of(@slots.size) else panic("a volume has at most 2^32 files, and as many directories")
   @slots.push(value)
   Id { index }
 }
 
 internal fn Pool.at(self, id: Id<T>) -> edit T {
-  edit value = @slots[id.index] else panic("an id isn't used after its value is removed")
+  edit slot = @slots.get(id.index) else panic("an id comes from this pool")
+  edit value = slot else panic("an id isn't used after its value is removed")
   value
 }
 
@@ -43,11 +44,18 @@ internal fn Pool.remove(edit self, id: Id<T>) -> T {
   claim identical((old self).get(id), some(result)) and @get(id) is none
   claim every other: Id<T> { other == id or identical(@get(other), (old self).get(other)) }
 
-  value = @slots[id.index].take() else panic("a value is removed only once")
+  edit slot = @slots.get(id.index) else panic("an id comes from this pool")
+  value = slot.take() else panic("a value is removed only once")
   @vacant.push(id.index)
   value
 }
 
 internal fn Pool.sum(self, measure: fn(T) -> Int) -> Int {
-  @slots.sum(slot => if slot is some(value) { measure(value) } else { 0 })
+  var total = 0
+  for slot in @slots {
+    value = slot else continue
+    total = total.checked_add(measure(value)) else panic("what's measured fits in memory")
+  }
+
+  total
 }

@@ -115,6 +115,7 @@ fn Union.move(edit self, source: Location, target: Location, take entry: Entry) 
 
 // Returns the marker with which a directory will show the same names at the target.
 fn Union.beneath_after_move(self, source: Location, target: Location) -> Beneath {
+  proved require not source.names.is_empty() and not target.names.is_empty()
   claim @carries_names(result, source.names, target.names)
 
   var route = @route_beneath(source)

@@ -3,6 +3,8 @@
 
 pub module
 
+must only panic explicitly
+
 part lookup, copy_up, files, directories, listing, removal, attributes, renaming
 part meaning, rules, proofs/paths, proofs/merging, proofs/edits, proofs/moves
 

@@ -163,6 +163,7 @@ internal fn Volume.set_beneath(edit self, id: Id<Directory>, take beneath: Benea
 }
 
 internal fn Volume.write_at(edit self, id: Id<Contents>, offset: Size, bytes: [u8]) {
+  proved require offset + bytes.size <= 1 << 56
   claim @keeps_all_but_bytes(old self, id)
   claim (old @contents).get(id) is some(before)
     and @contents.get(id) is some(after)
