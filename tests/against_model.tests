@@ -2,7 +2,7 @@
 // layers.
 
 import random
-import unionfs { Layer, Mode, Reason, Union }
+import unionfs { Error, Layer, Mode, Union }
 import ./model { Call, Given, Tree }
 
 fn apply(edit union: Union, call: Call) {
@@ -56,9 +56,12 @@ fn World.call(edit self, call: Call) {
   changes = @union.changes()
   stored = @union.stored_bytes()
 
-  var refusal: Reason? = none, expected: Reason? = none
-  apply(edit @union, call) catch e { refusal = e.reason }
-  @tree.apply(call) catch reason { expected = reason }
+  var refusal: Error? = none, expected: Error? = none
+  apply(edit @union, call) catch e { refusal = e }
+  @tree.apply(call) catch reason {
+    expected = Error { path: "/{@tree.blamed_path(call)}", reason }
+  }
+
   expect refusal == expected
 
   if refusal is not none { expect @union.changes() == changes }

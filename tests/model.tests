@@ -120,6 +120,20 @@ pub fn Tree.apply(edit self, call: Call) {
   }
 }
 
+// The path that a refusal of this call names.
+pub fn Tree.blamed_path(self, call: Call) -> Text {
+  match call {
+    :write(path, _) | :append(path, _) | :write_at(path, _, _) | :resize(path, _) => path
+    :make_directory(path) | :make_directories(path) | :set_attributes(path, _) => path
+    :remove(path) | :remove_all(path) => path
+    :rename(old_path, new_path) => if old_path != "" and @nodes.has(old_path) {
+      new_path
+    } else {
+      old_path
+    }
+  }
+}
+
 fn Tree.rename(edit self, old_path: Str, new_path: Str) {
   @must_exist(old_path)
   if old_path == "" or new_path == "" { fail Reason.is_root }
