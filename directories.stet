@@ -8,6 +8,7 @@ pub fn Union.make_directory(edit self, path: Str) fails Error {
 
   claim succeeds == (is_valid_path(path) and (old self).is_vacant(names))
   claim if succeeds { @makes_directories(old self, names) }
+  claim identical(@upper.contents, old @upper.contents)
 
   // It starts empty, whatever lies beneath it.
   claim if succeeds { @shows_nothing_inside(names) }
@@ -30,6 +31,7 @@ pub fn Union.make_directories(edit self, path: Str) fails Error {
       and not (old self).shows_file(names)
       and not (old self).is_under_file(names))
   claim if succeeds { @makes_directories(old self, names) }
+  claim identical(@upper.contents, old @upper.contents)
   claim if succeeds and (old self).shown(names) is none { @shows_nothing_inside(names) }
 
   location = Location.parse(path)
@@ -47,6 +49,7 @@ fn Union.create_directories(edit self, names: [Str], count: Size) {
   proved require 1 <= count <= names.size and @shown(ancestor(names, count)) is some(:directory(_))
   proved require every fewer in 0..count { @shown(ancestor(names, fewer)) is none }
   claim @makes_directories(old self, names) and @shows_nothing_inside(names)
+  claim identical(@upper.contents, old @upper.contents)
 
   first = names.size - count
   proof ancestors_are_directories(self, names[..first])

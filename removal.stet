@@ -11,6 +11,7 @@ pub fn Union.remove(edit self, path: Str) fails Error {
       and (old self).is_movable(names)
       and ((old self).shows_file(names) or (old self).shows_no_names_in(names)))
   claim if succeeds { @deletes(old self, names) }
+  claim @upper.adds_no_data(old @upper)
 
   location = Location.parse(path)
   if @require_movable(location) is :directory and not @is_empty_directory(location.names) {
@@ -24,6 +25,7 @@ pub fn Union.remove(edit self, path: Str) fails Error {
 pub fn Union.remove_all(edit self, path: Str) fails Error {
   claim succeeds == (is_valid_path(path) and (old self).is_movable(names_of(path)))
   claim if succeeds { @deletes(old self, names_of(path)) }
+  claim @upper.adds_no_data(old @upper)
 
   location = Location.parse(path)
   _ = @require_movable(location)
@@ -54,7 +56,7 @@ fn Union.delete(edit self, location: Location) {
   spec path = location.names
 
   proved require @is_movable(path)
-  claim @deletes(old self, path)
+  claim @deletes(old self, path) and @upper.adds_no_data(old @upper)
 
   proof parent_is_directory(self, path)
   needs_whiteout = @has_beneath(location)
