@@ -8,6 +8,17 @@
   clock, so a write leaves the time as it was.
 - The spec gives no size limit, so `read` has none unless the caller passes `max_size`. Reading a
   huge sparse file whole then runs the program out of memory. Should there be a default limit?
+- Should a trailing slash or "." demand a directory? They're ignored, so `rename("a", "b/")` replaces
+  the file b, and `remove_all("d/.")` removes d. POSIX refuses both.
+- Should a remade directory stay empty on any base? It does on the layers that it was made over. If
+  those had nothing there, it has no marker, and merges with what another base has. Marking it would
+  mean keeping a whiteout for every temporary directory.
+- Should a file whose data wasn't copied keep just that data in memory? It keeps its whole layer,
+  and all that that layer keeps, even when no stack has them. The alternative is to share each
+  file's bytes separately, which sealing would pay for with a step for each file.
+- Must the package stand up to a hostile sandbox? It assumes not, and README.md lists the costs that
+  one could exploit. Removing them would take extents in place of blocks, a `changes()` that
+  streams, and a count of each directory's visible names.
 
 ## Rules that must always hold
 1. Nothing that I do in my sandbox changes a lower layer, or shows up in another sandbox.

@@ -42,7 +42,7 @@ demo/main.stet is a longer example. Build it with `stet build demo/main.stet -o 
 | `read(path, max_size: n)` | Returns a whole file. Holes can make a file larger than memory, so give `max_size` if you don't trust its writer. |
 | `read_at(path, offset, edit buffer)` | Reads part of a file, and returns how many bytes it got. |
 | `write(path, bytes)`, `append(path, bytes)` | Replace or extend a file, and create it if it's missing. |
-| `write_at(path, offset, bytes)`, `resize(path, size)` | Change a file that exists. A hole reads as zeros, and isn't stored. |
+| `write_at(path, offset, bytes)`, `resize(path, size)` | Change a file that exists. A hole reads as zeros. |
 | `set_attributes(path, mode:, owner:, group:, modified:)` | Sets those that are given. They're stored, and not enforced. |
 | `make_directory(path)`, `make_directories(path)` | Make a directory. The second also makes its ancestors, and accepts one that exists. |
 | `remove(path)`, `remove_all(path)` | Remove a file or an empty directory, or a whole tree. |
@@ -68,8 +68,8 @@ and hold for any layers in any order.
 - `status`, `read` and `read_at` return what's shown.
 - A listing has each visible name exactly once, in byte order, with the status from the highest
   layer that has it. With `after`, it has just the greater names.
-- A listing starts with at most one cursor for each volume. In a native build, it allocates no
-  memory once it has started.
+- A listing starts with at most one cursor for each volume, and then allocates no memory. The
+  compiler checks that in this package's own native builds, and not in yours.
 
 **Changing**
 - A call changes only what it names, what's inside that, and the ancestors that `make_directories`
@@ -79,13 +79,18 @@ and hold for any layers in any order.
 - `set_attributes` sets those that are given, and keeps the others and the file's bytes. The file
   data in the writable volume stays exactly as it was.
 - `remove` and `remove_all` leave nothing at the path or inside it.
+- Removing something, or making a directory, adds no file data to the writable volume.
 - A new directory starts empty, whatever lies beneath it. One that's deleted can be made again, and
   then lists nothing.
 - `rename` shows at the new path just what was at or inside the old one, and leaves nothing there.
   It adds no file data to the writable volume.
 
-The proofs cover calls that return. They don't show that a call ends or never panics: indexes,
-arithmetic and ids that aren't proved safe are checked at run time.
+**Crashes**
+- No index, sum or conversion can fail, but for those in pool.stet. It checks on every call that a
+  stored id is in use, that a volume has at most 2^32 files and as many directories, and that the
+  total of its bytes fits in an Int.
+
+The other proofs cover calls that return. None shows that a call ends, or has enough memory.
 
 ## What's only tested
 - That the definition in meaning.stet is the one that a user expects, above all for a layer that's
@@ -93,17 +98,28 @@ arithmetic and ids that aren't proved safe are checked at run time.
 - That a new file has mode 644, and a new directory 755.
 - Which reason and path a refusal gives.
 - What `changes()` and `stored_bytes()` report.
-- That no more is stored than is needed: what's deleted or replaced is freed, holes take no room, a
-  write that changes nothing copies nothing, and a renamed directory's names aren't copied up.
+- That no more is stored than is needed: what's deleted, cut off or replaced is freed, a block
+  that was never written takes no room, a write of no bytes copies nothing, a write copies up no
+  other file, and a renamed directory's names aren't copied up.
 
 Random calls are compared with a plain tree that has no layers, while the union's layers are sealed
 and restacked (tests/against_model.tests). That covers every attribute, and files of several blocks.
 Three sandboxes are also run at once on one base. test/as_dependency.sh adds the package to a new
-project, and runs the example above and the demo there.
+project, runs the example above and the demo there, and checks that it can print what calls return.
 
 test/full_size.stet measures memory. Listing a million names takes under 1 MiB, and 1,000 sandboxes
 change the mode and name of a 256 MiB file in under 16 MiB. It also tries 200,000 nested directories
-and 2,000 layers.
+and 2,000 layers. test/freeing.stet measures what's still held after files and directories shrink.
+
+## What costs more than you might expect
+- A file is stored in blocks of 16 KiB, each from its start to the last byte written in it. So one
+  byte after a hole can add 16 KiB to `stored_bytes()`, and a block may take twice its size in memory.
+- A volume keeps the slot of each deleted file or directory, and uses it for the next one.
+- `changes()` spells out every path, so its size grows with the square of a tree's depth.
+- A listing steps over each whiteout, and so does the check that a directory is empty. To empty a
+  large lower directory, call `remove_all`, or list again `after` the last name that you removed.
+- Cutting a sparse file short takes a step for each block that's cut off, counting holes, or for
+  each one that's stored if that's fewer.
 
 ## Speed
 bench/main.stet times a million files, which are spread over ten layers that all have the same

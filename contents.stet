@@ -1,7 +1,7 @@
 // The bytes of one file.
 //
 // A file is sparse. It's cut into blocks, and each block holds bytes only up to the last one that
-// was written. All the rest read as zeros, so a huge size or offset costs no memory.
+// was written. All the rest read as zeros, so a huge size or offset costs at most one block.
 
 import ./peak { Peak }
 

@@ -2,8 +2,8 @@
 
 part of unionfs
 
-// Moves a file or a directory, as rename(2) does. A file may replace a file, and a directory may
-// replace an empty directory. Nothing inside a directory is copied up, and nor are a file's bytes.
+// Moves a file or a directory. A file may replace a file, and a directory may replace an empty
+// directory. Nothing inside a directory is copied up, and nor are a file's bytes.
 pub fn Union.rename(edit self, old_path: Str, new_path: Str) fails Error {
   spec old_names = names_of(old_path)
   spec new_names = names_of(new_path)

@@ -67,7 +67,8 @@ pub fn Union.seal(take self) -> Layer {
   @upper.seal()
 }
 
-// How many bytes of file data the writable volume holds. Holes and the layers don't count.
+// How many bytes of file data the writable volume holds. The layers don't count, and nor does a
+// hole, except where it comes before other bytes in the same 16 KiB block.
 pub fn Union.stored_bytes(self) -> Int { @upper.stored_bytes() }
 
 // What the writable volume records, with its markers. Each directory is followed by its entries.

@@ -253,7 +253,7 @@ internal fn Volume.discard(edit self, take entry: Entry) {
 // A volume that can never change again. Copying a Layer shares the volume.
 pub type Layer { internal readonly volume: Frozen<Volume> }
 
-// How many bytes of file data the layer holds itself. Holes and the layers beneath don't count.
+// How many bytes of file data the layer holds itself, counted as Union.stored_bytes does.
 pub fn Layer.stored_bytes(self) -> Int { @volume.value.stored_bytes() }
 
 // What the layer records, with its markers. Each directory is followed by its entries.
