@@ -85,19 +85,21 @@ and hold for any layers in any order.
 - `rename` shows at the new path just what was at or inside the old one, and leaves nothing there.
   It adds no file data to the writable volume.
 
-**Crashes**
+**Hangs and crashes**
+- Each call that takes a path comes to an end, and so does each step of a listing.
 - No index, sum or conversion can fail, but for those in pool.stet. It checks on every call that a
   stored id is in use, that a volume has at most 2^32 files and as many directories, and that the
   total of its bytes fits in an Int.
 
-The other proofs cover calls that return. None shows that a call ends, or has enough memory.
+The other proofs cover calls that return. None limits how long a call takes, or shows that there's
+enough memory for it.
 
 ## What's only tested
 - That the definition in meaning.stet is the one that a user expects, above all for a layer that's
   stacked on another base than its own.
 - That a new file has mode 644, and a new directory 755.
 - Which reason and path a refusal gives.
-- What `changes()` and `stored_bytes()` report.
+- What `changes()` and `stored_bytes()` report, and that `changes()` ends.
 - That no more is stored than is needed: what's deleted, cut off or replaced is freed, a block
   that was never written takes no room, a write of no bytes copies nothing, a write copies up no
   other file, and a renamed directory's names aren't copied up.

@@ -14,6 +14,8 @@ pub fn Union.set_attributes(
 ) fails Error {
   spec names = names_of(path)
 
+  claim terminates
+
   // It has the attributes that were given, and keeps its others and its bytes. Nothing else
   // changes.
   claim if succeeds {

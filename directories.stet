@@ -6,6 +6,7 @@ part of unionfs
 pub fn Union.make_directory(edit self, path: Str) fails Error {
   spec names = names_of(path)
 
+  claim terminates
   claim succeeds == (is_valid_path(path) and (old self).is_vacant(names))
   claim if succeeds { @makes_directories(old self, names) }
   claim identical(@upper.contents, old @upper.contents)
@@ -26,6 +27,7 @@ pub fn Union.make_directory(edit self, path: Str) fails Error {
 pub fn Union.make_directories(edit self, path: Str) fails Error {
   spec names = names_of(path)
 
+  claim terminates
   claim succeeds
     == (is_valid_path(path)
       and not (old self).shows_file(names)

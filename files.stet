@@ -8,6 +8,7 @@ pub fn Union.read(self, path: Str, max_size: Size = system.default_decode_limit)
     fails Error {
   spec node = @shown(names_of(path))
 
+  claim terminates
   claim succeeds
     == (is_valid_path(path) and node is some(:file(_, shown)) and shown.size <= max_size)
   claim if succeeds and node is some(:file(_, shown)) {
@@ -27,6 +28,7 @@ pub fn Union.read(self, path: Str, max_size: Size = system.default_decode_limit)
 pub fn Union.read_at(self, path: Str, offset: Size, edit buffer: [u8]) -> Size fails Error {
   spec node = @shown(names_of(path))
 
+  claim terminates
   claim succeeds == (is_valid_path(path) and node is some(:file(_, _)))
   claim if succeeds and node is some(:file(_, shown)) {
     result == min(buffer.size, max(shown.size - offset, 0))
@@ -44,6 +46,7 @@ pub fn Union.read_at(self, path: Str, offset: Size, edit buffer: [u8]) -> Size f
 pub fn Union.write(edit self, path: Str, bytes: [u8]) fails Error {
   spec names = names_of(path)
 
+  claim terminates
   claim succeeds
     == (is_valid_path(path) and ((old self).shows_file(names) or (old self).is_vacant(names)))
   claim if succeeds {
@@ -65,6 +68,7 @@ pub fn Union.append(edit self, path: Str, bytes: [u8]) fails Error {
   spec names = names_of(path)
   spec before = (old self).bytes_at(names)
 
+  claim terminates
   claim succeeds
     == (is_valid_path(path)
       and ((old self).shows_file(names) or (old self).is_vacant(names))
@@ -84,6 +88,7 @@ pub fn Union.append(edit self, path: Str, bytes: [u8]) fails Error {
 pub fn Union.write_at(edit self, path: Str, offset: Size, bytes: [u8]) fails Error {
   spec names = names_of(path)
 
+  claim terminates
   claim succeeds
     == (is_valid_path(path) and (old self).shows_file(names) and offset + bytes.size <= 1 << 56)
   claim if succeeds {
@@ -99,6 +104,7 @@ pub fn Union.write_at(edit self, path: Str, offset: Size, bytes: [u8]) fails Err
 pub fn Union.resize(edit self, path: Str, size: Size) fails Error {
   spec names = names_of(path)
 
+  claim terminates
   claim succeeds == (is_valid_path(path) and (old self).shows_file(names))
   claim if succeeds {
     @edits_file(old self, names) and @bytes_at(names).is_resized((old self).bytes_at(names), size)

@@ -22,6 +22,12 @@ pub type Listing {
 // The next name in one volume's part of the directory.
 data Head { cursor: Cursor<Entry>, level: Size, volume: read Volume }
 
+spec fn names_left(heads: [Head]) -> Int {
+  claim result >= 0
+
+  heads.sum(head => head.cursor.names_left())
+}
+
 fn comes_before(a: Head, b: Head) -> Bool {
   if a.cursor.name == b.cursor.name { a.level > b.level } else { a.cursor.name < b.cursor.name }
 }
@@ -32,6 +38,7 @@ pub fn Union.list(self, path: Str, after: Str = "") -> Listing fails Error {
   from self
   spec names = names_of(path)
 
+  claim terminates
   claim succeeds == (is_valid_path(path) and @shown(names) is some(:directory(_)))
   claim if succeeds { result.starts_after(self, names, after) }
   claim if succeeds { result.heads.size <= @layers.size + 1 }
@@ -84,6 +91,7 @@ fn Union.is_empty_directory(self, names: [Str]) -> Bool {
 pub Listing is Iterator {
   fn next(edit self) -> Item? {
     claim never allocates
+    claim terminates
     claim identical(@place, old @place)
 
     // Names only go up, so none comes twice. Each has the status that the union shows for it.
@@ -102,6 +110,7 @@ pub Listing is Iterator {
     claim @last >= old @last
 
     while @pop_name() is some(highest) {
+      decreases names_left(@heads)
       invariant identical(@place, old @place) and @last >= old @last
       invariant every name: Text {
         if old @last < name <= @last { @place.status(name) is none }
@@ -125,6 +134,7 @@ fn Listing.pop_name(edit self) -> Head? {
   claim identical(@place, old @place)
   claim if result is some(head) {
     old @last < @last
+      and names_left(@heads) < names_left(old @heads)
       and @last == head.cursor.name
       and @place.status(@last) == status_of(node_of(head.volume, head.cursor.table.value(@last)))
   } else {
@@ -140,6 +150,9 @@ fn Listing.pop_name(edit self) -> Head? {
   @last = proof_only(@heads[0].cursor.name)
   highest = pop_head(edit @heads, @place)
   while not @heads.is_empty() and @heads[0].cursor.name == highest.cursor.name {
+    decreases names_left(@heads)
+    invariant names_left(@heads) < names_left(old @heads)
+
     // Only the lower volumes' copies of this name are dropped.
     invariant is_heap(@heads) and @place.is_covered_by(@heads, highest.cursor.name)
     invariant every head in @heads { head.cursor.name >= highest.cursor.name }
@@ -155,7 +168,7 @@ fn Listing.pop_name(edit self) -> Head? {
 fn pop_head(edit heads: List<Head>, place: ProofOnly<Place>) -> Head {
   proved require not heads.is_empty() and is_heap(heads)
   proved require place.is_covered_by(heads, heads[0].cursor.name)
-  claim identical(result, (old heads)[0])
+  claim identical(result, (old heads)[0]) and names_left(heads) < names_left(old heads)
   claim is_heap(heads) and place.is_covered_by(heads, result.cursor.name)
   claim every other in heads { other.cursor.name >= result.cursor.name }
 

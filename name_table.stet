@@ -218,11 +218,23 @@ internal fn Cursor.value(self) -> read V {
   @table.by_name.value_at(@table.runs[@rank.run][@rank.at])
 }
 
+// How many names are left, with this one.
+internal spec fn Cursor.names_left(self) -> Int {
+  claim result >= 1
+
+  @table.runs[@rank.run].size - @rank.at + @table.runs[@rank.run + 1..].sum(run => run.size)
+}
+
 internal fn Cursor.next(take self) -> Cursor<V>? {
   claim @table.is_first_after(@name, result)
+  claim if result is some(next) { next.names_left() < @names_left() }
 
   Rank { run, at } = @rank
   is_last_of_run = at + 1 == @table.runs[run].size
+  prove if run + 1 < @table.runs.size {
+    @table.runs[run + 1..] == [@table.runs[run + 1]] + @table.runs[run + 2..]
+  }
+
   @table.cursor_at(
     if is_last_of_run { Rank { run: run + 1, at: 0 } } else { Rank { run, at: at + 1 } }
   )

@@ -14,6 +14,8 @@ internal type Pool<T: Owned> { slots: List<T?>, vacant: List<u32> }
 // The value that has this id, if one does.
 internal spec fn Pool.get(self, id: Id<T>) -> T? { try @slots.get(id.index) }
 
+internal spec fn Pool.count(self) -> Int { @slots.count(slot => slot is not none) }
+
 internal fn Pool.new() -> Pool<T> { Pool { slots: [], vacant: [] } }
 
 internal fn Pool.size(self) -> Int { @slots.size - @vacant.size }
@@ -42,6 +44,7 @@ internal fn Pool.at(self, id: Id<T>) -> edit T {
 
 internal fn Pool.remove(edit self, id: Id<T>) -> T {
   claim identical((old self).get(id), some(result)) and @get(id) is none
+  claim @count() == (old self).count() - 1
   claim every other: Id<T> { other == id or identical(@get(other), (old self).get(other)) }
 
   edit slot = @slots.get(id.index) else panic("an id comes from this pool")

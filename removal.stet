@@ -6,6 +6,7 @@ part of unionfs
 pub fn Union.remove(edit self, path: Str) fails Error {
   spec names = names_of(path)
 
+  claim terminates
   claim succeeds
     == (is_valid_path(path)
       and (old self).is_movable(names)
@@ -23,6 +24,7 @@ pub fn Union.remove(edit self, path: Str) fails Error {
 
 // Removes a file, or a directory and all that's in it. One whiteout hides a lower tree of any size.
 pub fn Union.remove_all(edit self, path: Str) fails Error {
+  claim terminates
   claim succeeds == (is_valid_path(path) and (old self).is_movable(names_of(path)))
   claim if succeeds { @deletes(old self, names_of(path)) }
   claim @upper.adds_no_data(old @upper)

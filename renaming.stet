@@ -8,6 +8,7 @@ pub fn Union.rename(edit self, old_path: Str, new_path: Str) fails Error {
   spec old_names = names_of(old_path)
   spec new_names = names_of(new_path)
 
+  claim terminates
   claim succeeds
     == (is_valid_path(old_path)
       and is_valid_path(new_path)

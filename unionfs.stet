@@ -76,6 +76,7 @@ pub fn Union.changes(self) -> List<Change> { changes.changes_in(@upper) }
 
 // Returns none if there's nothing at the path.
 pub fn Union.status(self, path: Str) -> Status? fails Error {
+  claim terminates
   claim succeeds == is_valid_path(path)
   claim if succeeds { result == status_of(@shown(names_of(path))) }
 

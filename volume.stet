@@ -236,6 +236,7 @@ internal fn Volume.discard(edit self, take entry: Entry) {
 
   var pending: List<Entry> = [entry]
   while pending.pop() is some(next) {
+    decreases (@directories.count(), pending.size)
     invariant is_tree(@root, @directories, @contents) and @is_pruned_from(old self)
     invariant every other in pending { @is_detached(other) }
 
