@@ -151,7 +151,6 @@ fn Listing.pop_name(edit self) -> Head? {
   highest = pop_head(edit @heads, @place)
   while not @heads.is_empty() and @heads[0].cursor.name == highest.cursor.name {
     decreases names_left(@heads)
-    invariant names_left(@heads) < names_left(old @heads)
 
     // Only the lower volumes' copies of this name are dropped.
     invariant is_heap(@heads) and @place.is_covered_by(@heads, highest.cursor.name)

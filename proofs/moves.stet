@@ -206,6 +206,8 @@ proof fn child_arrives(move: Move, after: Union, rest: [Str], name: Str) {
   claim has_arrived(move.before, old_path + [name], after, path + [name])
 
   keeps_entry(move, after, old_path, name)
+
+  // The child's own entry has gone along with its directory.
   prove identical(
     entry_at(after.upper, path + [name]),
     entry_at(move.before.upper, old_path + [name]),
