@@ -36,7 +36,8 @@ pub fn Union.set_attributes(
 
   // Whatever the union shows can have its attributes changed.
   claim if (old self).status(path) returns found { succeeds == (found is not none) }
-  claim succeeds == (is_valid_path(path) and (old self).shown(names) is not none)
+  claim succeeds == (is_valid_path(path) and (old self).named_by(path) is not none)
+  claim if succeeds { @respects_spelling(old self, path) }
 
   location = Location.parse(path)
   match @find(location.names) {

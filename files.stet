@@ -6,7 +6,7 @@ part of unionfs
 // you don't trust whoever wrote it. A larger file fails with :too_large.
 pub fn Union.read(self, path: Str, max_size: Size = system.default_decode_limit) -> List<u8>
     fails Error {
-  spec node = @shown(names_of(path))
+  spec node = @named_by(path)
 
   claim terminates
   claim succeeds
@@ -26,7 +26,7 @@ pub fn Union.read(self, path: Str, max_size: Size = system.default_decode_limit)
 
 // Fills the buffer, or as much of it as the file has left, and returns how many bytes that took.
 pub fn Union.read_at(self, path: Str, offset: Size, edit buffer: [u8]) -> Size fails Error {
-  spec node = @shown(names_of(path))
+  spec node = @named_by(path)
 
   claim terminates
   claim succeeds == (is_valid_path(path) and node is some(:file(_, _)))
@@ -48,7 +48,9 @@ pub fn Union.write(edit self, path: Str, bytes: [u8]) fails Error {
 
   claim terminates
   claim succeeds
-    == (is_valid_path(path) and ((old self).shows_file(names) or (old self).is_vacant(names)))
+    == (is_valid_path(path)
+      and not is_directory_path(path)
+      and ((old self).shows_file(names) or (old self).is_vacant(names)))
   claim if succeeds {
     @edits_file(old self, names) and @bytes_at(names).is_written(Contents(), 0, bytes)
   }
@@ -71,6 +73,7 @@ pub fn Union.append(edit self, path: Str, bytes: [u8]) fails Error {
   claim terminates
   claim succeeds
     == (is_valid_path(path)
+      and not is_directory_path(path)
       and ((old self).shows_file(names) or (old self).is_vacant(names))
       and before.size + bytes.size <= 1 << 56)
   claim if succeeds {
@@ -90,7 +93,10 @@ pub fn Union.write_at(edit self, path: Str, offset: Size, bytes: [u8]) fails Err
 
   claim terminates
   claim succeeds
-    == (is_valid_path(path) and (old self).shows_file(names) and offset + bytes.size <= 1 << 56)
+    == (is_valid_path(path)
+      and not is_directory_path(path)
+      and (old self).shows_file(names)
+      and offset + bytes.size <= 1 << 56)
   claim if succeeds {
     @edits_file(old self, names)
       and @bytes_at(names).is_written((old self).bytes_at(names), offset, bytes)
@@ -105,7 +111,8 @@ pub fn Union.resize(edit self, path: Str, size: Size) fails Error {
   spec names = names_of(path)
 
   claim terminates
-  claim succeeds == (is_valid_path(path) and (old self).shows_file(names))
+  claim succeeds
+    == (is_valid_path(path) and not is_directory_path(path) and (old self).shows_file(names))
   claim if succeeds {
     @edits_file(old self, names) and @bytes_at(names).is_resized((old self).bytes_at(names), size)
   }

@@ -8,6 +8,16 @@ internal spec fn is_valid_path(path: Str) -> Bool {
   not path.is_empty() and not path.has(0) and not path.parts('/').has("..")
 }
 
+// Such a path can only name a directory.
+internal spec fn is_directory_path(path: Str) -> Bool {
+  path.ends_with("/") or path.ends_with("/.")
+}
+
+// Whether a path may be given to a call that removes or renames.
+internal spec fn is_movable_path(path: Str) -> Bool {
+  is_valid_path(path) and path.parts('/').filter(name => not name.is_empty()).last() != "."
+}
+
 internal spec fn names_of(path: Str) -> [Str] {
   if Location.parse(path) returns location { location.names } else { [] }
 }

@@ -10,6 +10,21 @@ spec fn Union.shown(self, path: [Str]) -> Node? {
   node_at(@upper, path) else shown_by(@layers, @layers.size, path_beneath(@upper, path))
 }
 
+// What a caller reaches by a path, as it's spelled.
+spec fn Union.named_by(self, path: Str) -> Node? {
+  if is_directory_path(path) and @shows_file(names_of(path)) {
+    none
+  } else {
+    @shown(names_of(path))
+  }
+}
+
+// If a path is spelled as a directory, no file was there `before`, and none is there now.
+spec fn Union.respects_spelling(self, before: Union, path: Str) -> Bool {
+  not is_directory_path(path)
+    or not (before.shows_file(names_of(path)) or @shows_file(names_of(path)))
+}
+
 // The same as `volume`, with an answer for any level.
 spec fn Union.volume_at(self, level: Int) -> Volume { @layers.get(level)?.volume.value else @upper }
 

@@ -8,10 +8,10 @@ pub fn Union.remove(edit self, path: Str) fails Error {
 
   claim terminates
   claim succeeds
-    == (is_valid_path(path)
-      and (old self).is_movable(names)
+    == ((old self).names_movable(path)
       and ((old self).shows_file(names) or (old self).shows_no_names_in(names)))
   claim if succeeds { @deletes(old self, names) }
+  claim if succeeds { @respects_spelling(old self, path) }
   claim @upper.adds_no_data(old @upper)
 
   location = Location.parse(path)
@@ -25,8 +25,9 @@ pub fn Union.remove(edit self, path: Str) fails Error {
 // Removes a file, or a directory and all that's in it. One whiteout hides a lower tree of any size.
 pub fn Union.remove_all(edit self, path: Str) fails Error {
   claim terminates
-  claim succeeds == (is_valid_path(path) and (old self).is_movable(names_of(path)))
+  claim succeeds == (old self).names_movable(path)
   claim if succeeds { @deletes(old self, names_of(path)) }
+  claim if succeeds { @respects_spelling(old self, path) }
   claim @upper.adds_no_data(old @upper)
 
   location = Location.parse(path)
@@ -36,6 +37,11 @@ pub fn Union.remove_all(edit self, path: Str) fails Error {
 
 spec fn Union.is_movable(self, path: [Str]) -> Bool {
   not path.is_empty() and @shown(path) is not none
+}
+
+// Whether a path, as it's spelled, names something that can be removed or renamed.
+spec fn Union.names_movable(self, path: Str) -> Bool {
+  is_movable_path(path) and not names_of(path).is_empty() and @named_by(path) is not none
 }
 
 // Fails unless there's something at the location that can be taken out of its parent.

@@ -10,13 +10,18 @@ pub fn Union.rename(edit self, old_path: Str, new_path: Str) fails Error {
 
   claim terminates
   claim succeeds
-    == (is_valid_path(old_path)
-      and is_valid_path(new_path)
-      and (old self).is_movable(old_names)
+    == ((old self).names_movable(old_path)
+      and is_movable_path(new_path)
+      and not ((old self).shows_file(old_names) and is_directory_path(new_path))
       and (old_names == new_names or (old self).is_good_target(new_names, old_names)))
 
   // All that was in a directory goes with it, and nothing shows through at either end.
   claim if succeeds { @moves(old self, old_names, new_names) }
+
+  // No file is moved, replaced or put in place by a path that's spelled as a directory.
+  claim if succeeds {
+    @respects_spelling(old self, old_path) and @respects_spelling(old self, new_path)
+  }
 
   // No data is copied.
   claim @upper.adds_no_data(old @upper)

@@ -47,7 +47,7 @@ fn whole_listing(union: Union, path: Str, after: Str) -> List<Item> {
 
 // A directory that's deleted can be made again, and then lists nothing, whatever lies beneath it.
 fn remade_directory_is_empty(take union: Union, path: Str) -> Bool {
-  claim if is_valid_path(path) and (old union).is_movable(names_of(path)) { succeeds and result }
+  claim if (old union).names_movable(path) { succeeds and result }
 
   proof parent_is_directory(union, names_of(path))
   union.remove_all(path)

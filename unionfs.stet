@@ -13,7 +13,7 @@ import system
 import ./changes
 import ./contents { Contents }
 import ./errors
-import ./location { Location, is_valid_path, names_of }
+import ./location { Location, is_directory_path, is_movable_path, is_valid_path, names_of }
 import ./name_table { Cursor, NameTable }
 import ./pool { Id }
 import ./volume { Beneath, Directory, Entry, File, Volume, shares_storage }
@@ -78,7 +78,7 @@ pub fn Union.changes(self) -> List<Change> { changes.changes_in(@upper) }
 pub fn Union.status(self, path: Str) -> Status? fails Error {
   claim terminates
   claim succeeds == is_valid_path(path)
-  claim if succeeds { result == status_of(@shown(names_of(path))) }
+  claim if succeeds { result == status_of(@named_by(path)) }
 
   match @find(Location.parse(path).names) {
     :file(found) => file_status(@volume(found.level), found.file)

@@ -3,24 +3,27 @@
 
 import random
 import unionfs { Error, Layer, Mode, Union }
-import ./model { Call, Given, Tree }
+import ./model { Call, Endings, Given, Tree, spelled }
 
-fn apply(edit union: Union, call: Call) {
+fn apply(edit union: Union, call: Call, endings: Endings) {
+  path = spelled(call.first_path(), endings.first)
   match call {
-    :write(path, bytes) => union.write("/{path}", bytes)
-    :append(path, bytes) => union.append("/{path}", bytes)
-    :write_at(path, offset, bytes) => union.write_at("/{path}", offset, bytes)
-    :resize(path, size) => union.resize("/{path}", size)
-    :make_directory(path) => union.make_directory("/{path}")
-    :make_directories(path) => union.make_directories("/{path}")
-    :set_attributes(path, given) => {
-      union.set_attributes("/{path}", given.mode, given.owner, given.group, given.modified)
+    :write(_, bytes) => union.write(path, bytes)
+    :append(_, bytes) => union.append(path, bytes)
+    :write_at(_, offset, bytes) => union.write_at(path, offset, bytes)
+    :resize(_, size) => union.resize(path, size)
+    :make_directory(_) => union.make_directory(path)
+    :make_directories(_) => union.make_directories(path)
+    :set_attributes(_, given) => {
+      union.set_attributes(path, given.mode, given.owner, given.group, given.modified)
     }
-    :remove(path) => union.remove("/{path}")
-    :remove_all(path) => union.remove_all("/{path}")
-    :rename(old_path, new_path) => union.rename("/{old_path}", "/{new_path}")
+    :remove(_) => union.remove(path)
+    :remove_all(_) => union.remove_all(path)
+    :rename(_, new_path) => union.rename(path, spelled(new_path, endings.second))
   }
 }
+
+const directory_endings = ["/", "//", "/.", "/./"]
 
 // With so few, a new name has often been used before.
 const names = ["a", "b", "c"]
@@ -31,6 +34,7 @@ fn expect_same(union: Union, tree: Tree) {
     expect status.attributes == node.attributes
     if node.bytes is some(bytes) {
       expect status.kind is :file and status.size == bytes.size and union.read(path) == bytes
+      expect union.status("{path}/") is none
       continue
     }
 
@@ -52,16 +56,13 @@ data Sealed { layer: Layer, stack: List<Layer>, tree: Tree }
 
 data World { union: Union = Union(), tree: Tree = Tree(), sealed: List<Sealed> = [] }
 
-fn World.call(edit self, call: Call) {
+fn World.call(edit self, call: Call, endings: Endings = Endings {}) {
   changes = @union.changes()
   stored = @union.stored_bytes()
 
   var refusal: Error? = none, expected: Error? = none
-  apply(edit @union, call) catch e { refusal = e }
-  @tree.apply(call) catch reason {
-    expected = Error { path: "/{@tree.blamed_path(call)}", reason }
-  }
-
+  apply(edit @union, call, endings) catch e { refusal = e }
+  @tree.call(call, endings) catch e { expected = e }
   expect refusal == expected
 
   if refusal is not none { expect @union.changes() == changes }
@@ -110,6 +111,11 @@ fn pick_attributes(edit rng: random.Rng) -> Given {
   }
 }
 
+fn pick_ending(edit rng: random.Rng) -> Text {
+  if rng.below(6) > 0 { return "" }
+  directory_endings[rng.below(directory_endings.size)]
+}
+
 fn pick_call(tree: Tree, edit rng: random.Rng) -> Call {
   path = pick_path(tree, edit rng, Size(Int(rng.below(4) == 0)))
   new_path = pick_path(tree, edit rng, 2)
@@ -133,7 +139,8 @@ test "a union can't be told from a plain tree" (seed: u32, restacks: Bool) {
   var rng = random.new(seed), world = World {}
   calls_per_layer = 2 + rng.below(30)
   for _ in 0..150 {
-    world.call(pick_call(world.tree, edit rng))
+    endings = Endings { first: pick_ending(edit rng), second: pick_ending(edit rng) }
+    world.call(pick_call(world.tree, edit rng), endings)
     expect_same(world.union, world.tree)
     if rng.below(calls_per_layer) == 0 {
       world.seal()

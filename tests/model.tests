@@ -1,7 +1,7 @@
 // A plain file system with no layers, which a union has to be indistinguishable from. It keeps one
 // Map from whole paths, and shares no code with the package.
 
-import unionfs { Attributes, Change, Mode, Reason }
+import unionfs { Attributes, Change, Error, Mode, Reason }
 
 // A directory has no bytes.
 pub data Node { attributes: Attributes, bytes: List<u8>? }
@@ -24,6 +24,19 @@ pub type Call =
   | remove_all(Text)
   | rename(Text, Text)
 
+// What's written after a call's path, such as "/" or "/.". Only a rename has a second.
+pub data Endings { first: Text = "", second: Text = "" }
+
+pub fn Call.first_path(self) -> Text {
+  match self {
+    :write(path, _) | :append(path, _) | :write_at(path, _, _) | :resize(path, _) => path
+    :make_directory(path) | :make_directories(path) | :set_attributes(path, _) => path
+    :remove(path) | :remove_all(path) | :rename(path, _) => path
+  }
+}
+
+pub fn spelled(path: Str, ending: Str) -> Text { "/{path}{ending}" }
+
 fn new_directory() -> Node { Node { attributes: Attributes { mode: 0o755 }, bytes: none } }
 
 pub fn Tree.new() -> Tree { Tree { nodes: Map.of_pairs([("", new_directory())]) } }
@@ -34,6 +47,8 @@ fn is_inside(path: Str, ancestor: Str) -> Bool { path.starts_with("{ancestor}/")
 pub fn Tree.is_directory(self, path: Str) -> Bool {
   @nodes.get(path) is some(node) and node.bytes is none
 }
+
+fn Tree.is_file(self, path: Str) -> Bool { @nodes.has(path) and not @is_directory(path) }
 
 pub fn Tree.children(self, path: Str) -> List<Text> {
   @nodes.keys().filter(other => other != "" and parent_of(other) == path).sorted()
@@ -70,7 +85,7 @@ fn Tree.copy_inside(edit self, source: Tree, old_path: Str, new_path: Str) {
   }
 }
 
-pub fn Tree.apply(edit self, call: Call) {
+fn Tree.apply(edit self, call: Call) {
   match call {
     :write(path, bytes) => {
       edit stored = @bytes(path, true)
@@ -120,18 +135,34 @@ pub fn Tree.apply(edit self, call: Call) {
   }
 }
 
-// The path that a refusal of this call names.
-pub fn Tree.blamed_path(self, call: Call) -> Text {
-  match call {
-    :write(path, _) | :append(path, _) | :write_at(path, _, _) | :resize(path, _) => path
-    :make_directory(path) | :make_directories(path) | :set_attributes(path, _) => path
-    :remove(path) | :remove_all(path) => path
-    :rename(old_path, new_path) => if old_path != "" and @nodes.has(old_path) {
-      new_path
-    } else {
-      old_path
+// Makes the call as if its paths had no endings, unless one of those rules it out.
+pub fn Tree.call(edit self, call: Call, endings: Endings) {
+  var paths: List<(Text, Text)> = [(call.first_path(), endings.first)]
+  if call is :rename(_, new_path) { paths.push((new_path, endings.second)) }
+
+  for (path, ending) in paths {
+    if call is :remove(_) | :remove_all(_) | :rename(_, _) and path != "" and ending.has('.') {
+      fail Error { path: spelled(path, ending), reason: :invalid_path }
     }
   }
+
+  // A rename only comes to its target if it has something to move.
+  if call.first_path() == "" or not @nodes.has(call.first_path()) { paths.truncate(1) }
+
+  var after = copy self, refusal: Reason? = none
+  after.apply(call) catch reason { refusal = reason }
+  for (path, ending) in paths {
+    if ending != "" and (@is_file(path) or after.is_file(path)) and refusal is not some(:exists) {
+      fail Error { path: spelled(path, ending), reason: :not_a_directory }
+    }
+  }
+
+  if refusal is some(reason) {
+    (path, ending) = paths[paths.size - 1]
+    fail Error { path: spelled(path, ending), reason }
+  }
+
+  self = after
 }
 
 fn Tree.rename(edit self, old_path: Str, new_path: Str) {
