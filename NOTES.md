@@ -8,8 +8,6 @@
   clock, so a write leaves the time as it was.
 - The spec gives no size limit, so `read` has none unless the caller passes `max_size`. Reading a
   huge sparse file whole then runs the program out of memory. Should there be a default limit?
-- Should a trailing slash or "." demand a directory? They're ignored, so `rename("a", "b/")` replaces
-  the file b, and `remove_all("d/.")` removes d. POSIX refuses both.
 - Should a remade directory stay empty on any base? It does on the layers that it was made over. If
   those had nothing there, it has no marker, and merges with what another base has. Marking it would
   mean keeping a whiteout for every temporary directory.
@@ -30,11 +28,14 @@
 5. I never lose data to the layering. A file that I edit keeps the bytes that I didn't touch, and a
    directory that I rename keeps all that was in it.
 6. A call that fails changes nothing.
+7. A path that I spell as a directory never reads, changes, creates or removes a file at that path.
 
 ## Other rules
 - A new file has mode 644 and a new directory 755, with owner and group 0 and the time 1970.
   Copying up keeps attributes, and a union's root starts with those of its highest layer.
-- Doubled slashes, a trailing slash and "." are ignored, even after a file's name. No name is reserved.
+- No name is reserved.
+- If both of a rename's paths are at fault, an `invalid_path` comes first, and then what's wrong with
+  the old path. So `rename("none", "b/")` fails with `missing`, even if b is a file.
 - A file or a whiteout hides every directory of that name beneath it, even from a directory above it.
 - A `write_at` or `append` of no bytes, or a `resize` to the same size, copies nothing up. `write`
   copies none of the old bytes, and `resize` only those that it keeps.

@@ -52,6 +52,13 @@ demo/main.stet is a longer example. Build it with `stet build demo/main.stet -o 
 A call that's refused fails with `Error { path, reason }`. Paths start at the root, and can't be
 empty or contain `..` or a NUL. There are no symbolic or hard links.
 
+Doubled slashes, and a `.` before the last name, are ignored. A path's ending does count:
+- One that ends in `/` or `/.` can only name a directory. If a file is there, `status` returns none,
+  `make_directory` and `make_directories` fail with `exists`, and other calls with `not_a_directory`.
+  Creating a file at such a path, or renaming one to it, fails with `not_a_directory` too.
+- `remove`, `remove_all` and `rename` refuse a last name of `.`, as in `d/.` or `d/./`, with
+  `invalid_path`. They refuse the root with `is_root`, however it's spelled.
+
 ## What's proved
 meaning.stet defines what a stack of volumes *shows* at each path: the highest volume's file or
 directory, after whiteouts, opaque directories and redirects. The claims are written in those terms,
@@ -63,6 +70,10 @@ and hold for any layers in any order.
 - Each call that takes a path succeeds just when it should, so none of this holds by refusing.
 - A new union shows what its layers show. Sealing a union, and stacking that layer on its layers,
   changes nothing that's shown.
+
+**Spelling**
+- A path that ends in `/` or `/.` never reads, changes, creates or removes a file at that path.
+- Nothing is removed, renamed or replaced by a path whose last name is `.`.
 
 **Reading**
 - `status`, `read` and `read_at` return what's shown.

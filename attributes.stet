@@ -40,7 +40,7 @@ pub fn Union.set_attributes(
   claim if succeeds { @respects_spelling(old self, path) }
 
   location = Location.parse(path)
-  match @find(location.names) {
+  match @resolve(location) {
     :file(found) => {
       var file = @refer_to(found)
       file.attributes = changed(file.attributes, mode, owner, group, modified)

@@ -8,7 +8,7 @@ pub table Reason  | message: Str {
   not_empty       | "directory not empty"
   is_root         | "the root can't be removed, renamed or replaced"
   into_itself     | "a directory can't be moved into itself"
-  invalid_path    | "a path can't be empty, or contain \"..\" or a NUL"
+  invalid_path    | "a path can't be empty, or contain \"..\" or a NUL, or end in \".\" to remove or rename"
   too_large       | "file too large for max_size, or over 2^56 bytes"
 }
 

@@ -126,14 +126,15 @@ pub fn Union.resize(edit self, path: Str, size: Size) fails Error {
 fn Union.file_or_vacancy(self, location: Location) -> File? {
   spec path = location.names
 
-  claim succeeds == (@shows_file(path) or @is_vacant(path))
+  claim succeeds == (not location.must_be_directory and (@shows_file(path) or @is_vacant(path)))
   claim if succeeds {
     if result is some(file) { @stands_for(path, file) } else { @is_vacant(path) }
   }
 
-  match @find(location.names) {
+  match @resolve(location) {
     :file(found) => @refer_to(found)
     :directory(_) => fail location.error(:is_a_directory)
+    :missing(1) if location.must_be_directory => fail location.error(:not_a_directory)
     :missing(1) => none
     :missing(_) => fail location.error(:missing)
     :under_file => fail location.error(:not_a_directory)

@@ -2,7 +2,13 @@
 
 import ./errors { Error, Reason }
 
-internal data Location { path: Str, names: List<Str> }
+internal data Location {
+  path: Str,
+  names: List<Str>,
+  // These keep what the path's ending says, which `names` leaves out.
+  must_be_directory: Bool,
+  last_name_is_dot: Bool,
+}
 
 internal spec fn is_valid_path(path: Str) -> Bool {
   not path.is_empty() and not path.has(0) and not path.parts('/').has("..")
@@ -34,17 +40,36 @@ internal fn Location.parse(path: Str) -> Location {
       == path.parts('/').filter(name => not name.is_empty() and name != ".")
   }
 
+  claim if succeeds {
+    result.must_be_directory == is_directory_path(path)
+      and result.last_name_is_dot == not is_movable_path(path)
+  }
+
   // An empty path is usually an unset variable, and a name with a NUL would be cut short on a real
   // disk. A ".." would lead out of a directory that the caller has checked by its prefix.
   if path.is_empty() or path.has(0) { fail Error { path, reason: :invalid_path } }
 
-  var names = List<Str>()
+  var names = List<Str>(), last_name_is_dot = false
   for name in path.split('/') {
     if name == ".." { fail Error { path, reason: :invalid_path } }
-    if not name.is_empty() and name != "." { names.push(name) }
+    if name.is_empty() { continue }
+    last_name_is_dot = name == "."
+    if not last_name_is_dot { names.push(name) }
   }
 
-  Location { path, names }
+  must_be_directory = path.ends_with("/") or path.ends_with("/.")
+  Location { path, names, must_be_directory, last_name_is_dot }
+}
+
+// Parses a path that's to be removed, renamed or replaced. Whoever writes "d/." doesn't expect to
+// lose d itself. The root is left for the caller to refuse, however it's spelled.
+internal fn Location.parse_movable(path: Str) -> Location {
+  location = Location.parse(path)
+  if location.last_name_is_dot and not location.names.is_empty() {
+    fail location.error(:invalid_path)
+  }
+
+  location
 }
 
 // The root has no name and no parent.

@@ -167,6 +167,14 @@ fn Union.find(self, names: [Str]) -> Found {
   route.search(self, @layers.size + 1)
 }
 
+// What's at a location, as it's spelled. "a/" leads under the file a, just as "a/b" does.
+fn Union.resolve(self, location: Location) -> Found {
+  from self
+
+  found = @find(location.names)
+  if found is :file(_) and location.must_be_directory { :under_file } else { found }
+}
+
 // Whether a search's answer stands for this node.
 spec fn Union.is_found(self, found: Found, node: Node?) -> Bool {
   match found {
@@ -273,10 +281,10 @@ fn Union.has_beneath(self, location: Location) -> Bool {
 
 fn Union.require_file(self, location: Location) -> FoundFile {
   from self
-  claim succeeds == (@shown(location.names) is some(:file(_, _)))
+  claim succeeds == (@shows_file(location.names) and not location.must_be_directory)
   claim if succeeds { @is_file_at(location.names, result) }
 
-  match @find(location.names) {
+  match @resolve(location) {
     :file(found) => found
     :directory(_) => fail location.error(:is_a_directory)
     :missing(_) => fail location.error(:missing)

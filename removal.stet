@@ -14,7 +14,7 @@ pub fn Union.remove(edit self, path: Str) fails Error {
   claim if succeeds { @respects_spelling(old self, path) }
   claim @upper.adds_no_data(old @upper)
 
-  location = Location.parse(path)
+  location = Location.parse_movable(path)
   if @require_movable(location) is :directory and not @is_empty_directory(location.names) {
     fail location.error(:not_empty)
   }
@@ -30,7 +30,7 @@ pub fn Union.remove_all(edit self, path: Str) fails Error {
   claim if succeeds { @respects_spelling(old self, path) }
   claim @upper.adds_no_data(old @upper)
 
-  location = Location.parse(path)
+  location = Location.parse_movable(path)
   _ = @require_movable(location)
   @delete(location)
 }
@@ -46,12 +46,14 @@ spec fn Union.names_movable(self, path: Str) -> Bool {
 
 // Fails unless there's something at the location that can be taken out of its parent.
 fn Union.require_movable(self, location: Location) -> Kind {
-  claim succeeds == @is_movable(location.names)
+  claim succeeds
+    == (@is_movable(location.names)
+      and not (location.must_be_directory and @shows_file(location.names)))
   claim if succeeds { (result is :file) == @shows_file(location.names) }
 
   if location.names.is_empty() { fail location.error(:is_root) }
 
-  match @find(location.names) {
+  match @resolve(location) {
     :file(_) => :file
     :directory(_) => :directory
     :missing(_) => fail location.error(:missing)

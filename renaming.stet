@@ -26,9 +26,10 @@ pub fn Union.rename(edit self, old_path: Str, new_path: Str) fails Error {
   // No data is copied.
   claim @upper.adds_no_data(old @upper)
 
-  source = Location.parse(old_path)
-  target = Location.parse(new_path)
+  source = Location.parse_movable(old_path)
+  target = Location.parse_movable(new_path)
   kind = @require_movable(source)
+  if target.must_be_directory { @check_no_file_at(target, kind) }
   if source.names == target.names { return }
 
   @check_target(target, source, kind)
@@ -42,6 +43,14 @@ pub fn Union.rename(edit self, old_path: Str, new_path: Str) fails Error {
   spec copied = self
   @move(source, target, entry)
   proof moves_after_copy_up(old self, copied, self, old_names, new_names)
+}
+
+// Fails if a file is at the target, or would be once something of this kind was moved there.
+fn Union.check_no_file_at(self, target: Location, kind: Kind) {
+  found = @find(target.names)
+  if found is :file(_) or (found is :missing(1) and kind is :file) {
+    fail target.error(:not_a_directory)
+  }
 }
 
 // Whether what's at `source` may be moved to `target`.

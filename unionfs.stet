@@ -74,13 +74,14 @@ pub fn Union.stored_bytes(self) -> Int { @upper.stored_bytes() }
 // What the writable volume records, with its markers. Each directory is followed by its entries.
 pub fn Union.changes(self) -> List<Change> { changes.changes_in(@upper) }
 
-// Returns none if there's nothing at the path.
+// Returns none if there's nothing at the path, or if it's spelled as a directory and a file is
+// there.
 pub fn Union.status(self, path: Str) -> Status? fails Error {
   claim terminates
   claim succeeds == is_valid_path(path)
   claim if succeeds { result == status_of(@named_by(path)) }
 
-  match @find(Location.parse(path).names) {
+  match @resolve(Location.parse(path)) {
     :file(found) => file_status(@volume(found.level), found.file)
     :directory(directory) => directory_status(directory)
     :missing(_) | :under_file => none
