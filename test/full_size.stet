@@ -95,8 +95,20 @@ fn check_tall_stack() {
   verify("their old names are gone", union.list("/").count() == 1)
 }
 
+fn check_large_reads() {
+  var union = Union()
+  union.write("f", "A")
+  union.resize("f", 1 << 30)
+  verify("a file of 2^30 bytes is read with no max_size", union.read("f").size == 1 << 30)
+
+  size = (1 << 30) + 1
+  union.resize("f", size)
+  verify("a larger max_size reads a larger one", union.read("f", max_size: 1 << 31).size == size)
+}
+
 fn main() {
   check_memory()
   check_deep_tree()
   check_tall_stack()
+  check_large_reads()
 }

@@ -59,6 +59,14 @@ test "a file can't outgrow the largest size, or be read whole past a limit" {
   expect union.append("etc/hosts", "x") fails too_large
 }
 
+test "a huge file isn't read whole, though it can be read in part" {
+  var union = Union(), buffer = [u8('.'); 2]
+  union.write("f", "A")
+  union.resize("f", each(1 << 40, (1 << 30) + 1))
+  expect union.read("f") fails Error { path: "f", reason: :too_large }
+  expect union.read_at("f", 0, edit buffer) == 2 and buffer[..] == "A\0".bytes
+}
+
 test "a refusal names the path and the reason" {
   var union = Union([base()])
   expect union.read("etc") fails Error { path: "etc", reason: :is_a_directory }
