@@ -1,5 +1,5 @@
-// The rules of SPEC.md that take more than one call to state. Each function makes the calls that a
-// user would, and its claims say what they see. Only a test calls these.
+// The rules that one call's own claims can't state. Each function makes the calls that a user
+// would, and its claims say what they see. Only a test calls these.
 
 part of unionfs
 
@@ -71,4 +71,14 @@ fn restacked(union: Union) -> Union {
   var layers = copy union.layers
   layers.push((copy union).seal())
   Union(layers)
+}
+
+// With no `max_size`, a read returns any file of up to 2^30 bytes, and never more than that.
+fn read_by_default(union: Union, path: Str) -> List<u8> {
+  claim if succeeds { result.size <= 1 << 30 }
+  claim if union.status(path) returns some(status) and status.kind is :file {
+    succeeds == (status.size <= 1 << 30)
+  }
+
+  union.read(path)
 }

@@ -64,5 +64,6 @@ test "the calls in rules.stet return" {
   union.remove("d/c")
   expect whole_listing(restacked(union), "d", "").map(item => (item.name, item.status.size))
     == [("a", 1), ("b", 2)]
+  expect read_by_default(union, "d/b").size == 2
   expect remade_directory_is_empty(union, "d")
 }

@@ -67,6 +67,31 @@ test "a huge file isn't read whole, though it can be read in part" {
   expect union.read_at("f", 0, edit buffer) == 2 and buffer[..] == "A\0".bytes
 }
 
+type HugeSize = Size where 1 << 30 < it < 1 << 56
+
+// A test is stopped if it uses much memory.
+test "no call needs memory for the holes in a huge file" (size: HugeSize) {
+  var union = Union(), buffer = [u8(0); 2]
+  union.write("f", "A")
+  if each(false, true) { union.resize("f", size) } else { union.write_at("f", size - 1, "Z") }
+  if each(false, true) { union = Union([union.seal()]) }
+
+  expect union.read("f") fails Error { path: "f", reason: :too_large }
+  expect union.read_at("f", size - 1, edit buffer) == 1
+  expect union.status("f")?.size == size and union.list("/").first()?.status.size == size
+  union.set_attributes("f", mode: 0o600)
+  union.rename("f", "g")
+  match each("append", "write_at", "resize", "write", "remove") {
+    "append" => union.append("g", "!")
+    "write_at" => union.write_at("g", size / 2, "!")
+    "resize" => union.resize("g", size - 1)
+    "write" => union.write("g", "!")
+    else => union.remove("g")
+  }
+
+  expect union.stored_bytes() <= 3 * 16_384
+}
+
 test "a refusal names the path and the reason" {
   var union = Union([base()])
   expect union.read("etc") fails Error { path: "etc", reason: :is_a_directory }
