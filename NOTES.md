@@ -6,8 +6,6 @@
 - The spec doesn't say which attributes there are, or that they're enforced. They are a mode, an
   owner, a group and a modification time, which are stored and never acted on. The package reads no
   clock, so a write leaves the time as it was.
-- The spec gives no size limit, so `read` has none unless the caller passes `max_size`. Reading a
-  huge sparse file whole then runs the program out of memory. Should there be a default limit?
 - Should a remade directory stay empty on any base? It does on the layers that it was made over. If
   those had nothing there, it has no marker, and merges with what another base has. Marking it would
   mean keeping a whiteout for every temporary directory.

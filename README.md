@@ -39,7 +39,7 @@ demo/main.stet is a longer example. Build it with `stet build demo/main.stet -o 
 | `seal()` | Turns the writable volume into a `Layer`, to stack on `union.layers`. |
 | `status(path)` | Returns the kind, size and attributes, or none if nothing is there. |
 | `list(path, after: name)` | Iterates over a directory in byte order. To change the union partway, list again `after` the last name. |
-| `read(path, max_size: n)` | Returns a whole file. Holes can make a file larger than memory, so give `max_size` if you don't trust its writer. |
+| `read(path, max_size: n)` | Returns a whole file, or fails with `too_large` if it's over `max_size`. The default is 2^30 bytes (1 GiB). You may give more, if you have the memory. |
 | `read_at(path, offset, edit buffer)` | Reads part of a file, and returns how many bytes it got. |
 | `write(path, bytes)`, `append(path, bytes)` | Replace or extend a file, and create it if it's missing. |
 | `write_at(path, offset, bytes)`, `resize(path, size)` | Change a file that exists. A hole reads as zeros. |
@@ -77,6 +77,7 @@ and hold for any layers in any order.
 
 **Reading**
 - `status`, `read` and `read_at` return what's shown.
+- With no `max_size`, `read` returns a file of up to 2^30 bytes, and refuses a larger one.
 - A listing has each visible name exactly once, in byte order, with the status from the highest
   layer that has it. With `after`, it has just the greater names.
 - A listing starts with at most one cursor for each volume, and then allocates no memory. The

@@ -2,10 +2,12 @@
 
 part of unionfs
 
-// Returns a whole file. A file with holes can be far larger than memory, so give a `max_size` if
-// you don't trust whoever wrote it. A larger file fails with :too_large.
-pub fn Union.read(self, path: Str, max_size: Size = system.default_decode_limit) -> List<u8>
-    fails Error {
+// A file with holes can be far larger than memory, and running out would end the whole program.
+const default_max_size = 1 << 30
+
+// Returns a whole file. One that's larger than `max_size`, which is 2^30 bytes unless you give it,
+// fails with :too_large.
+pub fn Union.read(self, path: Str, max_size: Size = default_max_size) -> List<u8> fails Error {
   spec node = @named_by(path)
 
   claim terminates

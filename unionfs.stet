@@ -9,7 +9,6 @@ part lookup, copy_up, files, directories, listing, removal, attributes, renaming
 part meaning, rules, proofs/paths, proofs/merging, proofs/edits, proofs/moves
 
 import json
-import system
 import ./changes
 import ./contents { Contents }
 import ./errors
