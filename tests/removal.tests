@@ -42,6 +42,37 @@ test "a directory is empty once all that the layers show in it is deleted" {
   expect names_in(union, "usr") == ""
 }
 
+test "a name that's written again keeps its directory from being removed" {
+  var union = Union([layer_with([("d/a", ""), ("d/b", ""), ("d/c", "")])])
+  not_empty = Error { path: "d", reason: :not_empty }
+  union.remove("d/a")
+  union.remove("d/b")
+  expect union.remove("d") fails not_empty
+
+  union.write("d/a", "")
+  union.remove("d/c")
+  expect union.remove("d") fails not_empty
+  expect names_in(union, "d") == "a"
+
+  union.remove("d/a")
+  expect union.remove("d") succeeds
+}
+
+test "a directory that was emptied on one base needn't be empty on another" {
+  own_base = layer_with([("d/b", ""), ("d/c", "")])
+  var union = Union([own_base])
+  union.remove("d/b")
+  union.remove("d/c")
+  emptied = union.seal()
+
+  union = Union([own_base, emptied])
+  expect union.remove("d") succeeds
+
+  union = Union([layer_with([("d/a", ""), ("d/b", ""), ("d/c", "")]), emptied])
+  expect names_in(union, "d") == "a"
+  expect union.remove("d") fails Error { path: "d", reason: :not_empty }
+}
+
 test "the root and what's missing can't be removed" {
   var union = Union([base()])
   expect union.remove_all("/") fails Error { reason: :is_root, .. }
