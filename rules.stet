@@ -56,6 +56,18 @@ fn remade_directory_is_empty(take union: Union, path: Str) -> Bool {
   listing.next() is none
 }
 
+// A directory can be removed just when its listing is empty, the root and refused spellings apart.
+fn is_removed_just_when_empty(take union: Union, path: Str) -> Bool {
+  claim if (old union).names_movable(path) and not (old union).shows_file(names_of(path)) {
+    succeeds and result
+  }
+
+  var listing = union.list(path)
+  is_empty = listing.next() is none
+  union.remove(path) catch _ { return not is_empty }
+  is_empty
+}
+
 // Sealing a union, and stacking that layer on its layers, changes nothing that it shows. So what
 // was deleted stays deleted, and what was written or renamed stays so.
 fn restacked(union: Union) -> Union {

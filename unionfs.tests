@@ -65,5 +65,6 @@ test "the calls in rules.stet return" {
   expect whole_listing(restacked(union), "d", "").map(item => (item.name, item.status.size))
     == [("a", 1), ("b", 2)]
   expect read_by_default(union, "d/b").size == 2
+  expect is_removed_just_when_empty(union, "d")
   expect remade_directory_is_empty(union, "d")
 }

@@ -1,6 +1,7 @@
 // Times what an uninstaller does: it deletes each file, and then tries to remove its directory.
 
-import unionfs { Error, Union }
+import random
+import unionfs { Error, Layer, Union }
 import unix { Process }
 
 const file_count = 100_000
@@ -16,42 +17,130 @@ fn cpu_time() -> Duration {
 
 fn path_of(file: Int) -> Text { "d/{file.zero_pad(6)}" }
 
-type Order = rising | falling | both_ends
+type Order = rising | falling | both_ends | evens_first | shuffled
 
-fn files_in(order: Order) -> List<Int> {
-  List.filled_by(file_count, turn => match order {
-    :rising => turn
-    :falling => file_count - 1 - turn
-    :both_ends => if turn % 2 == 0 { turn / 2 } else { file_count - 1 - turn / 2 }
-  })
+fn files_in(order: Order, edit rng: random.Rng) -> List<Int> {
+  var files = List.filled_by(file_count, file => file)
+  match order {
+    :rising => {}
+    :falling => files.reverse()
+    :both_ends => files.sort_by(file => min(file, file_count - 1 - file))
+    :evens_first => files.sort_by(file => file % 2)
+    :shuffled => rng.shuffle(edit files)
+  }
+
+  files
 }
 
-// Returns false if it ran out of time.
-fn prune(order: Order) -> Bool {
+// Where the directory's files are.
+type Setup =
+  | one_layer
+  | ten_layers
+  | repeated_layer
+  | redirected
+  | rewritten         // They're in the writable volume, after as many whiteouts.
+  | sealed_whiteouts  // A layer that was made over another base has that many whiteouts.
+
+// Returns a layer with every `step`th file.
+fn layer_of(first: Size = 0, step: Size = 1) -> Layer {
   var image = Union()
   image.make_directory("d")
-  for file in 0..file_count { image.write(path_of(file), "") }
+  for file in first..file_count by step { image.write(path_of(file), "") }
+  image.seal()
+}
 
-  var union = Union([image.seal()]), refusals = 0
+// Returns a union whose d is empty, but for many whiteouts that come before any file's name.
+fn emptied_union() -> Union {
+  var image = Union()
+  image.make_directory("d")
+  for file in 0..file_count { image.write("d/-{file}", "") }
+  var union = Union([image.seal()])
+  for file in 0..file_count { union.remove("d/-{file}") }
+  union
+}
+
+fn union_for(setup: Setup) -> Union {
+  match setup {
+    :one_layer => Union([layer_of()])
+    :ten_layers => Union(List.filled_by(10, level => layer_of(level, 10)))
+    :repeated_layer => Union(List.filled(3, layer_of()))
+    :redirected => {
+      var union = Union([layer_of()])
+      union.rename("d", "e")
+      var next = Union(union.layers + [union.seal()])
+      next.rename("e", "d")
+      next
+    }
+    :rewritten => {
+      var union = emptied_union()
+      for file in 0..file_count { union.write(path_of(file), "") }
+      union
+    }
+    :sealed_whiteouts => Union([layer_of(), emptied_union().seal()])
+  }
+}
+
+// How the uninstaller gets rid of a file, and then of the directory.
+type Habit = removes | renames | edits_first | uses_scratch_files
+
+fn uninstall(edit union: Union, path: Str, habit: Habit) {
+  match habit {
+    :removes => union.remove(path)
+    :renames => union.rename(path, "trash")
+    :edits_first => {
+      union.set_attributes(path, mode: 0o600)
+      union.remove_all(path)
+    }
+    :uses_scratch_files => {
+      // These come before and after every other name.
+      for scratch in ["d/!", "d/~"] { union.write(scratch, "") }
+      for doomed in ["d/~", path, "d/!"] { union.remove(doomed) }
+    }
+  }
+
+  if habit is :renames { union.rename("spare", "d") } else { union.remove("d") }
+}
+
+data Run { setup: Setup, order: Order, habit: Habit }
+
+// Returns false if it ran out of time.
+fn prune(run: Run, edit rng: random.Rng) -> Bool {
+  var union = union_for(run.setup), refusals = 0
+  union.make_directory("spare")
   start = cpu_time()
-  for turn, file in files_in(order) {
-    union.remove(path_of(file))
-    union.remove("d") catch Error { reason: :not_empty, .. } { refusals += 1 }
+  for turn, file in files_in(run.order, edit rng) {
+    uninstall(edit union, path_of(file), run.habit) catch Error { reason: :not_empty, .. } {
+      refusals += 1
+    }
+
     if turn % 100 == 0 and cpu_time() - start > time_limit {
-      Console.print("failed: {order} took over {time_limit} for its first {turn} files")
+      Console.print("failed: {run} took over {time_limit} for its first {turn} files")
       return false
     }
   }
 
-  if refusals != file_count - 1 { panic("{order} was refused {refusals} times") }
-  Console.print("ok: {order} took {cpu_time() - start}")
+  if refusals != file_count - 1 { panic("{run} was refused {refusals} times") }
+  Console.print("ok: {run} took {cpu_time() - start}")
   true
 }
 
 fn main() -> u8 {
-  var have_passed = true
-  for order in Order.all {
-    if not prune(order) { have_passed = false }
+  var runs = Order.all.map(order => Run { setup: :one_layer, order, habit: :removes })
+
+  // The habits take turns, so that each meets every setup and every order.
+  for setup in Setup.all {
+    for order in Order.all {
+      runs.push(Run {
+        setup,
+        order,
+        habit: Habit.all[(Int(setup) + Int(order) + 1) % Habit.all.size],
+      })
+    }
+  }
+
+  var rng = random.new(1), have_passed = true
+  for run in runs {
+    if not prune(run, edit rng) { have_passed = false }
   }
 
   if have_passed { 0 } else { 1 }

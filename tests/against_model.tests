@@ -153,6 +153,46 @@ test "a union can't be told from a plain tree" (seed: u32, restacks: Bool) {
   for sealed in world.sealed { expect_same(Union(sealed.stack), sealed.tree) }
 }
 
+const wide_size = 24
+
+fn pick_wide_path(edit rng: random.Rng) -> Text { "/a/{rng.below(wide_size)}" }
+
+// Mostly takes one of these paths out of its directory, and sometimes adds or changes one.
+fn pick_pruning_call(paths: [Text], edit rng: random.Rng) -> Call {
+  path = paths[if rng.below(2) == 0 { 0 } else { rng.below(paths.size) }]
+  match rng.below(12) {
+    0 => :write(pick_wide_path(edit rng), [])
+    1 => :make_directory(pick_wide_path(edit rng))
+    2 => :set_attributes(path, pick_attributes(edit rng))
+    3 => :rename(path, pick_wide_path(edit rng))
+    4 | 5 => :rename(path, "/b")
+    else => :remove(path)
+  }
+}
+
+test "a wide directory can be removed as soon as it's empty, and no sooner" (seed: u32) {
+  set_time_limit(120s)
+  var rng = random.new(seed), world = World {}
+  world.call(:make_directory("/a"))
+  for _ in 0..3 {
+    for _ in 0..wide_size / 2 { world.call(:write(pick_wide_path(edit rng), [])) }
+    world.seal()
+  }
+
+  for _ in 0..100 {
+    if not world.tree.is_directory("/a") { break }
+    world.call(pick_pruning_call(world.tree.children("/a"), edit rng))
+    if rng.below(40) == 0 {
+      world.seal()
+      if rng.below(2) == 0 { world.restack(edit rng) }
+    }
+
+    world.call(:remove("/a"))
+  }
+
+  expect_same(world.union, world.tree)
+}
+
 // The package stores a file in blocks of this size.
 const block_size = 16_384
 
