@@ -27,6 +27,7 @@
    directory that I rename keeps all that was in it.
 6. A call that fails changes nothing.
 7. A path that I spell as a directory never reads, changes, creates or removes a file at that path.
+8. I can `remove` a directory just when its listing is empty, the root and refused spellings apart.
 
 ## Other rules
 - A new file has mode 644 and a new directory 755, with owner and group 0 and the time 1970.

@@ -91,6 +91,7 @@ and hold for any layers in any order.
 - `set_attributes` sets those that are given, and keeps the others and the file's bytes. The file
   data in the writable volume stays exactly as it was.
 - `remove` and `remove_all` leave nothing at the path or inside it.
+- `remove` accepts a directory just when its listing is empty, the root and refused spellings apart.
 - Removing something, or making a directory, adds no file data to the writable volume.
 - A new directory starts empty, whatever lies beneath it. One that's deleted can be made again, and
   then lists nothing.
@@ -125,13 +126,19 @@ test/full_size.stet measures memory. Listing a million names takes under 1 MiB, 
 change the mode and name of a 256 MiB file in under 16 MiB. It also tries 200,000 nested directories
 and 2,000 layers. test/freeing.stet measures what's still held after files and directories shrink.
 
+test/pruning.stet deletes 100,000 files, and tries to remove their directory after each. It checks
+that this takes under 5 s of CPU time, in five orders and on six kinds of stack.
+
 ## What costs more than you might expect
 - A file is stored in blocks of 16 KiB, each from its start to the last byte written in it. So one
   byte after a hole can add 16 KiB to `stored_bytes()`, and a block may take twice its size in memory.
 - A volume keeps the slot of each deleted file or directory, and uses it for the next one.
 - `changes()` spells out every path, so its size grows with the square of a tree's depth.
-- A listing steps over each whiteout, and so does the check that a directory is empty. To empty a
-  large lower directory, call `remove_all`, or list again `after` the last name that you removed.
+- A listing steps over each whiteout. To empty a large lower directory, call `remove_all`, or list
+  again `after` the last name that you removed.
+- The check that a directory is empty, in `remove` and `rename`, starts from a bookmark that skips
+  whiteouts. Every 16th removal from the directory moves it, and pays a step for each one that it
+  passes. A new sandbox has no bookmarks, so until then each check steps over the layers' whiteouts.
 - Cutting a sparse file short takes a step for each block that's cut off, counting holes, or for
   each one that's stored if that's fewer.
 
@@ -144,7 +151,8 @@ directories. These are from one core of one machine.
 | Starting a sandbox | Under 0.1 µs |
 | `status` of a lower file | 0.3 µs in order, and 4 µs at random |
 | `list` | 0.1 µs for each name |
-| Creating, deleting, copying up or setting the mode of a small file | 0.5 to 0.8 µs |
+| Creating, deleting, copying up or setting the mode of a small file | 0.5 to 1 µs |
+| Deleting one of 100,000 lower files, in any order, and trying to remove their directory | 1 to 4 µs |
 | Creating or deleting at random, in one directory of a million names | 2 to 3 µs |
 | Renaming a tree of a million files | 20 µs |
 | Copying up a large file | 1 ms for each MiB |

@@ -6,7 +6,7 @@ part of unionfs
 // Makes sure that the upper volume has a directory that the union shows, and all of its ancestors.
 // Only their attributes are copied.
 fn Union.copy_up_directory(edit self, names: [Str]) -> Id<Directory> {
-  proved require @shown(names) is some(:directory(_))
+  proved require are_names(names) and @shown(names) is some(:directory(_))
   claim entry_at(@upper, names) is some(:directory(id)) and id == result
   claim @is_copy_up_of(old self) and identical(@upper.contents, old @upper.contents)
 

@@ -48,6 +48,7 @@ pub fn Union.make_directories(edit self, path: Str) fails Error {
 
 // Creates the last `count` of the names.
 fn Union.create_directories(edit self, names: [Str], count: Size) {
+  proved require are_names(names)
   proved require 1 <= count <= names.size and @shown(ancestor(names, count)) is some(:directory(_))
   proved require every fewer in 0..count { @shown(ancestor(names, fewer)) is none }
   claim @makes_directories(old self, names) and @shows_nothing_inside(names)

@@ -81,13 +81,6 @@ fn Union.merge(self, names: [Str], after: Str) -> Listing {
   Listing { heads, place: proof_only(place), last: proof_only(after) }
 }
 
-fn Union.is_empty_directory(self, names: [Str]) -> Bool {
-  claim result == @shows_no_names_in(names)
-
-  var listing = @merge(names, "")
-  listing.next() is none
-}
-
 pub Listing is Iterator {
   fn next(edit self) -> Item? {
     claim never allocates

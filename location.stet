@@ -2,12 +2,17 @@
 
 import ./errors { Error, Reason }
 
-internal data Location {
-  path: Str,
-  names: List<Str>,
+internal type Location {
+  internal readonly path: Str,
+  internal readonly names: List<Str>,
   // These keep what the path's ending says, which `names` leaves out.
-  must_be_directory: Bool,
-  last_name_is_dot: Bool,
+  internal readonly must_be_directory: Bool,
+  internal readonly last_name_is_dot: Bool,
+}
+  claim are_names(@names)
+
+internal spec fn are_names(names: [Str]) -> Bool {
+  every name in names { not name.is_empty() }
 }
 
 internal spec fn is_valid_path(path: Str) -> Bool {
@@ -31,10 +36,6 @@ internal spec fn names_of(path: Str) -> [Str] {
 // Every path starts at the root, with or without a slash. Doubled slashes and "." are skipped.
 internal fn Location.parse(path: Str) -> Location {
   claim succeeds == is_valid_path(path)
-  claim if succeeds {
-    every name in result.names { not name.is_empty() }
-  }
-
   claim if succeeds {
     result.names.map(name => name.bytes)
       == path.parts('/').filter(name => not name.is_empty() and name != ".")

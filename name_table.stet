@@ -53,6 +53,19 @@ data Rank { run: Size, at: Size }
 // The same as `get`, for a proof's names, which may be of any length.
 internal spec fn NameTable.value(self, name: Str) -> V? { @by_name.get(name) }
 
+// So a count of some of a table's names can't overflow.
+internal proof fn limits_names<V: Owned>(table: NameTable<V>, names: SpecSet<Text>) {
+  require every name: Text { not names.has(name) or table.value(name) is not none }
+  claim names.size() < 1 << 56
+
+  pigeonhole_in_range(
+    names.keys(),
+    name => table.by_name.position(name) else 0,
+    0,
+    table.by_name.size,
+  )
+}
+
 internal fn NameTable.new() -> NameTable<V> { NameTable { by_name: Map(), runs: [] } }
 
 internal fn NameTable.get(self, name: Str) -> edit V? { @by_name.get(name) }

@@ -75,6 +75,7 @@ fn Union.delete(edit self, location: Location) {
   detached = @upper.detach(parent, location.name(), needs_whiteout)
   proof entry_detached(before, self, path, parent)
   if detached is some(entry) { @discard(entry) }
+  @note_removal(location.parent(), parent)
 }
 
 fn Union.discard(edit self, take entry: Entry) {

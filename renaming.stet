@@ -124,6 +124,7 @@ fn Union.move(edit self, source: Location, target: Location, take entry: Entry) 
   prove move.leads_to(self)
   proof entry_moved(move, self)
   if replaced is some(unused) { @discard(unused) }
+  @note_removal(source.parent(), old_parent)
   prove @moves(move.before, old_names, new_names)
   proof moves_after_copy_up(old self, move.before, self, old_names, new_names)
 }

@@ -64,6 +64,8 @@ fn is_removed_just_when_empty(take union: Union, path: Str) -> Bool {
 
   var listing = union.list(path)
   is_empty = listing.next() is none
+  proof shown_name_counts(union, names_of(path), listing.last)
+  prove is_empty == union.shows_no_names_in(names_of(path))
   union.remove(path) catch _ { return not is_empty }
   is_empty
 }

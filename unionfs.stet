@@ -5,17 +5,19 @@ pub module
 
 must only panic explicitly
 
-part lookup, copy_up, files, directories, listing, removal, attributes, renaming
+part lookup, copy_up, files, directories, listing, emptiness, removal, attributes, renaming
 part meaning, rules, proofs/paths, proofs/merging, proofs/edits, proofs/moves
 
 import json
 import ./changes
 import ./contents { Contents }
 import ./errors
-import ./location { Location, is_directory_path, is_movable_path, is_valid_path, names_of }
+import ./location {
+  Location, are_names, is_directory_path, is_movable_path, is_valid_path, names_of,
+}
 import ./name_table { Cursor, NameTable }
 import ./pool { Id }
-import ./volume { Beneath, Directory, Entry, File, Volume, shares_storage }
+import ./volume { Beneath, Bookmark, Directory, Entry, File, Volume, shares_storage }
 
 pub type Attributes = volume.Attributes
 pub type Change = changes.Change

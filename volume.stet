@@ -37,11 +37,48 @@ internal type Beneath =
   | opaque                // None.
   | redirect(List<Text>)  // The one that the lower volumes, taken together, show at this path.
 
-internal data Directory {
-  attributes: Attributes,
-  beneath: Beneath = :same_name,
-  entries: NameTable<Entry> = NameTable.new(),
+internal type Directory {
+  internal readonly attributes: Attributes,
+  internal readonly beneath: Beneath = :same_name,
+  internal readonly entries: NameTable<Entry> = NameTable.new(),
+  internal readonly bookmark: Bookmark = Bookmark {},
+  // How many of the entries aren't whiteouts, and which they are.
+  internal readonly own_count: Size = 0,
+  own_names: ProofOnly<SpecSet<Text>> = proof_only(SpecSet<Text>()),
 }
+  claim @own_count == @own_names.size() and not @own_names.has("")
+  claim every name: Text {
+    @own_names.has(name) == (@entries.value(name) is some(:file(_) | :directory(_)))
+  }
+
+// Where to start looking for a name that's left in a directory. See emptiness.stet.
+internal data Bookmark { after: Text = "", removals_since: Size = 0 }
+
+// One of the names that `own_count` counts, if there are any.
+internal spec fn Directory.an_own_name(self) -> Text {
+  claim if @own_count > 0 { @own_names.has(result) }
+
+  @own_names.keys().first() else ""
+}
+
+// Puts an entry under a name, or takes the name out. Returns the entry that was there.
+fn Directory.set(edit self, name: Str, take entry: Entry?) -> Entry? {
+  proved require not (name.is_empty() and is_own(entry))
+
+  proof name_table.limits_names(@entries, @own_names)
+  adds_name = is_own(entry)
+  replaced = match take entry {
+    some(new) => @entries.put(name, new)
+    none => @entries.remove(name)
+  }
+
+  @own_names =
+    proof_only(if adds_name { @own_names.with_key(name) } else { @own_names.without(name) })
+  @own_count += Int(adds_name) - Int(is_own(replaced))
+  replaced
+}
+
+fn is_own(entry: Entry?) -> Bool { entry is not none and entry is not some(:whiteout) }
 
 // Directories refer to each other by id, so that copying or dropping a deep tree doesn't recurse.
 internal type Volume {
@@ -95,13 +132,13 @@ internal fn Volume.stored_bytes(self) -> Int { @contents.sum(contents => content
 
 // Returns the entry that this one replaces, if there was one.
 internal fn Volume.put(edit self, parent: Id<Directory>, name: Str, take entry: Entry) -> Entry? {
-  proved require @can_put(parent, name, entry)
+  proved require not name.is_empty() and @can_put(parent, name, entry)
   claim identical(result, (old self).entry_in(parent, name))
   claim identical(@entry_in(parent, name), some(entry)) and @keeps_all_but(old self, parent, name)
   claim identical(@contents, old @contents)
   claim if result is some(replaced) { shares_storage(replaced, entry) or @is_detached(replaced) }
 
-  @directories.at(parent).entries.put(name, entry)
+  @directories.at(parent).set(name, entry)
 }
 
 // Adds an empty directory, under a name that's unused or whited out.
@@ -111,6 +148,7 @@ internal fn Volume.add_directory(
   name: Str,
   attributes: Attributes,
 ) -> Id<Directory> {
+  proved require not name.is_empty()
   claim @entry_in(parent, name) is some(:directory(id)) and id == result
   claim @attributes_of(result) == attributes and @keeps_all_but(old self, parent, name)
   claim (old self).directories.get(result) is none
@@ -133,6 +171,7 @@ internal fn Volume.add_file(
   attributes: Attributes,
   take contents: Contents,
 ) -> Id<Contents> {
+  proved require not name.is_empty()
   claim identical(@entry_in(parent, name), some(:file(File { attributes, source: :own(result) })))
   claim identical(@contents.get(result), some(contents)) and @keeps_all_but(old self, parent, name)
 
@@ -160,6 +199,16 @@ internal fn Volume.set_beneath(edit self, id: Id<Directory>, take beneath: Benea
   }
 
   @directories.at(id).beneath = beneath
+}
+
+internal fn Volume.set_bookmark(edit self, id: Id<Directory>, take bookmark: Bookmark) {
+  claim @keeps_entries(old self) and identical(@contents, old @contents)
+  claim every other: Id<Directory> {
+    @beneath_of(other) == (old self).beneath_of(other)
+      and @attributes_of(other) == (old self).attributes_of(other)
+  }
+
+  @directories.at(id).bookmark = bookmark
 }
 
 internal fn Volume.write_at(edit self, id: Id<Contents>, offset: Size, bytes: [u8]) {
@@ -193,8 +242,7 @@ internal fn Volume.detach(
   claim identical(@entry_in(parent, name), if needs_whiteout { some(:whiteout) } else { none })
   claim @keeps_all_but(old self, parent, name) and identical(@contents, old @contents)
 
-  edit entries = @directories.at(parent).entries
-  if needs_whiteout { entries.put(name, :whiteout) } else { entries.remove(name) }
+  @directories.at(parent).set(name, if needs_whiteout { some(:whiteout) } else { none })
 }
 
 // Takes one name out of a directory, and puts `entry` under another. Returns what that replaces.
@@ -207,7 +255,7 @@ internal fn Volume.move(
   new_name: Str,
   take entry: Entry,
 ) -> Entry? {
-  proved require @can_put(old_parent, old_name, entry)
+  proved require not new_name.is_empty() and @can_put(old_parent, old_name, entry)
   proved require old_parent != new_parent or old_name != new_name
   claim if result is some(replaced) { @is_detached(replaced) }
   claim identical(

@@ -125,3 +125,16 @@ proof fn least_head_is_next(place: Place, heads: [Head], after: Str) {
     }
   }
 }
+
+proof fn own_name_is_shown(union: Union, path: [Str], directory: Directory) {
+  require is_directory_at(union.upper, path, directory)
+  claim directory.own_count == 0 or not union.shows_no_names_in(path)
+
+  child_step(union.upper, path, directory.an_own_name())
+}
+
+proof fn shown_name_counts(union: Union, path: [Str], name: Str) {
+  claim if 0 < name.size <= Size.max_items() and union.shown(path + [name]) is not none {
+    not union.shows_no_names_in(path)
+  }
+}

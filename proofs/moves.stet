@@ -90,7 +90,6 @@ proof fn ends_are_apart(union: Union, location: Location, target: [Str]) {
   spec source = location.names
 
   require union.is_movable(source), union.is_good_target(target, source), source != target
-  require every name in source { not name.is_empty() }
 
   claim union.has_room_to_move(source, target)
 
