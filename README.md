@@ -50,7 +50,7 @@ demo/main.stet is a longer example. Build it with `stet build demo/main.stet -o 
 | `changes()`, `stored_bytes()` | Show the records and the data that the writable volume holds. A `Layer` has these too. |
 
 A call that's refused fails with `Error { path, reason }`. Paths start at the root, and can't be
-empty or contain `..` or a NUL. There are no symbolic or hard links.
+empty or contain `..` or a NUL. There are no symbolic or hard links, devices or open handles.
 
 Doubled slashes, and a `.` before the last name, are ignored. A path's ending does count:
 - One that ends in `/` or `/.` can only name a directory. If a file is there, `status` returns none,
@@ -130,6 +130,9 @@ test/pruning.stet deletes 100,000 files, and tries to remove their directory aft
 that this takes under 5 s of CPU time, in five orders and on six kinds of stack.
 
 ## What costs more than you might expect
+The package isn't meant to stand up to a hostile sandbox, which could exploit these.
+- A file whose data wasn't copied keeps its whole layer in memory, and all that that layer keeps,
+  even when no stack has them.
 - A file is stored in blocks of 16 KiB, each from its start to the last byte written in it. So one
   byte after a hole can add 16 KiB to `stored_bytes()`, and a block may take twice its size in memory.
 - A volume keeps the slot of each deleted file or directory, and uses it for the next one.
