@@ -1,7 +1,12 @@
 # Notes
 
 ## Open questions
-None.
+1. What should `make_directories` give for a last link that loops, or that needs over 40 links? The
+   ticket says both "any other last link gives `exists`" and "needing more gives `too_many_links`".
+   It gives `exists`, since that rule is the narrower. An earlier link gives `too_many_links`.
+2. May a link be renamed onto the very file that it points to? It may, as on Linux, since "a link is
+   renamed and replaced as a file is" and the caller named that file. The file is then gone. Rule 10
+   is read as being about what a call reaches through the link.
 
 ## Rules that must always hold
 1. Nothing that I do in my sandbox changes a lower layer, or shows up in another sandbox.
@@ -15,15 +20,25 @@ None.
 6. A call that fails changes nothing.
 7. A path that I spell as a directory never reads, changes, creates or removes a file at that path.
 8. I can `remove` a directory just when its listing is empty, the root and refused spellings apart.
+9. A call through links does just what it would do at the real path, and always ends, however the
+   links loop.
+10. Removing, renaming or replacing a link never changes what it points to.
+11. No rename cuts a directory off from the root, or loses what was in it.
 
 ## Other rules
-- A new file has mode 644 and a new directory 755, with owner and group 0 and the time 1970.
-  Copying up keeps attributes, and a union's root starts with those of its highest layer.
+- A new file has mode 644, a new directory 755 and a new link 777, with owner and group 0 and the
+  time 1970. Copying up keeps attributes, and a union's root starts with those of its highest layer.
 - No clock is read, so a write leaves a file's time as it was.
 - No name is reserved.
 - If both of a rename's paths are at fault, an `invalid_path` comes first, and then what's wrong with
   the old path. So `rename("none", "b/")` fails with `missing`, even if b is a file.
-- A file or a whiteout hides every directory of that name beneath it, even from a directory above it.
+- Each of a rename's paths may follow 40 links.
+- `make_link` checks its target first, and a bad one's error names the link's path.
+- A target that leads under a file, as "file/x" and "file/.." do, gives `not_a_directory` and not
+  `missing`. Its status is none.
+- A link's own mode can be set, like its other attributes.
+- A file, a link or a whiteout hides every directory of that name beneath it, even from a directory
+  above it.
 - A `write_at` or `append` of no bytes, or a `resize` to the same size, copies nothing up. `write`
   copies none of the old bytes, and `resize` only those that it keeps.
 - A file can be up to 2^56 bytes long. A write past that fails with `too_large`.
