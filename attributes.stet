@@ -2,8 +2,8 @@
 
 part of unionfs
 
-// Sets those attributes of a file or a directory that are given. A lower file's bytes stay in their
-// layer until they're changed.
+// Sets those attributes of a file, a directory or a link that are given. A lower file's bytes stay
+// in their layer until they're changed.
 pub fn Union.set_attributes(
   edit self,
   path: Str,
@@ -24,6 +24,9 @@ pub fn Union.set_attributes(
         is_changed(before, after, mode, owner, group, modified) and identical(bytes, old_bytes)
       (some(:directory(before)), some(:directory(after))) =>
         is_changed(before, after, mode, owner, group, modified)
+      (some(:link(before)), some(:link(after))) => is_changed(
+        before.attributes, after.attributes, mode, owner, group, modified,
+      ) and after.target.value == before.target.value
       else => false
     }
   }
@@ -53,6 +56,10 @@ pub fn Union.set_attributes(
       @upper.set_attributes(id, attributes)
       proof attributes_set(before, self, location.names, id)
     }
+    :link(link) => {
+      attributes = changed(link.attributes, mode, owner, group, modified)
+      @put_link(location, Link { attributes, target: link.target })
+    }
     :missing(_) => fail location.error(:missing)
     :under_file => fail location.error(:not_a_directory)
   }
@@ -71,7 +78,7 @@ fn Union.put_file(edit self, location: Location, take file: File) {
   spec before = self
   proof may_be_put(self, path, parent, file)
   _ = @upper.put(parent, location.name(), :file(file))
-  proof file_put(before, self, path, parent)
+  proof leaf_put(before, self, path, parent)
 }
 
 spec fn is_changed(

@@ -12,6 +12,7 @@ pub type Record =
   // A directory that's merged with the one that the layers beneath show at this path.
   | redirect(Text)
   | whiteout
+  | link(Text)  // A symbolic link, with its target.
 
 // A project that has added the package can print a type that holds a string only if it is Shown.
 Record is Shown {
@@ -23,6 +24,7 @@ Record is Shown {
       :opaque_directory => "opaque_directory"
       :redirect(path) => "redirect({json.quote(path)})"
       :whiteout => "whiteout"
+      :link(target) => "link({json.quote(target)})"
     }
   }
 }
@@ -62,6 +64,7 @@ fn record_of(holder: Volume, entry: Entry) -> Record {
       :opaque => :opaque_directory
       :redirect(names) => :redirect("/{names.join("/")}")
     }
+    :link(link) => :link(link.target.value)
     :whiteout => :whiteout
   }
 }

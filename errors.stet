@@ -10,6 +10,7 @@ pub table Reason  | message: Str {
   into_itself     | "a directory can't be moved into itself"
   invalid_path    | "a path can't be empty, or contain \"..\" or a NUL, or end in \".\" to remove or rename"
   too_large       | "file too large for max_size, or over 2^56 bytes"
+  not_a_link      | "not a symbolic link"
 }
 
 // The path is spelled as the caller spelled it.

@@ -139,7 +139,7 @@ fn Union.file_or_vacancy(self, location: Location) -> File? {
     :missing(1) if location.must_be_directory => fail location.error(:not_a_directory)
     :missing(1) => none
     :missing(_) => fail location.error(:missing)
-    :under_file => fail location.error(:not_a_directory)
+    :link(_) | :under_file => fail location.error(:not_a_directory)
   }
 }
 

@@ -47,7 +47,7 @@ pub fn Union.list(self, path: Str, after: Str = "") -> Listing fails Error {
   match @find(location.names) {
     :directory(_) => @merge(location.names, after)
     :missing(_) => fail location.error(:missing)
-    :file(_) | :under_file => fail location.error(:not_a_directory)
+    :file(_) | :link(_) | :under_file => fail location.error(:not_a_directory)
   }
 }
 
@@ -112,6 +112,7 @@ pub Listing is Iterator {
       status = match highest.cursor.value() {
         :file(file) => file_status(highest.volume, file)
         :directory(id) => directory_status(highest.volume.directory(id))
+        :link(link) => link_status(link)
         :whiteout => continue
       }
 

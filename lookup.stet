@@ -12,6 +12,7 @@ data FoundFile { level: Size, file: read File }
 type Found =
   | file(FoundFile)
   | directory(read Directory)
+  | link(read Link)
   | missing(Size)  // This many names at the end of the path don't exist.
   | under_file
 
@@ -52,7 +53,7 @@ spec fn Route.continues(self, earlier: Route) -> Bool {
 fn Route.new(names: [Str]) -> Route { Route { names: copy names, unsettled: names.size } }
 
 // What one volume has at the end of a route.
-type Stop = file(read File) | directory(read Directory) | under_file | nothing
+type Stop = file(read File) | directory(read Directory) | link(read Link) | under_file | nothing
 
 // Follows the route through a volume, and leaves it ready for the next.
 fn Route.cross(edit self, take volume: read Volume) -> Stop {
@@ -68,8 +69,9 @@ fn Route.cross(edit self, take volume: read Volume) -> Stop {
   claim match result {
     :file(file) => @unsettled == 1 and identical(entry_at(volume, path), some(:file(file)))
     :directory(directory) => @unsettled == 0 and is_directory_at(volume, path, directory)
-    :under_file =>
-      @unsettled > 1 and entry_at(volume, ancestor(path, @unsettled - 1)) is some(:file(_))
+    :link(link) => @unsettled == 1 and identical(entry_at(volume, path), some(:link(link)))
+    :under_file => @unsettled > 1
+      and entry_at(volume, ancestor(path, @unsettled - 1)) is some(:file(_) | :link(_))
     :nothing =>
       entry_at(volume, path) is not some(:directory(_)) and (@unsettled > 0 or old @unsettled == 0)
   }
@@ -106,6 +108,10 @@ fn Route.cross(edit self, take volume: read Volume) -> Stop {
       :file(file) => {
         @is_closed = true
         return if not is_highest { :nothing } else if left == 0 { :file(file) } else { :under_file }
+      }
+      :link(link) => {
+        @is_closed = true
+        return if not is_highest { :nothing } else if left == 0 { :link(link) } else { :under_file }
       }
       :directory(id) => {
         directory = volume.directory(id)
@@ -172,7 +178,7 @@ fn Union.resolve(self, location: Location) -> Found {
   from self
 
   found = @find(location.names)
-  if found is :file(_) and location.must_be_directory { :under_file } else { found }
+  if found is :file(_) | :link(_) and location.must_be_directory { :under_file } else { found }
 }
 
 // Whether a search's answer stands for this node.
@@ -181,6 +187,7 @@ spec fn Union.is_found(self, found: Found, node: Node?) -> Bool {
     :file(FoundFile { level, file }) => level <= @layers.size
       and identical(node, some(:file(file.attributes, @volume_at(level).bytes_of(file))))
     :directory(directory) => identical(node, some(:directory(directory.attributes)))
+    :link(link) => identical(node, some(:link(link)))
     :missing(_) | :under_file => node is none
   }
 }
@@ -217,11 +224,12 @@ fn Route.search(edit self, take union: read Union, top: Size) -> Found {
           node_at(union.upper, start.names) is none
         })
     :directory(_) => @unsettled == 0
+    :link(_) => @unsettled == 1
     :missing(count) => count == @unsettled
       and count > 0
       and every fewer in 0..count { union.shown_below(top, start.ancestor(fewer)) is none }
     :under_file => @unsettled > 1
-      and union.shown_below(top, start.ancestor(@unsettled - 1)) is some(:file(_, _))
+      and union.shown_below(top, start.ancestor(@unsettled - 1)) is some(:file(_, _) | :link(_))
       and union.shown_below(top, start.ancestor(1)) is not some(:directory(_))
   }
 
@@ -247,6 +255,7 @@ fn Route.search(edit self, take union: read Union, top: Size) -> Found {
     match @cross(union.volume(level)) {
       :file(file) => return :file(FoundFile { level, file })
       :directory(directory) => return :directory(directory)
+      :link(link) => return :link(link)
       :under_file => return :under_file
       :nothing => {}
     }
@@ -276,7 +285,7 @@ fn Union.has_beneath(self, location: Location) -> Bool {
     == (shown_by(@layers, @layers.size, inherited_path(@upper, location.names)) is not none)
 
   var route = @route_beneath(location)
-  route.search(self, @layers.size) is :file(_) | :directory(_)
+  route.search(self, @layers.size) is :file(_) | :directory(_) | :link(_)
 }
 
 fn Union.require_file(self, location: Location) -> FoundFile {
@@ -288,7 +297,7 @@ fn Union.require_file(self, location: Location) -> FoundFile {
     :file(found) => found
     :directory(_) => fail location.error(:is_a_directory)
     :missing(_) => fail location.error(:missing)
-    :under_file => fail location.error(:not_a_directory)
+    :link(_) | :under_file => fail location.error(:not_a_directory)
   }
 }
 

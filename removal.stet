@@ -1,15 +1,15 @@
-// Deleting files and directories.
+// Deleting files, directories and links.
 
 part of unionfs
 
-// Removes a file or an empty directory.
+// Removes a file, a link or an empty directory.
 pub fn Union.remove(edit self, path: Str) fails Error {
   spec names = names_of(path)
 
   claim terminates
   claim succeeds
     == ((old self).names_movable(path)
-      and ((old self).shows_file(names) or (old self).shows_no_names_in(names)))
+      and ((old self).shows_leaf(names) or (old self).shows_no_names_in(names)))
   claim if succeeds { @deletes(old self, names) }
   claim if succeeds { @respects_spelling(old self, path) }
   claim @upper.adds_no_data(old @upper)
@@ -22,7 +22,8 @@ pub fn Union.remove(edit self, path: Str) fails Error {
   @delete(location)
 }
 
-// Removes a file, or a directory and all that's in it. One whiteout hides a lower tree of any size.
+// Removes a file, a link, or a directory and all that's in it. One whiteout hides a lower tree of
+// any size.
 pub fn Union.remove_all(edit self, path: Str) fails Error {
   claim terminates
   claim succeeds == (old self).names_movable(path)
@@ -48,14 +49,15 @@ spec fn Union.names_movable(self, path: Str) -> Bool {
 fn Union.require_movable(self, location: Location) -> Kind {
   claim succeeds
     == (@is_movable(location.names)
-      and not (location.must_be_directory and @shows_file(location.names)))
-  claim if succeeds { (result is :file) == @shows_file(location.names) }
+      and not (location.must_be_directory and @shows_leaf(location.names)))
+  claim if succeeds { (result is not :directory) == @shows_leaf(location.names) }
 
   if location.names.is_empty() { fail location.error(:is_root) }
 
   match @resolve(location) {
     :file(_) => :file
     :directory(_) => :directory
+    :link(_) => :link
     :missing(_) => fail location.error(:missing)
     :under_file => fail location.error(:not_a_directory)
   }

@@ -58,7 +58,7 @@ fn remade_directory_is_empty(take union: Union, path: Str) -> Bool {
 
 // A directory can be removed just when its listing is empty, the root and refused spellings apart.
 fn is_removed_just_when_empty(take union: Union, path: Str) -> Bool {
-  claim if (old union).names_movable(path) and not (old union).shows_file(names_of(path)) {
+  claim if (old union).names_movable(path) and not (old union).shows_leaf(names_of(path)) {
     succeeds and result
   }
 

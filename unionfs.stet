@@ -5,7 +5,7 @@ pub module
 
 must only panic explicitly
 
-part lookup, copy_up, files, directories, listing, emptiness, removal, attributes, renaming
+part lookup, copy_up, files, directories, links, listing, emptiness, removal, attributes, renaming
 part meaning, rules, proofs/paths, proofs/merging, proofs/edits, proofs/moves
 
 import json
@@ -17,7 +17,7 @@ import ./location {
 }
 import ./name_table { Cursor, NameTable }
 import ./pool { Id }
-import ./volume { Beneath, Bookmark, Directory, Entry, File, Volume, shares_storage }
+import ./volume { Beneath, Bookmark, Directory, Entry, File, Link, Volume, shares_storage }
 
 pub type Attributes = volume.Attributes
 pub type Change = changes.Change
@@ -27,9 +27,9 @@ pub type Mode = volume.Mode
 pub type Reason = errors.Reason
 pub type Record = changes.Record
 
-pub type Kind = file | directory
+pub type Kind = file | directory | link
 
-// A directory's size is 0.
+// A directory's size is 0, and a link's is the length of its target in bytes.
 pub data Status { kind: Kind, size: Size, attributes: Attributes }
 
 pub type Union { pub readonly layers: List<Layer>, upper: Volume }
@@ -85,6 +85,7 @@ pub fn Union.status(self, path: Str) -> Status? fails Error {
   match @resolve(Location.parse(path)) {
     :file(found) => file_status(@volume(found.level), found.file)
     :directory(directory) => directory_status(directory)
+    :link(link) => link_status(link)
     :missing(_) | :under_file => none
   }
 }
@@ -95,4 +96,8 @@ fn file_status(holder: Volume, file: File) -> Status {
 
 fn directory_status(directory: Directory) -> Status {
   Status { kind: :directory, size: 0, attributes: directory.attributes }
+}
+
+fn link_status(link: Link) -> Status {
+  Status { kind: :link, size: link.target.value.size, attributes: link.attributes }
 }

@@ -1,4 +1,4 @@
-// One simulated volume: a tree of directories and files in memory.
+// One simulated volume: a tree of directories, files and links in memory.
 //
 // A volume knows nothing of the others in its stack. lookup.stet works out what they show together.
 
@@ -21,12 +21,16 @@ pub data Attributes {
 
 internal const new_file_attributes = Attributes { mode: 0o644 }
 internal const new_directory_attributes = Attributes { mode: 0o755 }
+internal const new_link_attributes = Attributes { mode: 0o777 }
 
 // A whiteout hides whatever lower volumes have under its name. It's a kind of entry and not a
 // special name, so no name is reserved.
-internal type Entry = file(File) | directory(Id<Directory>) | whiteout
+internal type Entry = file(File) | directory(Id<Directory>) | link(Link) | whiteout
 
 internal data File { attributes: Attributes, source: Source }
+
+// The target is behind a pointer, so that a link takes no more room in a directory than a file.
+internal data Link { attributes: Attributes, target: Frozen<Text> }
 
 // Which volume holds a file's bytes.
 internal type Source = own(Id<Contents>) | lower(Layer, Id<Contents>)
@@ -48,7 +52,7 @@ internal type Directory {
 }
   claim @own_count == @own_names.size() and not @own_names.has("")
   claim every name: Text {
-    @own_names.has(name) == (@entries.value(name) is some(:file(_) | :directory(_)))
+    @own_names.has(name) == (@entries.value(name) is some(:file(_) | :directory(_) | :link(_)))
   }
 
 // Where to start looking for a name that's left in a directory. See emptiness.stet.
@@ -294,7 +298,7 @@ internal fn Volume.discard(edit self, take entry: Entry) {
         directory = @directories.remove(id)
         pending.append(directory.entries.values())
       }
-      :whiteout => {}
+      :link(_) | :whiteout => {}
     }
   }
 }

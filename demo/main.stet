@@ -19,6 +19,7 @@ fn print_tree(union: Union, directory: Str, indent: Str) {
     path = "{directory}/{item.name}"
     match item.status.kind {
       :file => Console.print("{indent}{item.name}: {union.read(path).utf8_lossy()}")
+      :link => Console.print("{indent}{item.name} -> {union.read_link(path)}")
       :directory => {
         Console.print("{indent}{item.name}/")
         print_tree(union, path, "{indent}  ")

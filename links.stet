@@ -1,0 +1,65 @@
+// Making and reading symbolic links.
+
+part of unionfs
+
+// Makes a link at `path`. Its target is kept exactly, and needn't exist.
+pub fn Union.make_link(edit self, path: Str, target: Str) fails Error {
+  spec names = names_of(path)
+
+  claim terminates
+  claim succeeds
+    == (is_valid_path(path)
+      and not target.is_empty()
+      and not target.has(0)
+      and not is_directory_path(path)
+      and (old self).is_vacant(names))
+  claim if succeeds {
+    @shown(names) is some(:link(link))
+      and link.target.value == target
+      and link.attributes == Attributes { mode: 0o777 }
+  }
+
+  claim @differs_only_at(old self, names) and identical(@upper.contents, old @upper.contents)
+
+  if target.is_empty() or target.has(0) { fail Error { path, reason: :invalid_path } }
+
+  location = Location.parse(path)
+  match @find(location.names) {
+    :file(_) | :directory(_) | :link(_) => fail location.error(:exists)
+    :missing(1) => if location.must_be_directory { fail location.error(:not_a_directory) }
+    :missing(_) => fail location.error(:missing)
+    :under_file => fail location.error(:not_a_directory)
+  }
+
+  @put_link(location, Link { attributes: volume.new_link_attributes, target: Frozen.of(target) })
+}
+
+// Returns a link's target, as it was written.
+pub fn Union.read_link(self, path: Str) -> Text fails Error {
+  spec node = @named_by(path)
+
+  claim terminates
+  claim succeeds == (is_valid_path(path) and node is some(:link(_)))
+  claim if succeeds and node is some(:link(link)) { result == link.target.value }
+
+  match @resolve(Location.parse(path)) {
+    :link(link) => link.target.value
+    :file(_) | :directory(_) => fail Error { path, reason: :not_a_link }
+    :missing(_) => fail Error { path, reason: :missing }
+    :under_file => fail Error { path, reason: :not_a_directory }
+  }
+}
+
+fn Union.put_link(edit self, location: Location, take link: Link) {
+  spec path = location.names
+
+  proved require @shows_link(path) or @is_vacant(path)
+  claim identical(@shown(path), some(:link(link)))
+  claim @differs_only_at(old self, path) and identical(@upper.contents, old @upper.contents)
+
+  proof parent_is_directory(self, path)
+  parent = @copy_up_directory(location.parent())
+  spec before = self
+  _ = @upper.put(parent, location.name(), :link(link))
+  proof leaf_put(before, self, path, parent)
+}
