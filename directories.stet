@@ -16,10 +16,10 @@ pub fn Union.make_directory(edit self, path: Str) fails Error {
 
   location = Location.parse(path)
   match @find(location.names) {
-    :file(_) | :directory(_) | :link(_) => fail location.error(:exists)
+    :file(_) | :directory(_) | :link(_, 0) => fail location.error(:exists)
     :missing(1) => @create_directories(location.names, 1)
     :missing(_) => fail location.error(:missing)
-    :under_file => fail location.error(:not_a_directory)
+    :link(_, _) | :under_file => fail location.error(:not_a_directory)
   }
 }
 
@@ -39,10 +39,10 @@ pub fn Union.make_directories(edit self, path: Str) fails Error {
   location = Location.parse(path)
   proof ancestors_are_directories(self, names)
   match @find(location.names) {
-    :file(_) | :link(_) => fail location.error(:exists)
+    :file(_) | :link(_, 0) => fail location.error(:exists)
     :directory(_) => {}
     :missing(count) => @create_directories(location.names, count)
-    :under_file => fail location.error(:not_a_directory)
+    :link(_, _) | :under_file => fail location.error(:not_a_directory)
   }
 }
 

@@ -11,6 +11,7 @@ pub table Reason  | message: Str {
   invalid_path    | "a path can't be empty, or contain \"..\" or a NUL, or end in \".\" to remove or rename"
   too_large       | "file too large for max_size, or over 2^56 bytes"
   not_a_link      | "not a symbolic link"
+  too_many_links  | "more than 40 symbolic links in one path"
 }
 
 // The path is spelled as the caller spelled it.

@@ -8,18 +8,17 @@ const default_max_size = 1 << 30
 // Returns a whole file. One that's larger than `max_size`, which is 2^30 bytes unless you give it,
 // fails with :too_large.
 pub fn Union.read(self, path: Str, max_size: Size = default_max_size) -> List<u8> fails Error {
-  spec node = @named_by(path)
+  spec node = @reached_at(@destination(path, true))
 
   claim terminates
-  claim succeeds
-    == (is_valid_path(path) and node is some(:file(_, shown)) and shown.size <= max_size)
+  claim succeeds == (node is some(:file(_, shown)) and shown.size <= max_size)
   claim if succeeds and node is some(:file(_, shown)) {
     result.size == shown.size and every at in 0..result.size { result[at] == shown.byte(at) }
   }
 
-  location = Location.parse(path)
-  contents = @contents_of(@require_file(location))
-  if contents.size > max_size { fail location.error(:too_large) }
+  (found, _) = @resolve(Location.parse(path), follows_last: true)
+  contents = @contents_of(found.require_file(path))
+  if contents.size > max_size { fail Error { path, reason: :too_large } }
 
   var bytes = List.filled(contents.size, u8(0))
   _ = contents.read_at(0, edit bytes)
@@ -28,10 +27,10 @@ pub fn Union.read(self, path: Str, max_size: Size = default_max_size) -> List<u8
 
 // Fills the buffer, or as much of it as the file has left, and returns how many bytes that took.
 pub fn Union.read_at(self, path: Str, offset: Size, edit buffer: [u8]) -> Size fails Error {
-  spec node = @named_by(path)
+  spec node = @reached_at(@destination(path, true))
 
   claim terminates
-  claim succeeds == (is_valid_path(path) and node is some(:file(_, _)))
+  claim succeeds == (node is some(:file(_, _)))
   claim if succeeds and node is some(:file(_, shown)) {
     result == min(buffer.size, max(shown.size - offset, 0))
       and every at in 0..result { buffer[at] == shown.byte(offset + at) }
@@ -41,7 +40,8 @@ pub fn Union.read_at(self, path: Str, offset: Size, edit buffer: [u8]) -> Size f
     buffer[at] == (old buffer)[at]
   }
 
-  @contents_of(@require_file(Location.parse(path))).read_at(offset, edit buffer)
+  (found, _) = @resolve(Location.parse(path), follows_last: true)
+  @contents_of(found.require_file(path)).read_at(offset, edit buffer)
 }
 
 // Creates a file, or replaces the bytes of one and keeps its attributes.
@@ -105,7 +105,7 @@ pub fn Union.write_at(edit self, path: Str, offset: Size, bytes: [u8]) fails Err
   }
 
   location = Location.parse(path)
-  @write_into(location, @refer_to(@require_file(location)), offset, bytes)
+  @write_into(location, @refer_to(@find_as_spelled(location).require_file(path)), offset, bytes)
 }
 
 // Cuts a file short, or extends it with a hole.
@@ -120,7 +120,7 @@ pub fn Union.resize(edit self, path: Str, size: Size) fails Error {
   }
 
   location = Location.parse(path)
-  file = @refer_to(@require_file(location))
+  file = @refer_to(@find_as_spelled(location).require_file(path))
   if size != @upper.contents_of(file).size { _ = @copy_up_contents(location, file, size) }
 }
 
@@ -133,13 +133,13 @@ fn Union.file_or_vacancy(self, location: Location) -> File? {
     if result is some(file) { @stands_for(path, file) } else { @is_vacant(path) }
   }
 
-  match @resolve(location) {
+  match @find_as_spelled(location) {
     :file(found) => @refer_to(found)
     :directory(_) => fail location.error(:is_a_directory)
     :missing(1) if location.must_be_directory => fail location.error(:not_a_directory)
     :missing(1) => none
     :missing(_) => fail location.error(:missing)
-    :link(_) | :under_file => fail location.error(:not_a_directory)
+    :link(_, _) | :under_file => fail location.error(:not_a_directory)
   }
 }
 

@@ -1,4 +1,4 @@
-// Making and reading symbolic links.
+// Making and reading symbolic links. following.stet follows them.
 
 part of unionfs
 
@@ -25,10 +25,10 @@ pub fn Union.make_link(edit self, path: Str, target: Str) fails Error {
 
   location = Location.parse(path)
   match @find(location.names) {
-    :file(_) | :directory(_) | :link(_) => fail location.error(:exists)
+    :file(_) | :directory(_) | :link(_, 0) => fail location.error(:exists)
     :missing(1) => if location.must_be_directory { fail location.error(:not_a_directory) }
     :missing(_) => fail location.error(:missing)
-    :under_file => fail location.error(:not_a_directory)
+    :link(_, _) | :under_file => fail location.error(:not_a_directory)
   }
 
   @put_link(location, Link { attributes: volume.new_link_attributes, target: Frozen.of(target) })
@@ -36,17 +36,36 @@ pub fn Union.make_link(edit self, path: Str, target: Str) fails Error {
 
 // Returns a link's target, as it was written.
 pub fn Union.read_link(self, path: Str) -> Text fails Error {
-  spec node = @named_by(path)
+  spec node = @reached_at(@destination(path, is_directory_path(path)))
 
   claim terminates
-  claim succeeds == (is_valid_path(path) and node is some(:link(_)))
+  claim succeeds == (node is some(:link(_)))
   claim if succeeds and node is some(:link(link)) { result == link.target.value }
 
-  match @resolve(Location.parse(path)) {
-    :link(link) => link.target.value
+  location = Location.parse(path)
+  (found, _) = @resolve(location, follows_last: location.must_be_directory)
+  match found {
+    :link(link, _) => link.target.value
     :file(_) | :directory(_) => fail Error { path, reason: :not_a_link }
     :missing(_) => fail Error { path, reason: :missing }
     :under_file => fail Error { path, reason: :not_a_directory }
+  }
+}
+
+// Returns the path from the root to something that exists, with no links, dots or spare slashes.
+pub fn Union.real_path(self, path: Str) -> Text fails Error {
+  spec real = @destination(path, true)
+
+  claim terminates
+  claim succeeds == (@reached_at(real) is not none)
+
+  spelled = Location.parse(path)
+  (found, detour) = @resolve(spelled, follows_last: true)
+  location = spelled.after(detour)
+  match found {
+    :file(_) | :directory(_) | :link(_, _) => "/{location.names.join("/")}"
+    :missing(_) => fail location.error(:missing)
+    :under_file => fail location.error(:not_a_directory)
   }
 }
 

@@ -36,18 +36,20 @@ fn comes_before(a: Head, b: Head) -> Bool {
 // union partway, drop the listing and ask for a new one after the last name that you saw.
 pub fn Union.list(self, path: Str, after: Str = "") -> Listing fails Error {
   from self
-  spec names = names_of(path)
+  spec real = @destination(path, true)
 
   claim terminates
-  claim succeeds == (is_valid_path(path) and @shown(names) is some(:directory(_)))
-  claim if succeeds { result.starts_after(self, names, after) }
+  claim succeeds == (@reached_at(real) is some(:directory(_)))
+  claim if succeeds { result.starts_after(self, real.names, after) }
   claim if succeeds { result.heads.size <= @layers.size + 1 }
 
-  location = Location.parse(path)
-  match @find(location.names) {
+  spelled = Location.parse(path)
+  (found, detour) = @follow(spelled, follows_last: true)
+  location = spelled.after(detour)
+  match found {
     :directory(_) => @merge(location.names, after)
     :missing(_) => fail location.error(:missing)
-    :file(_) | :link(_) | :under_file => fail location.error(:not_a_directory)
+    :file(_) | :link(_, _) | :under_file => fail location.error(:not_a_directory)
   }
 }
 

@@ -11,8 +11,28 @@ internal type Location {
 }
   claim are_names(@names)
 
+// The real path that links have led a location to. It owns its names, so that the union that holds
+// those links can be changed.
+internal type Detour {
+  internal readonly names: List<Text>,
+  internal readonly must_be_directory: Bool,
+}
+  claim are_names(@names)
+
+internal fn Detour.new(names: [Str], must_be_directory: Bool) -> Detour {
+  proved require are_names(names)
+  claim result.names == names and result.must_be_directory == must_be_directory
+
+  Detour { names: names.map(name => copy name), must_be_directory }
+}
+
 internal spec fn are_names(names: [Str]) -> Bool {
-  every name in names { not name.is_empty() }
+  every name in names { not name.is_empty() and name != "." and name != ".." }
+}
+
+// A step is a name or "..".
+internal spec fn are_steps(steps: [Str]) -> Bool {
+  every step in steps { not step.is_empty() and step != "." }
 }
 
 internal spec fn is_valid_path(path: Str) -> Bool {
@@ -58,8 +78,18 @@ internal fn Location.parse(path: Str) -> Location {
     if not last_name_is_dot { names.push(name) }
   }
 
-  must_be_directory = path.ends_with("/") or path.ends_with("/.")
-  Location { path, names, must_be_directory, last_name_is_dot }
+  Location { path, names, must_be_directory: ends_as_directory(path), last_name_is_dot }
+}
+
+internal fn ends_as_directory(path: Str) -> Bool { path.ends_with("/") or path.ends_with("/.") }
+
+// Splits a link's target, which may hold "..".
+internal fn steps_in(target: Str) -> List<Str> {
+  claim are_steps(result)
+  claim result.map(step => step.bytes)
+    == target.parts('/').filter(step => not step.is_empty() and step != ".")
+
+  target.split('/').filter(step => not step.is_empty() and step != ".")
 }
 
 // Parses a path that's to be removed, renamed or replaced. Whoever writes "d/." doesn't expect to
@@ -71,6 +101,14 @@ internal fn Location.parse_movable(path: Str) -> Location {
   }
 
   location
+}
+
+// Returns the real location, which still has the caller's spelling for its errors.
+internal fn Location.after(take self, detour: Detour?) -> Location {
+  real = detour else return self
+  var names = List<Str>()
+  for name in real.names { names.push(name) }
+  Location { ..self, names, must_be_directory: real.must_be_directory }
 }
 
 // The root has no name and no parent.

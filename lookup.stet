@@ -12,8 +12,8 @@ data FoundFile { level: Size, file: read File }
 type Found =
   | file(FoundFile)
   | directory(read Directory)
-  | link(read Link)
-  | missing(Size)  // This many names at the end of the path don't exist.
+  | link(read Link, Size)  // The path has this many more names after the link's.
+  | missing(Size)          // This many names at the end of the path don't exist.
   | under_file
 
 // The path to look for in the next volume down.
@@ -69,9 +69,10 @@ fn Route.cross(edit self, take volume: read Volume) -> Stop {
   claim match result {
     :file(file) => @unsettled == 1 and identical(entry_at(volume, path), some(:file(file)))
     :directory(directory) => @unsettled == 0 and is_directory_at(volume, path, directory)
-    :link(link) => @unsettled == 1 and identical(entry_at(volume, path), some(:link(link)))
-    :under_file => @unsettled > 1
-      and entry_at(volume, ancestor(path, @unsettled - 1)) is some(:file(_) | :link(_))
+    :link(link) => @unsettled > 0
+      and identical(entry_at(volume, ancestor(path, @unsettled - 1)), some(:link(link)))
+    :under_file =>
+      @unsettled > 1 and entry_at(volume, ancestor(path, @unsettled - 1)) is some(:file(_))
     :nothing =>
       entry_at(volume, path) is not some(:directory(_)) and (@unsettled > 0 or old @unsettled == 0)
   }
@@ -111,7 +112,7 @@ fn Route.cross(edit self, take volume: read Volume) -> Stop {
       }
       :link(link) => {
         @is_closed = true
-        return if not is_highest { :nothing } else if left == 0 { :link(link) } else { :under_file }
+        return if is_highest { :link(link) } else { :nothing }
       }
       :directory(id) => {
         directory = volume.directory(id)
@@ -154,31 +155,38 @@ fn Union.volume(self, level: Size) -> read Volume {
   if level == @layers.size { @upper } else { @layers[level].volume.value }
 }
 
+// This follows no links, and stops at the first that it meets.
 fn Union.find(self, names: [Str]) -> Found {
   from self
-  claim @is_found(result, @shown(names))
-  claim if result is :file(found) { @is_file_at(names, found) }
-
-  claim if result is :missing(count) {
-    1 <= count <= names.size
-      and @shown(ancestor(names, count)) is some(:directory(_))
-      and every fewer in 0..count { @shown(ancestor(names, fewer)) is none }
-  }
-
-  claim if result is :under_file {
-    @is_under_file(names) and @shown(ancestor(names, 1)) is not some(:directory(_))
-  }
+  claim @is_answer_for(names, result)
 
   var route = Route(names)
   route.search(self, @layers.size + 1)
 }
 
-// What's at a location, as it's spelled. "a/" leads under the file a, just as "a/b" does.
-fn Union.resolve(self, location: Location) -> Found {
+// What's at a location, for the calls that don't follow links yet.
+fn Union.find_as_spelled(self, location: Location) -> Found {
   from self
 
-  found = @find(location.names)
-  if found is :file(_) | :link(_) and location.must_be_directory { :under_file } else { found }
+  match @find(location.names) {
+    :file(_) | :link(_, _) if location.must_be_directory => :under_file
+    :link(_, names_after) if names_after > 0 => :under_file
+    found => found
+  }
+}
+
+// Whether `found` says what's at a path, or what stands in its way.
+spec fn Union.is_answer_for(self, path: [Str], found: Found) -> Bool {
+  @is_found(found, @shown(path)) and match found {
+    :file(file) => @is_file_at(path, file)
+    :directory(_) => true
+    :link(link, count) =>
+      count < path.size and identical(@shown(ancestor(path, count)), some(:link(link)))
+    :missing(count) => 1 <= count <= path.size
+      and @shown(ancestor(path, count)) is some(:directory(_))
+      and every fewer in 0..count { @shown(ancestor(path, fewer)) is none }
+    :under_file => @is_under_file(path) and @shown(ancestor(path, 1)) is not some(:directory(_))
+  }
 }
 
 // Whether a search's answer stands for this node.
@@ -187,8 +195,8 @@ spec fn Union.is_found(self, found: Found, node: Node?) -> Bool {
     :file(FoundFile { level, file }) => level <= @layers.size
       and identical(node, some(:file(file.attributes, @volume_at(level).bytes_of(file))))
     :directory(directory) => identical(node, some(:directory(directory.attributes)))
-    :link(link) => identical(node, some(:link(link)))
-    :missing(_) | :under_file => node is none
+    :link(link, 0) => identical(node, some(:link(link)))
+    :link(_, _) | :missing(_) | :under_file => node is none
   }
 }
 
@@ -224,12 +232,13 @@ fn Route.search(edit self, take union: read Union, top: Size) -> Found {
           node_at(union.upper, start.names) is none
         })
     :directory(_) => @unsettled == 0
-    :link(_) => @unsettled == 1
+    :link(link, count) => count == @unsettled - 1
+      and identical(union.shown_below(top, start.ancestor(count)), some(:link(link)))
     :missing(count) => count == @unsettled
       and count > 0
       and every fewer in 0..count { union.shown_below(top, start.ancestor(fewer)) is none }
     :under_file => @unsettled > 1
-      and union.shown_below(top, start.ancestor(@unsettled - 1)) is some(:file(_, _) | :link(_))
+      and union.shown_below(top, start.ancestor(@unsettled - 1)) is some(:file(_, _))
       and union.shown_below(top, start.ancestor(1)) is not some(:directory(_))
   }
 
@@ -255,7 +264,7 @@ fn Route.search(edit self, take union: read Union, top: Size) -> Found {
     match @cross(union.volume(level)) {
       :file(file) => return :file(FoundFile { level, file })
       :directory(directory) => return :directory(directory)
-      :link(link) => return :link(link)
+      :link(link) => return :link(link, @unsettled - 1)
       :under_file => return :under_file
       :nothing => {}
     }
@@ -285,19 +294,18 @@ fn Union.has_beneath(self, location: Location) -> Bool {
     == (shown_by(@layers, @layers.size, inherited_path(@upper, location.names)) is not none)
 
   var route = @route_beneath(location)
-  route.search(self, @layers.size) is :file(_) | :directory(_) | :link(_)
+  route.search(self, @layers.size) is :file(_) | :directory(_) | :link(_, 0)
 }
 
-fn Union.require_file(self, location: Location) -> FoundFile {
+// Fails unless a file was found at this path.
+fn Found.require_file(take self, path: Str) -> FoundFile {
   from self
-  claim succeeds == (@shows_file(location.names) and not location.must_be_directory)
-  claim if succeeds { @is_file_at(location.names, result) }
 
-  match @resolve(location) {
+  match self {
     :file(found) => found
-    :directory(_) => fail location.error(:is_a_directory)
-    :missing(_) => fail location.error(:missing)
-    :link(_) | :under_file => fail location.error(:not_a_directory)
+    :directory(_) => fail Error { path, reason: :is_a_directory }
+    :missing(_) => fail Error { path, reason: :missing }
+    :link(_, _) | :under_file => fail Error { path, reason: :not_a_directory }
   }
 }
 

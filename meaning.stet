@@ -10,6 +10,81 @@ spec fn Union.shown(self, path: [Str]) -> Node? {
   node_at(@upper, path) else shown_by(@layers, @layers.size, path_beneath(@upper, path))
 }
 
+// Where a path leads, once its links have been followed. The names needn't exist.
+spec data Destination { names: [Str], must_be_directory: Bool, end: End = :reached }
+
+// At a dead end, ".." was to lead out of something that isn't a directory.
+spec type End = reached | invalid_path | dead_end | too_many_links
+
+spec fn Destination.is_reached(self) -> Bool { @end is :reached }
+
+// Whether this is where a location leads by a detour, or else by itself.
+spec fn Destination.is_after(self, location: Location, detour: Detour?) -> Bool {
+  if detour is some(real) {
+    @names == real.names and @must_be_directory == real.must_be_directory
+  } else {
+    @names == location.names and @must_be_directory == location.must_be_directory
+  }
+}
+
+spec fn Union.destination(self, path: Str, follows_last: Bool) -> Destination {
+  if Location.parse(path) returns location {
+    @destination_of(location, follows_last)
+  } else {
+    Destination { names: [], must_be_directory: false, end: :invalid_path }
+  }
+}
+
+spec fn Union.destination_of(self, location: Location, follows_last: Bool) -> Destination {
+  root = Destination { names: [], must_be_directory: location.must_be_directory }
+  @walk(root, location.names, 40, follows_last)
+}
+
+// Takes the steps one at a time, from a real path.
+spec fn Union.walk(
+  self,
+  here: Destination,
+  steps: [Str],
+  links_left: Int,
+  follows_last: Bool,
+) -> Destination {
+  decreases (links_left, steps.size)
+
+  if steps.is_empty() { return here }
+  rest = steps[1..]
+  if steps[0] == ".." {
+    if @shown(here.names) is not some(:directory(_)) {
+      return Destination { ..here, end: :dead_end }
+    }
+
+    parent = if here.names.is_empty() { here.names } else { ancestor(here.names, 1) }
+    return @walk(Destination { ..here, names: parent }, rest, links_left, follows_last)
+  }
+
+  child = here.names + [steps[0]]
+  if @shown(child) is some(:link(link)) and (follows_last or not rest.is_empty()) {
+    if links_left <= 0 { return Destination { ..here, end: :too_many_links } }
+    target = link.target.value
+    start = Destination {
+      names: if target.starts_with("/") { [] } else { here.names },
+      must_be_directory: here.must_be_directory or (rest.is_empty() and is_directory_path(target)),
+    }
+
+    return @walk(start, steps_in(target) + rest, links_left - 1, follows_last)
+  }
+
+  @walk(Destination { ..here, names: child }, rest, links_left, follows_last)
+}
+
+// What a caller reaches at a destination, as the path and the targets are spelled.
+spec fn Union.reached_at(self, real: Destination) -> Node? {
+  if not real.is_reached() or (real.must_be_directory and @shows_leaf(real.names)) {
+    none
+  } else {
+    @shown(real.names)
+  }
+}
+
 // What a caller reaches by a path, as it's spelled.
 spec fn Union.named_by(self, path: Str) -> Node? {
   if is_directory_path(path) and @shows_leaf(names_of(path)) {
@@ -145,7 +220,7 @@ spec fn Union.shows_link(self, path: [Str]) -> Bool { @shown(path) is some(:link
 spec fn Union.shows_leaf(self, path: [Str]) -> Bool { @shows_file(path) or @shows_link(path) }
 
 spec fn Union.is_under_file(self, path: [Str]) -> Bool {
-  any count in 1..path.size { @shows_leaf(ancestor(path, count)) }
+  any count in 1..path.size { @shows_file(ancestor(path, count)) }
 }
 
 // The bytes of the file at a path. They're empty if there's no file.

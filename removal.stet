@@ -54,10 +54,10 @@ fn Union.require_movable(self, location: Location) -> Kind {
 
   if location.names.is_empty() { fail location.error(:is_root) }
 
-  match @resolve(location) {
+  match @find_as_spelled(location) {
     :file(_) => :file
     :directory(_) => :directory
-    :link(_) => :link
+    :link(_, _) => :link
     :missing(_) => fail location.error(:missing)
     :under_file => fail location.error(:not_a_directory)
   }

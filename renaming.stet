@@ -38,7 +38,7 @@ pub fn Union.rename(edit self, old_path: Str, new_path: Str) fails Error {
 
   entry: Entry = match @find(source.names) {
     :file(found) => :file(@refer_to(found))
-    :link(link) => :link(link)
+    :link(link, _) => :link(link)
     else => :directory(@copy_up_directory(source.names))
   }
 
@@ -51,7 +51,7 @@ pub fn Union.rename(edit self, old_path: Str, new_path: Str) fails Error {
 // there.
 fn Union.check_no_leaf_at(self, target: Location, kind: Kind) {
   found = @find(target.names)
-  if found is :file(_) | :link(_) or (found is :missing(1) and kind is not :directory) {
+  if found is :file(_) | :link(_, _) or (found is :missing(1) and kind is not :directory) {
     fail target.error(:not_a_directory)
   }
 }
@@ -75,11 +75,11 @@ fn Union.check_target(self, target: Location, source: Location, kind: Kind) {
   if target.names.is_empty() { fail target.error(:is_root) }
   if kind is :directory and target.is_within(source) { fail target.error(:into_itself) }
 
-  match @find(target.names) {
+  match @find_as_spelled(target) {
     :missing(1) => {}
     :missing(_) => fail target.error(:missing)
     :under_file => fail target.error(:not_a_directory)
-    :file(_) | :link(_) => if kind is :directory { fail target.error(:not_a_directory) }
+    :file(_) | :link(_, _) => if kind is :directory { fail target.error(:not_a_directory) }
     :directory(_) => {
       if kind is not :directory { fail target.error(:is_a_directory) }
       if not @is_empty_directory(target.names) { fail target.error(:not_empty) }

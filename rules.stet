@@ -6,7 +6,7 @@ part of unionfs
 // A listing shows each visible name exactly once, from the highest layer that has it.
 fn whole_listing(union: Union, path: Str, after: Str) -> List<Item> {
   from union
-  spec place = Place { union, path: names_of(path) }
+  spec place = Place { union, path: union.destination(path, true).names }
 
   claim if succeeds {
     every later in 0..result.size {

@@ -5,7 +5,8 @@ pub module
 
 must only panic explicitly
 
-part lookup, copy_up, files, directories, links, listing, emptiness, removal, attributes, renaming
+part lookup, following, copy_up, files, directories, links, listing, emptiness, removal
+part attributes, renaming
 part meaning, rules, proofs/paths, proofs/merging, proofs/edits, proofs/moves
 
 import json
@@ -13,7 +14,8 @@ import ./changes
 import ./contents { Contents }
 import ./errors
 import ./location {
-  Location, are_names, is_directory_path, is_movable_path, is_valid_path, names_of,
+  Detour, Location, are_names, are_steps, ends_as_directory, is_directory_path, is_movable_path,
+  is_valid_path, names_of, steps_in,
 }
 import ./name_table { Cursor, NameTable }
 import ./pool { Id }
@@ -76,16 +78,25 @@ pub fn Union.stored_bytes(self) -> Int { @upper.stored_bytes() }
 pub fn Union.changes(self) -> List<Change> { changes.changes_in(@upper) }
 
 // Returns none if there's nothing at the path, or if it's spelled as a directory and a file is
-// there.
-pub fn Union.status(self, path: Str) -> Status? fails Error {
-  claim terminates
-  claim succeeds == is_valid_path(path)
-  claim if succeeds { result == status_of(@named_by(path)) }
+// there. With `follow_link: false`, a last link gives its own status, unless it's spelled as a
+// directory.
+pub fn Union.status(self, path: Str, follow_link: Bool = true) -> Status? fails Error {
+  spec real = @destination(path, follow_link or is_directory_path(path))
 
-  match @resolve(Location.parse(path)) {
-    :file(found) => file_status(@volume(found.level), found.file)
+  claim terminates
+  claim succeeds == (is_valid_path(path) and real.end is not :too_many_links)
+  claim if succeeds { result == status_of(@reached_at(real)) }
+
+  location = Location.parse(path)
+  (found, _) = @resolve(location, follow_link or location.must_be_directory) catch error {
+    if error.reason is :too_many_links { fail error }
+    return none  // A target had a ".." with no directory to leave.
+  }
+
+  match found {
+    :file(file) => file_status(@volume(file.level), file.file)
     :directory(directory) => directory_status(directory)
-    :link(link) => link_status(link)
+    :link(link, _) => link_status(link)
     :missing(_) | :under_file => none
   }
 }
