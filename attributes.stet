@@ -3,7 +3,8 @@
 part of unionfs
 
 // Sets those attributes of a file, a directory or a link that are given. A lower file's bytes stay
-// in their layer until they're changed.
+// in their layer until they're changed. With `follow_link: false`, a last link is changed itself,
+// unless it's spelled as a directory.
 pub fn Union.set_attributes(
   edit self,
   path: Str,
@@ -11,8 +12,10 @@ pub fn Union.set_attributes(
   owner: u32? = none,
   group: u32? = none,
   modified: Moment? = none,
+  follow_link: Bool = true,
 ) fails Error {
-  spec names = names_of(path)
+  spec real = (old self).destination(path, follow_link or is_directory_path(path))
+  spec names = real.names
 
   claim terminates
 
@@ -38,14 +41,16 @@ pub fn Union.set_attributes(
   claim @stored_bytes() == (old self).stored_bytes()
 
   // Whatever the union shows can have its attributes changed.
-  claim if (old self).status(path) returns found { succeeds == (found is not none) }
-  claim succeeds == (is_valid_path(path) and (old self).named_by(path) is not none)
-  claim if succeeds { @respects_spelling(old self, path) }
+  claim if (old self).status(path, follow_link) returns found { succeeds == (found is not none) }
+  claim succeeds == ((old self).reached_at(real) is not none)
+  claim if succeeds { @respects_spelling(old self, real) }
 
-  location = Location.parse(path)
-  match @find_as_spelled(location) {
-    :file(found) => {
-      var file = @refer_to(found)
+  spelled = Location.parse(path)
+  (found, detour) = @resolve(spelled, follows_last: follow_link or spelled.must_be_directory)
+  location = spelled.after(detour)
+  match found {
+    :file(shown) => {
+      var file = @refer_to(shown)
       file.attributes = changed(file.attributes, mode, owner, group, modified)
       @put_file(location, file)
     }

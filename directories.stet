@@ -4,46 +4,77 @@ part of unionfs
 
 // Makes an empty directory, in one that exists.
 pub fn Union.make_directory(edit self, path: Str) fails Error {
-  spec names = names_of(path)
+  spec real = (old self).destination(path, false)
+  spec names = real.names
 
   claim terminates
-  claim succeeds == (is_valid_path(path) and (old self).is_vacant(names))
+  claim succeeds == (real.is_reached() and (old self).is_vacant(names))
   claim if succeeds { @makes_directories(old self, names) }
   claim identical(@upper.contents, old @upper.contents)
 
   // It starts empty, whatever lies beneath it.
   claim if succeeds { @shows_nothing_inside(names) }
 
-  location = Location.parse(path)
-  match @find(location.names) {
-    :file(_) | :directory(_) | :link(_, 0) => fail location.error(:exists)
+  spelled = Location.parse(path)
+  (found, detour) = @follow(spelled, follows_last: false)
+  location = spelled.after(detour)
+  match found {
+    :file(_) | :directory(_) | :link(_, _) => fail location.error(:exists)
     :missing(1) => @create_directories(location.names, 1)
     :missing(_) => fail location.error(:missing)
-    :link(_, _) | :under_file => fail location.error(:not_a_directory)
+    :under_file => fail location.error(:not_a_directory)
   }
 }
 
-// Makes a directory and any ancestors that are missing. It's fine if the directory exists already.
+// Makes a directory and any ancestors that are missing. It's fine if the directory exists already,
+// or if a link there leads to one. What a dangling link names is never made.
 pub fn Union.make_directories(edit self, path: Str) fails Error {
-  spec names = names_of(path)
+  spec real = (old self).destination(path, false)
+  spec names = real.names
 
   claim terminates
   claim succeeds
-    == (is_valid_path(path)
-      and not (old self).shows_leaf(names)
-      and not (old self).is_under_file(names))
+    == if (old self).shows_link(names) {
+      real.is_reached()
+        and (old self).reached_at((old self).destination(path, true)) is some(:directory(_))
+    } else {
+      real.is_reached()
+        and not (old self).shows_file(names)
+        and not (old self).is_under_file(names)
+        and not (old self).dangles_before(real)
+    }
+
   claim if succeeds { @makes_directories(old self, names) }
   claim identical(@upper.contents, old @upper.contents)
   claim if succeeds and (old self).shown(names) is none { @shows_nothing_inside(names) }
 
-  location = Location.parse(path)
+  spelled = Location.parse(path)
+  (found, detour) = @follow(spelled, follows_last: false)
+  location = spelled.after(detour)
   proof ancestors_are_directories(self, names)
-  match @find(location.names) {
-    :file(_) | :link(_, 0) => fail location.error(:exists)
+  match found {
+    :file(_) => fail location.error(:exists)
     :directory(_) => {}
+    :link(_, _) => if not @leads_to_directory(path) { fail location.error(:exists) }
+    // A name from a link's target is missing, so that link dangles.
+    :missing(count) if detour is some(by_links) and count > by_links.spelled_count =>
+      fail location.error(:missing)
     :missing(count) => @create_directories(location.names, count)
-    :link(_, _) | :under_file => fail location.error(:not_a_directory)
+    :under_file => fail location.error(:not_a_directory)
   }
+}
+
+// Whether a path is missing before the names that the caller spelled after its last link.
+spec fn Union.dangles_before(self, real: Destination) -> Bool {
+  0 <= real.spelled_count <= real.names.size
+    and @shown(ancestor(real.names, real.spelled_count)) is none
+}
+
+fn Union.leads_to_directory(self, path: Str) -> Bool {
+  claim result == (@reached_at(@destination(path, true)) is some(:directory(_)))
+
+  status = @status(path) catch _ { return false }  // It needs too many links.
+  status?.kind == :directory
 }
 
 // Creates the last `count` of the names.

@@ -46,19 +46,20 @@ pub fn Union.read_at(self, path: Str, offset: Size, edit buffer: [u8]) -> Size f
 
 // Creates a file, or replaces the bytes of one and keeps its attributes.
 pub fn Union.write(edit self, path: Str, bytes: [u8]) fails Error {
-  spec names = names_of(path)
+  spec real = (old self).destination(path, true)
+  spec names = real.names
 
   claim terminates
   claim succeeds
-    == (is_valid_path(path)
-      and not is_directory_path(path)
-      and ((old self).shows_file(names) or (old self).is_vacant(names)))
+    == (real.admits_leaf() and ((old self).shows_file(names) or (old self).is_vacant(names)))
   claim if succeeds {
     @edits_file(old self, names) and @bytes_at(names).is_written(Contents(), 0, bytes)
   }
 
-  location = Location.parse(path)
-  match @file_or_vacancy(location) {
+  spelled = Location.parse(path)
+  (found, detour) = @resolve(spelled, follows_last: true)
+  location = spelled.after(detour)
+  match @file_or_vacancy(location, found) {
     some(file) => {
       id = @copy_up_contents(location, file, 0)
       @write_own(proof_only(names), id, 0, bytes)
@@ -69,21 +70,23 @@ pub fn Union.write(edit self, path: Str, bytes: [u8]) fails Error {
 
 // Adds to the end of a file, and creates it if it's missing.
 pub fn Union.append(edit self, path: Str, bytes: [u8]) fails Error {
-  spec names = names_of(path)
+  spec real = (old self).destination(path, true)
+  spec names = real.names
   spec before = (old self).bytes_at(names)
 
   claim terminates
   claim succeeds
-    == (is_valid_path(path)
-      and not is_directory_path(path)
+    == (real.admits_leaf()
       and ((old self).shows_file(names) or (old self).is_vacant(names))
       and before.size + bytes.size <= 1 << 56)
   claim if succeeds {
     @edits_file(old self, names) and @bytes_at(names).is_written(before, before.size, bytes)
   }
 
-  location = Location.parse(path)
-  match @file_or_vacancy(location) {
+  spelled = Location.parse(path)
+  (found, detour) = @resolve(spelled, follows_last: true)
+  location = spelled.after(detour)
+  match @file_or_vacancy(location, found) {
     some(file) => @write_into(location, file, @upper.contents_of(file).size, bytes)
     none => @create_file(location, bytes)
   }
@@ -91,50 +94,53 @@ pub fn Union.append(edit self, path: Str, bytes: [u8]) fails Error {
 
 // Overwrites part of a file that exists. Writing past its end leaves a hole, which reads as zeros.
 pub fn Union.write_at(edit self, path: Str, offset: Size, bytes: [u8]) fails Error {
-  spec names = names_of(path)
+  spec real = (old self).destination(path, true)
+  spec names = real.names
 
   claim terminates
   claim succeeds
-    == (is_valid_path(path)
-      and not is_directory_path(path)
-      and (old self).shows_file(names)
-      and offset + bytes.size <= 1 << 56)
+    == (real.admits_leaf() and (old self).shows_file(names) and offset + bytes.size <= 1 << 56)
   claim if succeeds {
     @edits_file(old self, names)
       and @bytes_at(names).is_written((old self).bytes_at(names), offset, bytes)
   }
 
-  location = Location.parse(path)
-  @write_into(location, @refer_to(@find_as_spelled(location).require_file(path)), offset, bytes)
+  spelled = Location.parse(path)
+  (found, detour) = @resolve(spelled, follows_last: true)
+  location = spelled.after(detour)
+  @write_into(location, @refer_to(found.require_file(path)), offset, bytes)
 }
 
 // Cuts a file short, or extends it with a hole.
 pub fn Union.resize(edit self, path: Str, size: Size) fails Error {
-  spec names = names_of(path)
+  spec real = (old self).destination(path, true)
+  spec names = real.names
 
   claim terminates
-  claim succeeds
-    == (is_valid_path(path) and not is_directory_path(path) and (old self).shows_file(names))
+  claim succeeds == (real.admits_leaf() and (old self).shows_file(names))
   claim if succeeds {
     @edits_file(old self, names) and @bytes_at(names).is_resized((old self).bytes_at(names), size)
   }
 
-  location = Location.parse(path)
-  file = @refer_to(@find_as_spelled(location).require_file(path))
+  spelled = Location.parse(path)
+  (found, detour) = @resolve(spelled, follows_last: true)
+  location = spelled.after(detour)
+  file = @refer_to(found.require_file(path))
   if size != @upper.contents_of(file).size { _ = @copy_up_contents(location, file, size) }
 }
 
 // Returns the file at a location, or none if one could be created there.
-fn Union.file_or_vacancy(self, location: Location) -> File? {
+fn Union.file_or_vacancy(self, location: Location, found: Found) -> File? {
   spec path = location.names
 
+  proved require @resolves_to(location, found) and found is not :link(_, _)
   claim succeeds == (not location.must_be_directory and (@shows_file(path) or @is_vacant(path)))
   claim if succeeds {
     if result is some(file) { @stands_for(path, file) } else { @is_vacant(path) }
   }
 
-  match @find_as_spelled(location) {
-    :file(found) => @refer_to(found)
+  match found {
+    :file(file) => @refer_to(file)
     :directory(_) => fail location.error(:is_a_directory)
     :missing(1) if location.must_be_directory => fail location.error(:not_a_directory)
     :missing(1) => none

@@ -46,6 +46,15 @@ spec fn Union.ends_at(self, path: [Str], found: Found, follows_last: Bool) -> Bo
     and if found is :link(_, names_after) { names_after == 0 and not follows_last } else { true }
 }
 
+// Whether `found` is what `resolve` gives for a real location.
+spec fn Union.resolves_to(self, location: Location, found: Found) -> Bool {
+  if location.must_be_directory and @shows_leaf(location.names) {
+    found is :under_file
+  } else {
+    @ends_at(location.names, found, false)
+  }
+}
+
 // Goes on from `first`, which is what a lookup of the location found.
 fn Union.take_detour(
   self,
@@ -77,7 +86,7 @@ fn Union.take_detour(
     found = @find(walk.names)
   }
 
-  (found, Detour(walk.names, walk.must_be_directory))
+  (found, Detour(walk.names, walk.must_be_directory, walk.spelled_count))
 }
 
 // A path that's being rewritten. It's `names`, and then the steps from `next` on.
@@ -87,11 +96,16 @@ type Walk {
   next: Size = 0,
   links_left: Size = max_links,
   must_be_directory: Bool,
+  spelled_count: Size,
 }
   claim are_names(@names) and are_steps(@steps) and @next <= @steps.size
 
 fn Walk.new(location: Location) -> Walk {
-  Walk { names: copy location.names, must_be_directory: location.must_be_directory }
+  Walk {
+    names: copy location.names,
+    must_be_directory: location.must_be_directory,
+    spelled_count: location.names.size,
+  }
 }
 
 // Puts a target in place of its link, which has `names_after` more names after it.
@@ -99,10 +113,11 @@ fn Walk.enter(edit self, target: Str, names_after: Size) {
   from target
   proved require names_after < @names.size and @links_left > 0
 
-  // Only the ending of the last link's target says anything that the names after it don't.
-  if names_after == 0 and @next == @steps.size and ends_as_directory(target) {
-    @must_be_directory = true
-  }
+  rest_size = names_after + @steps.size - @next
+  @spelled_count = min(@spelled_count, rest_size)
+
+  // If anything comes after the target, that already needs it to be a directory.
+  if rest_size == 0 and ends_as_directory(target) { @must_be_directory = true }
 
   var steps = steps_in(target)
   steps.extend(@names[@names.size - names_after..])

@@ -4,14 +4,14 @@ part of unionfs
 
 // Makes a link at `path`. Its target is kept exactly, and needn't exist.
 pub fn Union.make_link(edit self, path: Str, target: Str) fails Error {
-  spec names = names_of(path)
+  spec real = (old self).destination(path, false)
+  spec names = real.names
 
   claim terminates
   claim succeeds
-    == (is_valid_path(path)
+    == (real.admits_leaf()
       and not target.is_empty()
       and not target.has(0)
-      and not is_directory_path(path)
       and (old self).is_vacant(names))
   claim if succeeds {
     @shown(names) is some(:link(link))
@@ -23,12 +23,14 @@ pub fn Union.make_link(edit self, path: Str, target: Str) fails Error {
 
   if target.is_empty() or target.has(0) { fail Error { path, reason: :invalid_path } }
 
-  location = Location.parse(path)
-  match @find(location.names) {
-    :file(_) | :directory(_) | :link(_, 0) => fail location.error(:exists)
+  spelled = Location.parse(path)
+  (found, detour) = @follow(spelled, follows_last: false)
+  location = spelled.after(detour)
+  match found {
+    :file(_) | :directory(_) | :link(_, _) => fail location.error(:exists)
     :missing(1) => if location.must_be_directory { fail location.error(:not_a_directory) }
     :missing(_) => fail location.error(:missing)
-    :link(_, _) | :under_file => fail location.error(:not_a_directory)
+    :under_file => fail location.error(:not_a_directory)
   }
 
   @put_link(location, Link { attributes: volume.new_link_attributes, target: Frozen.of(target) })

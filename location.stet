@@ -16,14 +16,17 @@ internal type Location {
 internal type Detour {
   internal readonly names: List<Text>,
   internal readonly must_be_directory: Bool,
+  // How many names at the end the caller spelled, after the last link that was followed.
+  internal readonly spelled_count: Size,
 }
   claim are_names(@names)
 
-internal fn Detour.new(names: [Str], must_be_directory: Bool) -> Detour {
+internal fn Detour.new(names: [Str], must_be_directory: Bool, spelled_count: Size) -> Detour {
   proved require are_names(names)
   claim result.names == names and result.must_be_directory == must_be_directory
+  claim result.spelled_count == spelled_count
 
-  Detour { names: names.map(name => copy name), must_be_directory }
+  Detour { names: names.map(name => copy name), must_be_directory, spelled_count }
 }
 
 internal spec fn are_names(names: [Str]) -> Bool {

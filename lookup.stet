@@ -164,17 +164,6 @@ fn Union.find(self, names: [Str]) -> Found {
   route.search(self, @layers.size + 1)
 }
 
-// What's at a location, for the calls that don't follow links yet.
-fn Union.find_as_spelled(self, location: Location) -> Found {
-  from self
-
-  match @find(location.names) {
-    :file(_) | :link(_, _) if location.must_be_directory => :under_file
-    :link(_, names_after) if names_after > 0 => :under_file
-    found => found
-  }
-}
-
 // Whether `found` says what's at a path, or what stands in its way.
 spec fn Union.is_answer_for(self, path: [Str], found: Found) -> Bool {
   @is_found(found, @shown(path)) and match found {

@@ -11,19 +11,32 @@ spec fn Union.shown(self, path: [Str]) -> Node? {
 }
 
 // Where a path leads, once its links have been followed. The names needn't exist.
-spec data Destination { names: [Str], must_be_directory: Bool, end: End = :reached }
+spec data Destination {
+  names: [Str],
+  must_be_directory: Bool,
+  // How many names the caller spelled after the last link that was followed.
+  spelled_count: Int,
+  end: End = :reached,
+}
 
 // At a dead end, ".." was to lead out of something that isn't a directory.
 spec type End = reached | invalid_path | dead_end | too_many_links
 
 spec fn Destination.is_reached(self) -> Bool { @end is :reached }
 
+// Whether a file or a link may be there, as the path and the targets are spelled.
+spec fn Destination.admits_leaf(self) -> Bool { @is_reached() and not @must_be_directory }
+
 // Whether this is where a location leads by a detour, or else by itself.
 spec fn Destination.is_after(self, location: Location, detour: Detour?) -> Bool {
   if detour is some(real) {
-    @names == real.names and @must_be_directory == real.must_be_directory
+    @names == real.names
+      and @must_be_directory == real.must_be_directory
+      and @spelled_count == real.spelled_count
   } else {
-    @names == location.names and @must_be_directory == location.must_be_directory
+    @names == location.names
+      and @must_be_directory == location.must_be_directory
+      and @spelled_count == location.names.size
   }
 }
 
@@ -31,12 +44,17 @@ spec fn Union.destination(self, path: Str, follows_last: Bool) -> Destination {
   if Location.parse(path) returns location {
     @destination_of(location, follows_last)
   } else {
-    Destination { names: [], must_be_directory: false, end: :invalid_path }
+    Destination { names: [], must_be_directory: false, spelled_count: 0, end: :invalid_path }
   }
 }
 
 spec fn Union.destination_of(self, location: Location, follows_last: Bool) -> Destination {
-  root = Destination { names: [], must_be_directory: location.must_be_directory }
+  root = Destination {
+    names: [],
+    must_be_directory: location.must_be_directory,
+    spelled_count: location.names.size,
+  }
+
   @walk(root, location.names, 40, follows_last)
 }
 
@@ -68,6 +86,7 @@ spec fn Union.walk(
     start = Destination {
       names: if target.starts_with("/") { [] } else { here.names },
       must_be_directory: here.must_be_directory or (rest.is_empty() and is_directory_path(target)),
+      spelled_count: min(here.spelled_count, rest.size),
     }
 
     return @walk(start, steps_in(target) + rest, links_left - 1, follows_last)
@@ -85,19 +104,9 @@ spec fn Union.reached_at(self, real: Destination) -> Node? {
   }
 }
 
-// What a caller reaches by a path, as it's spelled.
-spec fn Union.named_by(self, path: Str) -> Node? {
-  if is_directory_path(path) and @shows_leaf(names_of(path)) {
-    none
-  } else {
-    @shown(names_of(path))
-  }
-}
-
-// If a path is spelled as a directory, no leaf was there `before`, and none is there now.
-spec fn Union.respects_spelling(self, before: Union, path: Str) -> Bool {
-  not is_directory_path(path)
-    or not (before.shows_leaf(names_of(path)) or @shows_leaf(names_of(path)))
+// If a destination is spelled as a directory, no leaf was there `before`, and none is there now.
+spec fn Union.respects_spelling(self, before: Union, real: Destination) -> Bool {
+  not real.must_be_directory or not (before.shows_leaf(real.names) or @shows_leaf(real.names))
 }
 
 // The same as `volume`, with an answer for any level.
@@ -218,6 +227,10 @@ spec fn Union.shows_link(self, path: [Str]) -> Bool { @shown(path) is some(:link
 
 // A leaf is a file or a link. Nothing is shown inside one.
 spec fn Union.shows_leaf(self, path: [Str]) -> Bool { @shows_file(path) or @shows_link(path) }
+
+spec fn Union.has_no_link_above(self, path: [Str]) -> Bool {
+  every size in 1..path.size { not @shows_link(path[..size]) }
+}
 
 spec fn Union.is_under_file(self, path: [Str]) -> Bool {
   any count in 1..path.size { @shows_file(ancestor(path, count)) }

@@ -4,18 +4,21 @@ part of unionfs
 
 // Removes a file, a link or an empty directory.
 pub fn Union.remove(edit self, path: Str) fails Error {
-  spec names = names_of(path)
+  spec real = (old self).destination(path, false)
+  spec names = real.names
 
   claim terminates
   claim succeeds
     == ((old self).names_movable(path)
       and ((old self).shows_leaf(names) or (old self).shows_no_names_in(names)))
   claim if succeeds { @deletes(old self, names) }
-  claim if succeeds { @respects_spelling(old self, path) }
+  claim if succeeds { @respects_spelling(old self, real) }
   claim @upper.adds_no_data(old @upper)
 
-  location = Location.parse_movable(path)
-  if @require_movable(location) is :directory and not @is_empty_directory(location.names) {
+  spelled = Location.parse_movable(path)
+  (found, detour) = @resolve(spelled, follows_last: false)
+  location = spelled.after(detour)
+  if found.require_movable(location) is :directory and not @is_empty_directory(location.names) {
     fail location.error(:not_empty)
   }
 
@@ -23,16 +26,20 @@ pub fn Union.remove(edit self, path: Str) fails Error {
 }
 
 // Removes a file, a link, or a directory and all that's in it. One whiteout hides a lower tree of
-// any size.
+// any size. A link in the tree is removed, and not followed.
 pub fn Union.remove_all(edit self, path: Str) fails Error {
+  spec real = (old self).destination(path, false)
+
   claim terminates
   claim succeeds == (old self).names_movable(path)
-  claim if succeeds { @deletes(old self, names_of(path)) }
-  claim if succeeds { @respects_spelling(old self, path) }
+  claim if succeeds { @deletes(old self, real.names) }
+  claim if succeeds { @respects_spelling(old self, real) }
   claim @upper.adds_no_data(old @upper)
 
-  location = Location.parse_movable(path)
-  _ = @require_movable(location)
+  spelled = Location.parse_movable(path)
+  (found, detour) = @resolve(spelled, follows_last: false)
+  location = spelled.after(detour)
+  _ = found.require_movable(location)
   @delete(location)
 }
 
@@ -42,19 +49,15 @@ spec fn Union.is_movable(self, path: [Str]) -> Bool {
 
 // Whether a path, as it's spelled, names something that can be removed or renamed.
 spec fn Union.names_movable(self, path: Str) -> Bool {
-  is_movable_path(path) and not names_of(path).is_empty() and @named_by(path) is not none
+  real = @destination(path, false)
+  is_movable_path(path) and not real.names.is_empty() and @reached_at(real) is not none
 }
 
-// Fails unless there's something at the location that can be taken out of its parent.
-fn Union.require_movable(self, location: Location) -> Kind {
-  claim succeeds
-    == (@is_movable(location.names)
-      and not (location.must_be_directory and @shows_leaf(location.names)))
-  claim if succeeds { (result is not :directory) == @shows_leaf(location.names) }
-
+// Fails unless this is something at the location that can be taken out of its parent.
+fn Found.require_movable(self, location: Location) -> Kind {
   if location.names.is_empty() { fail location.error(:is_root) }
 
-  match @find_as_spelled(location) {
+  match self {
     :file(_) => :file
     :directory(_) => :directory
     :link(_, _) => :link

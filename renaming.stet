@@ -6,14 +6,17 @@ part of unionfs
 // directory may replace an empty directory. Nothing inside a directory is copied up, and nor are a
 // file's bytes.
 pub fn Union.rename(edit self, old_path: Str, new_path: Str) fails Error {
-  spec old_names = names_of(old_path)
-  spec new_names = names_of(new_path)
+  spec old_real = (old self).destination(old_path, false)
+  spec new_real = (old self).destination(new_path, false)
+  spec old_names = old_real.names
+  spec new_names = new_real.names
 
   claim terminates
   claim succeeds
     == ((old self).names_movable(old_path)
       and is_movable_path(new_path)
-      and not ((old self).shows_leaf(old_names) and is_directory_path(new_path))
+      and new_real.is_reached()
+      and not ((old self).shows_leaf(old_names) and new_real.must_be_directory)
       and (old_names == new_names or (old self).is_good_target(new_names, old_names)))
 
   // All that was in a directory goes with it, and nothing shows through at either end.
@@ -21,22 +24,27 @@ pub fn Union.rename(edit self, old_path: Str, new_path: Str) fails Error {
 
   // No file or link is moved, replaced or put in place by a path that's spelled as a directory.
   claim if succeeds {
-    @respects_spelling(old self, old_path) and @respects_spelling(old self, new_path)
+    @respects_spelling(old self, old_real) and @respects_spelling(old self, new_real)
   }
 
   // No data is copied.
   claim @upper.adds_no_data(old @upper)
 
-  source = Location.parse_movable(old_path)
-  target = Location.parse_movable(new_path)
-  kind = @require_movable(source)
-  if target.must_be_directory { @check_no_leaf_at(target, kind) }
+  old_spelled = Location.parse_movable(old_path)
+  new_spelled = Location.parse_movable(new_path)
+  (at_source, old_detour) = @resolve(old_spelled, follows_last: false)
+  source = old_spelled.after(old_detour)
+  kind = at_source.require_movable(source)
+
+  (at_target, new_detour) = @follow(new_spelled, follows_last: false)
+  target = new_spelled.after(new_detour)
+  if target.must_be_directory { check_no_leaf_at(target, at_target, kind) }
   if source.names == target.names { return }
 
-  @check_target(target, source, kind)
+  @check_target(target, at_target, source, kind)
   proof ends_are_apart(self, source, new_names)
 
-  entry: Entry = match @find(source.names) {
+  entry: Entry = match at_source {
     :file(found) => :file(@refer_to(found))
     :link(link, _) => :link(link)
     else => :directory(@copy_up_directory(source.names))
@@ -49,8 +57,7 @@ pub fn Union.rename(edit self, old_path: Str, new_path: Str) fails Error {
 
 // Fails if a file or a link is at the target, or would be once something of this kind was moved
 // there.
-fn Union.check_no_leaf_at(self, target: Location, kind: Kind) {
-  found = @find(target.names)
+fn check_no_leaf_at(target: Location, found: Found, kind: Kind) {
   if found is :file(_) | :link(_, _) or (found is :missing(1) and kind is not :directory) {
     fail target.error(:not_a_directory)
   }
@@ -68,14 +75,15 @@ spec fn Union.is_good_target(self, target: [Str], source: [Str]) -> Bool {
     }
 }
 
-fn Union.check_target(self, target: Location, source: Location, kind: Kind) {
+fn Union.check_target(self, target: Location, found: Found, source: Location, kind: Kind) {
+  proved require @ends_at(target.names, found, false)
   proved require (kind is not :directory) == @shows_leaf(source.names)
   claim succeeds == @is_good_target(target.names, source.names)
 
   if target.names.is_empty() { fail target.error(:is_root) }
   if kind is :directory and target.is_within(source) { fail target.error(:into_itself) }
 
-  match @find_as_spelled(target) {
+  match found {
     :missing(1) => {}
     :missing(_) => fail target.error(:missing)
     :under_file => fail target.error(:not_a_directory)

@@ -47,9 +47,15 @@ fn whole_listing(union: Union, path: Str, after: Str) -> List<Item> {
 
 // A directory that's deleted can be made again, and then lists nothing, whatever lies beneath it.
 fn remade_directory_is_empty(take union: Union, path: Str) -> Bool {
-  claim if (old union).names_movable(path) { succeeds and result }
+  spec names = names_of(path)
 
-  proof parent_is_directory(union, names_of(path))
+  // A path with links in it may lead elsewhere afterward, if a target passed through what's
+  // deleted.
+  claim if (old union).names_movable(path) and (old union).has_no_link_above(names) {
+    succeeds and result
+  }
+
+  proof parent_is_directory(union, names)
   union.remove_all(path)
   union.make_directory(path)
   var listing = union.list(path)
@@ -58,14 +64,16 @@ fn remade_directory_is_empty(take union: Union, path: Str) -> Bool {
 
 // A directory can be removed just when its listing is empty, the root and refused spellings apart.
 fn is_removed_just_when_empty(take union: Union, path: Str) -> Bool {
-  claim if (old union).names_movable(path) and not (old union).shows_leaf(names_of(path)) {
+  spec names = (old union).destination(path, false).names
+
+  claim if (old union).names_movable(path) and not (old union).shows_leaf(names) {
     succeeds and result
   }
 
   var listing = union.list(path)
   is_empty = listing.next() is none
-  proof shown_name_counts(union, names_of(path), listing.last)
-  prove is_empty == union.shows_no_names_in(names_of(path))
+  proof shown_name_counts(union, names, listing.last)
+  prove is_empty == union.shows_no_names_in(names)
   union.remove(path) catch _ { return not is_empty }
   is_empty
 }
