@@ -14,8 +14,11 @@ fn apply(edit union: Union, call: Call, endings: Endings) {
     :resize(_, size) => union.resize(path, size)
     :make_directory(_) => union.make_directory(path)
     :make_directories(_) => union.make_directories(path)
+    :make_link(_, target) => union.make_link(path, target)
     :set_attributes(_, given) => {
-      union.set_attributes(path, given.mode, given.owner, given.group, given.modified)
+      union.set_attributes(
+        path, given.mode, given.owner, given.group, given.modified, given.follow_link,
+      )
     }
     :remove(_) => union.remove(path)
     :remove_all(_) => union.remove_all(path)
@@ -30,7 +33,7 @@ const names = ["a", "b", "c"]
 
 fn expect_same(union: Union, tree: Tree) {
   for path, node in tree.nodes {
-    status = union.status("/{path}") else panic("{path} is missing")
+    status = union.status("/{path}", follow_link: false) else panic("{path} is missing")
     expect status.attributes == node.attributes
     if node.bytes is some(bytes) {
       expect status.kind is :file and status.size == bytes.size and union.read(path) == bytes
@@ -38,13 +41,19 @@ fn expect_same(union: Union, tree: Tree) {
       continue
     }
 
+    if node.target is some(target) {
+      expect status.kind is :link and status.size == target.size and union.read_link(path) == target
+      continue
+    }
+
     children = tree.children(path)
     expect status.kind is :directory
     expect union.list("/{path}").map(item => "{path}/{item.name}") == children
-    expect union.list("/{path}").all(item => union.status("{path}/{item.name}") == item.status)
+    expect union.list("/{path}")
+      .all(item => union.status("{path}/{item.name}", follow_link: false) == item.status)
     for name in names {
       child = "{path}/{name}"
-      expect (union.status(child) is not none) == children.has(child)
+      expect (union.status(child, follow_link: false) is not none) == children.has(child)
       rest = union.list("/{path}", after: name).map(item => "{path}/{item.name}")
       expect rest == children.filter(other => other > child)
     }
@@ -150,6 +159,113 @@ test "a union can't be told from a plain tree" (seed: u32, restacks: Bool) {
   }
 
   // Nothing that was done above a layer has changed it.
+  for sealed in world.sealed { expect_same(Union(sealed.stack), sealed.tree) }
+}
+
+// Returns a target that may be absolute or relative, hold dots, dangle or loop.
+fn pick_target(tree: Tree, edit rng: random.Rng) -> Text {
+  var steps = List<Text>()
+  if rng.below(2) == 0 { steps.push("/{pick_path(tree, edit rng, 0)}") }
+  while steps.is_empty() or rng.below(3) == 0 {
+    steps.push(["a", "b", "c", "..", "..", "."][rng.below(6)])
+  }
+
+  "{steps.join("/")}{pick_ending(edit rng)}"
+}
+
+// Returns a way to spell a path, which often starts with a link and goes on inside its directory.
+fn pick_linked_path(tree: Tree, edit rng: random.Rng) -> Text {
+  var path = pick_path(tree, edit rng, 0)
+  for _ in 0..rng.below(4) {
+    real = tree.look_up("/{path}", true) catch _ { break }
+    child = rng.choice(tree.children(real)) else break
+    path.add(child[real.size..])
+  }
+
+  while rng.below(3) == 0 { path.add("/{names[rng.below(names.size)]}") }
+  path
+}
+
+fn pick_linked_call(tree: Tree, edit rng: random.Rng) -> Call {
+  path = pick_linked_path(tree, edit rng)
+  new_path = "{pick_linked_path(tree, edit rng)}/{names[rng.below(names.size)]}"
+  match rng.below(16) {
+    0..=3 => :make_link(new_path, pick_target(tree, edit rng))
+    4 => :write(path, [1])
+    5 => :append(path, [2])
+    6 => if rng.below(2) == 0 { :write_at(path, 1, [3]) } else { :resize(path, 1) }
+    7 => :make_directories(path)
+    8 => :set_attributes(path, Given {
+      ..pick_attributes(edit rng),
+      follow_link: rng.below(2) == 0,
+    })
+    9 => if rng.below(2) == 0 { :remove(path) } else { :remove_all(path) }
+    10 => :rename(path, new_path)
+    11 => :rename(path, pick_linked_path(tree, edit rng))
+    else => pick_call(tree, edit rng)
+  }
+}
+
+// Checks that each call that reads gives for a path what it gives for the real one.
+fn expect_same_through_links(union: Union, tree: Tree, path: Str, follow_link: Bool) {
+  follows_last = follow_link or directory_endings.any(ending => path.ends_with(ending))
+  real = tree.look_up(path, follows_last) catch refusal {
+    if refusal.reason is :too_many_links {
+      expect union.status(path, follow_link) fails refusal
+    } else {
+      expect union.status(path, follow_link) is none
+    }
+
+    if follow_link {
+      expect union.real_path(path) fails refusal
+      expect union.read(path) fails refusal
+      expect union.list(path) fails refusal
+    } else {
+      expect union.read_link(path) fails refusal
+    }
+
+    return
+  }
+
+  node = tree.nodes[real]
+  expect union.status(path, follow_link) == union.status("/{real}", follow_link: false)
+  if node.target is some(target) {
+    expect union.read_link(path) == target
+    return
+  }
+
+  expect union.real_path(path) == if real == "" { "/" } else { real }
+  if not follow_link {
+    expect union.read_link(path) fails Error { path, reason: :not_a_link }
+  }
+
+  if node.bytes is some(bytes) {
+    expect union.read(path) == bytes
+  } else {
+    expect union.list(path).map(item => "{real}/{item.name}") == tree.children(real)
+  }
+}
+
+test "a union with links can't be told from a plain tree" (seed: u32, restacks: Bool) {
+  set_time_limit(120s)
+  var rng = random.new(seed), world = World {}
+  calls_per_layer = 2 + rng.below(30)
+  for _ in 0..150 {
+    endings = Endings { first: pick_ending(edit rng), second: pick_ending(edit rng) }
+    world.call(pick_linked_call(world.tree, edit rng), endings)
+    if rng.below(calls_per_layer) == 0 {
+      expect_same(world.union, world.tree)
+      world.seal()
+      if restacks and rng.below(3) == 0 { world.restack(edit rng) }
+    }
+
+    expect_same(world.union, world.tree)
+    for follow_link in [true, false] {
+      path = spelled(pick_linked_path(world.tree, edit rng), pick_ending(edit rng))
+      expect_same_through_links(world.union, world.tree, path, follow_link)
+    }
+  }
+
   for sealed in world.sealed { expect_same(Union(sealed.stack), sealed.tree) }
 }
 
