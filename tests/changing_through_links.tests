@@ -32,6 +32,9 @@ test "a dangling link's file can be created, but not its directory" {
   }
 
   expect union.make_directories("/out/x") fails Error { path: "/out/x", reason: :missing }
+  union.make_link("/via", "bin/new")
+  expect union.make_directories("/via/x") fails Error { path: "/via/x", reason: :missing }
+
   if each(true, false) { union.write("/out", "N") } else { union.append("/out", "N") }
   expect text_of(union, "/etc/new") == "N" and union.read_link("/out") == "etc/new"
 
