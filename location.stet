@@ -108,6 +108,12 @@ internal fn Location.parse_movable(path: Str) -> Location {
 
 // Returns the real location, which still has the caller's spelling for its errors.
 internal fn Location.after(take self, detour: Detour?) -> Location {
+  claim if detour is some(real) {
+    result.names == real.names and result.must_be_directory == real.must_be_directory
+  } else {
+    result.names == old @names and result.must_be_directory == old @must_be_directory
+  }
+
   real = detour else return self
   var names = List<Str>()
   for name in real.names { names.push(name) }

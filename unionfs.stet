@@ -7,7 +7,7 @@ must only panic explicitly
 
 part lookup, following, copy_up, files, directories, links, listing, emptiness, removal
 part attributes, renaming
-part meaning, rules, proofs/paths, proofs/merging, proofs/edits, proofs/moves
+part meaning, rules, proofs/paths, proofs/merging, proofs/edits, proofs/moves, proofs/walks
 
 import json
 import ./changes
