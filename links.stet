@@ -60,6 +60,7 @@ pub fn Union.real_path(self, path: Str) -> Text fails Error {
 
   claim terminates
   claim succeeds == (@reached_at(real) is not none)
+  claim if succeeds { result.bytes == "/".bytes + real.names.join("/").bytes }
 
   spelled = Location.parse(path)
   (found, detour) = @resolve(spelled, follows_last: true)

@@ -49,13 +49,15 @@ spec fn Union.destination(self, path: Str, follows_last: Bool) -> Destination {
 }
 
 spec fn Union.destination_of(self, location: Location, follows_last: Bool) -> Destination {
-  root = Destination {
+  @walk(start_of(location), location.names, 40, follows_last)
+}
+
+spec fn start_of(location: Location) -> Destination {
+  Destination {
     names: [],
     must_be_directory: location.must_be_directory,
     spelled_count: location.names.size,
   }
-
-  @walk(root, location.names, 40, follows_last)
 }
 
 // Takes the steps one at a time, from a real path.
@@ -284,6 +286,26 @@ spec fn Union.moves(self, before: Union, source: [Str], target: [Str]) -> Bool {
   every other: AnyPath {
     identical(@shown(other.names), before.shown_after_move(source, target, other.names))
   }
+}
+
+// Whether all that `before` showed is still reached from the root, apart from the target itself.
+spec fn Union.loses_nothing(self, before: Union, source: [Str], target: [Str]) -> Bool {
+  every other: AnyPath {
+    if could_be_given(other.names)
+        and other.names != target
+        and before.shown(other.names) is not none {
+      identical(@shown(moved(other.names, source, target)), before.shown(other.names))
+    }
+  }
+}
+
+// A proof's names may be empty, or longer than any text.
+spec fn could_be_given(path: [Str]) -> Bool {
+  every name in path { 0 < name.size <= Size.max_items() }
+}
+
+spec fn moved(path: [Str], source: [Str], target: [Str]) -> [Str] {
+  if source.is_prefix_of(path) { target + path[source.size..] } else { path }
 }
 
 spec fn Union.shown_after_move(self, source: [Str], target: [Str], path: [Str]) -> Node? {

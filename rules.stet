@@ -99,8 +99,51 @@ fn restacked(union: Union) -> Union {
   Union(layers)
 }
 
+// Removing a link changes nothing else, wherever the link points.
+fn link_is_removed_alone(take union: Union, path: Str, as_tree: Bool) -> Union {
+  spec place = (old union).destination(path, false).names
+
+  claim if succeeds and (old union).shows_link(place) { result.differs_only_at(old union, place) }
+
+  proof leaf_has_nothing_inside(union, place)
+  if as_tree { union.remove_all(path) } else { union.remove(path) }
+  union
+}
+
+// Renaming a link, or renaming onto one, changes just the two paths that were named.
+fn link_is_renamed_alone(take union: Union, old_path: Str, new_path: Str) -> Union {
+  spec source = (old union).destination(old_path, false).names
+  spec target = (old union).destination(new_path, false).names
+
+  claim if succeeds and ((old union).shows_link(source) or (old union).shows_link(target)) {
+    source == target or every other: AnyPath {
+      other.names == source
+        or other.names == target
+        or identical(result.shown(other.names), (old union).shown(other.names))
+    }
+  }
+
+  spec before = union
+  union.rename(old_path, new_path)
+  proof leaf_moves_alone(before, union, source, target)
+  union
+}
+
+// No rename cuts a directory off from the root, or loses what was in it.
+fn rename_loses_nothing(take union: Union, old_path: Str, new_path: Str) -> Union {
+  spec source = (old union).destination(old_path, false).names
+  spec target = (old union).destination(new_path, false).names
+
+  claim if succeeds { result.loses_nothing(old union, source, target) }
+
+  spec before = union
+  union.rename(old_path, new_path)
+  proof nothing_is_lost(before, union, source, target)
+  union
+}
+
 // A path that meets no link leads where it says, so each call's claims hold of it as it's spelled.
-proof fn plain_path_leads_to_itself(union: Union, path: Str, follows_last: Bool) {
+pub proof fn plain_path_leads_to_itself(union: Union, path: Str, follows_last: Bool) {
   spec names = names_of(path)
   spec real = union.destination(path, follows_last)
 
@@ -112,6 +155,22 @@ proof fn plain_path_leads_to_itself(union: Union, path: Str, follows_last: Bool)
 
   if Location.parse(path) returns location and union.passes(location.names, [], follows_last) {
     leads_to_itself(union, location, follows_last)
+  }
+}
+
+// No link makes a path's ending count for less. If a last link isn't followed, the call acts on the
+// name that the caller gave.
+pub proof fn links_keep_the_spelling(union: Union, path: Str, follows_last: Bool) {
+  spec names = names_of(path)
+  spec real = union.destination(path, follows_last)
+
+  claim if real.is_reached() and is_directory_path(path) { real.must_be_directory }
+  claim if real.is_reached() and not follows_last and not names.is_empty() {
+    real.names.last() == names.last() and real.must_be_directory == is_directory_path(path)
+  }
+
+  if Location.parse(path) returns location {
+    keeps_its_end(union, start_of(location), location.names, 40, follows_last)
   }
 }
 

@@ -67,4 +67,9 @@ test "the calls in rules.stet return" {
   expect read_by_default(union, "d/b").size == 2
   expect is_removed_just_when_empty(union, "d")
   expect remade_directory_is_empty(union, "d")
+
+  union.make_link("link", "d")
+  expect link_is_removed_alone(union, "link", each(true, false)).status("d/a") is not none
+  expect link_is_renamed_alone(union, "link", "other").status("other/a") is not none
+  expect rename_loses_nothing(union, "link/a", "a").status("a") is not none
 }

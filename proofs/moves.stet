@@ -269,3 +269,57 @@ proof fn entry_moved(move: Move, after: Union) {
     path_after_move(move, after, other.names)
   }
 }
+
+proof fn leaf_moves_alone(before: Union, after: Union, source: [Str], target: [Str]) {
+  require after.moves(before, source, target)
+  require source == target or before.is_good_target(target, source)
+  claim every other: AnyPath {
+    if source != target and (before.shows_link(source) or before.shows_link(target)) {
+      other.names == source
+        or other.names == target
+        or identical(after.shown(other.names), before.shown(other.names))
+    }
+  } by {
+    nothing_is_inside(before, source, other.names)
+    nothing_is_inside(before, target, other.names)
+    if is_inside(other.names, target) {
+      nothing_is_inside(before, source, source + other.names[target.size..])
+    }
+  }
+}
+
+proof fn path_is_kept(before: Union, after: Union, source: [Str], target: [Str], other: AnyPath) {
+  spec path = other.names
+  spec new_path = moved(path, source, target)
+
+  require after.moves(before, source, target)
+  require source == target or before.is_good_target(target, source)
+
+  claim if could_be_given(path) and path != target and before.shown(path) is not none {
+    identical(after.shown(new_path), before.shown(path))
+  }
+
+  // A good target has nothing inside it to be replaced.
+  if source != target and could_be_given(path) and is_inside(path, target) {
+    nothing_is_inside(before, target, path)
+    shown_name_counts(before, target, path[target.size])
+    nothing_is_inside(before, target + [path[target.size]], path)
+    prove before.shown(path) is none
+  }
+}
+
+proof fn nothing_is_lost(before: Union, after: Union, source: [Str], target: [Str]) {
+  require after.moves(before, source, target)
+  require source == target or before.is_good_target(target, source)
+  claim after.loses_nothing(before, source, target)
+
+  prove every other: AnyPath {
+    if could_be_given(other.names)
+        and other.names != target
+        and before.shown(other.names) is not none {
+      identical(after.shown(moved(other.names, source, target)), before.shown(other.names))
+    }
+  } by {
+    path_is_kept(before, after, source, target, other)
+  }
+}
