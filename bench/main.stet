@@ -72,6 +72,14 @@ fn time_small_files() {
   )
 
   union = Union(layers)
+  union.make_link("share", "usr/share")
+  timed(
+    "status through a link, in order",
+    file_count,
+    () => for path in paths { total += union.status(path[4..])?.size else 0 },
+  )
+
+  union = Union(layers)
   timed("rename a tree of a million files", 1, () => union.rename("usr", "opt"))
   union.rename("opt", "usr")
   timed("delete a lower file", file_count, () => for path in paths { union.remove(path) })
