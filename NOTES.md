@@ -18,7 +18,8 @@
 5. I never lose data to the layering. A file that I edit keeps the bytes that I didn't touch, and a
    directory that I rename keeps all that was in it.
 6. A call that fails changes nothing.
-7. A path that I spell as a directory never reads, changes, creates or removes a file at that path.
+7. A path that I spell as a directory never reads, changes, creates or removes a file or a link at
+   the path that it leads to.
 8. I can `remove` a directory just when its listing is empty, the root and refused spellings apart.
 9. A call through links does just what it would do at the real path, and always ends, however the
    links loop.

@@ -37,20 +37,23 @@ demo/main.stet is a longer example. Build it with `stet build demo/main.stet -o 
 |-|-|
 | `Union(layers)` | Puts an empty writable volume on the layers. |
 | `seal()` | Turns the writable volume into a `Layer`, to stack on `union.layers`. |
-| `status(path)` | Returns the kind, size and attributes, or none if nothing is there. |
+| `status(path, follow_link:)` | Returns the kind, size and attributes, or none if nothing is there. |
 | `list(path, after: name)` | Iterates over a directory in byte order. To change the union partway, list again `after` the last name. |
 | `read(path, max_size: n)` | Returns a whole file, or fails with `too_large` if it's over `max_size`. The default is 2^30 bytes (1 GiB). You may give more, if you have the memory. |
 | `read_at(path, offset, edit buffer)` | Reads part of a file, and returns how many bytes it got. |
 | `write(path, bytes)`, `append(path, bytes)` | Replace or extend a file, and create it if it's missing. |
 | `write_at(path, offset, bytes)`, `resize(path, size)` | Change a file that exists. A hole reads as zeros. |
-| `set_attributes(path, mode:, owner:, group:, modified:)` | Sets those that are given. They're stored, and not enforced. |
+| `set_attributes(path, mode:, owner:, group:, modified:, follow_link:)` | Sets those that are given. They're stored, and not enforced. |
 | `make_directory(path)`, `make_directories(path)` | Make a directory. The second also makes its ancestors, and accepts one that exists. |
-| `remove(path)`, `remove_all(path)` | Remove a file or an empty directory, or a whole tree. |
-| `rename(old_path, new_path)` | Moves a file or a directory. It may replace a file, or an empty directory. |
+| `make_link(path, target)` | Makes a symbolic link at `path`. The target is kept exactly, and needn't exist. |
+| `read_link(path)` | Returns a link's target. A file or a directory fails with `not_a_link`. |
+| `real_path(path)` | Returns the path from the root to something that exists, with no links, dots or spare slashes. |
+| `remove(path)`, `remove_all(path)` | Remove a file, a link or an empty directory, or a whole tree. |
+| `rename(old_path, new_path)` | Moves a file, a link or a directory. It may replace a file or a link, or an empty directory. |
 | `changes()`, `stored_bytes()` | Show the records and the data that the writable volume holds. A `Layer` has these too. |
 
 A call that's refused fails with `Error { path, reason }`. Paths start at the root, and can't be
-empty or contain `..` or a NUL. There are no symbolic or hard links, devices or open handles.
+empty or contain `..` or a NUL. There are no hard links, devices or open handles.
 
 Doubled slashes, and a `.` before the last name, are ignored. A path's ending does count:
 - One that ends in `/` or `/.` can only name a directory. If a file is there, `status` returns none,
@@ -59,10 +62,49 @@ Doubled slashes, and a `.` before the last name, are ignored. A path's ending do
 - `remove`, `remove_all` and `rename` refuse a last name of `.`, as in `d/.` or `d/./`, with
   `invalid_path`. They refuse the root with `is_root`, however it's spelled.
 
+## Symbolic links
+After `make_link("/bin", "usr/bin")`, a call on `/bin/sh` does just what it would do on
+`/usr/bin/sh`, and doesn't copy the link up. Its errors still name `/bin/sh`.
+
+A link has the kind `link` and starts with mode 777. Its size is its target's length in bytes, but
+it adds no stored bytes. A listing shows the link itself, and `changes()` shows it as
+`link(target)`. `make_link` fails with `invalid_path` if the target is empty or has a NUL, and with
+`exists` if anything is at the path, even a dangling link.
+
+**Where a link leads.** It's followed in what the union shows now, whichever layer holds it. An
+absolute target starts at the union's root, and a relative one at the directory where the link now
+is. A target may hold `..`, which leads to the parent of the directory that was really reached.
+That directory has to exist, and the root is its own parent. So a link can lead anywhere in the
+union, and a path's prefix doesn't tell you where it ends up: ask `real_path`. One path may follow
+40 links in all. If it needs more, even `status` fails with `too_many_links`.
+
+**Which links are followed.** Those before the last name always are.
+
+| Call | A last link | A last link with `/` or `/.` after it |
+|-|-|-|
+| `status` and `set_attributes` with `follow_link: false`, and `read_link` | Is acted on itself | Is followed |
+| `remove`, `remove_all`, and both paths of `rename` | Is acted on itself | `not_a_directory`, or `invalid_path` for a last `.` |
+| `make_link`, `make_directory` | `exists` | `exists` |
+| `make_directories` | Is accepted if it leads to a directory, and otherwise `exists` | The same |
+| All others | Is followed | Is followed |
+
+- A target that ends in `/` or `/.` can only name a directory, as such a path can.
+- Through a dangling link, `status` is none. `write` and `append` create the file that it names, if
+  its directory exists. `make_directories` fails with `missing` if it comes before the last name.
+- `remove_all` removes the links in a tree, and never follows them.
+- A link is renamed and replaced as a file is, and its target stays as written.
+- `rename` finds both real places first. If they're the same, nothing changes. Moving a directory
+  inside itself fails with `into_itself`, whatever links lead there.
+
+**In layers,** a link hides what's beneath it as a file does. A higher directory hides a lower link,
+and never merges with where it leads. So make a layer over the base that it's meant for: one that's
+made over nothing, with `/lib/own`, hides the base's link `/lib`. A redirect follows no links.
+
 ## What's proved
-meaning.stet defines what a stack of volumes *shows* at each path: the highest volume's file or
-directory, after whiteouts, opaque directories and redirects. The claims are written in those terms,
-and hold for any layers in any order.
+meaning.stet defines what a stack of volumes *shows* at each path: the highest volume's file,
+directory or link, after whiteouts, opaque directories and redirects. It also defines the real path
+that a caller's path *leads to*, by following its links one name at a time. The claims are written
+in those terms, and hold for any layers in any order. Below, a call's path means that real one.
 
 **Layers and failures**
 - No call changes a union's layers.
@@ -72,8 +114,18 @@ and hold for any layers in any order.
   changes nothing that's shown.
 
 **Spelling**
-- A path that ends in `/` or `/.` never reads, changes, creates or removes a file at that path.
+- A path that ends in `/` or `/.` never reads, changes, creates or removes a file or a link at the
+  path that it leads to.
 - Nothing is removed, renamed or replaced by a path whose last name is `.`.
+
+**Links**
+- Each call acts at the real path, however the links loop. `real_path` returns it, and it has no
+  links or dots. A path that meets no link leads where it says.
+- `status` fails for a valid path just when that needs more than 40 links.
+- `make_link` leaves a link with the given target and mode 777, and adds no file data. `read_link`
+  returns the target that's shown.
+- Removing a link changes nothing else. Renaming one, or renaming onto one, changes only the two
+  places that were named. Removing and renaming never follow a last link.
 
 **Reading**
 - `status`, `read` and `read_at` return what's shown.
@@ -88,15 +140,16 @@ and hold for any layers in any order.
   adds. Every other path shows what it did before.
 - `write`, `append`, `write_at` and `resize` leave the bytes that were asked for. A file keeps its
   attributes and every byte that wasn't touched, whether or not it's copied up.
-- `set_attributes` sets those that are given, and keeps the others and the file's bytes. The file
-  data in the writable volume stays exactly as it was.
+- `set_attributes` sets those that are given, and keeps the others, a file's bytes and a link's
+  target. The file data in the writable volume stays exactly as it was.
 - `remove` and `remove_all` leave nothing at the path or inside it.
 - `remove` accepts a directory just when its listing is empty, the root and refused spellings apart.
 - Removing something, or making a directory, adds no file data to the writable volume.
-- A new directory starts empty, whatever lies beneath it. One that's deleted can be made again, and
-  then lists nothing.
+- A new directory starts empty, whatever lies beneath it. One that's deleted by a path with no
+  link before its last name can be made again by that path, and then lists nothing.
 - `rename` shows at the new path just what was at or inside the old one, and leaves nothing there.
-  It adds no file data to the writable volume.
+  It adds no file data to the writable volume. All that was shown can still be reached from the
+  root, apart from the one file, link or empty directory that it replaces.
 
 **Hangs and crashes**
 - Each call that takes a path comes to an end, and so does each step of a listing.
@@ -108,23 +161,26 @@ The other proofs cover calls that return. None limits how long a call takes, or 
 enough memory for it.
 
 ## What's only tested
-- That the definition in meaning.stet is the one that a user expects, above all for a layer that's
-  stacked on another base than its own.
+- That the definitions in meaning.stet are those that a user expects, above all for a layer that's
+  stacked on another base than its own, and for where a link leads.
 - That a new file has mode 644, and a new directory 755.
 - Which reason and path a refusal gives.
 - What `changes()` and `stored_bytes()` report, and that `changes()` ends.
 - That no more is stored than is needed: what's deleted, cut off or replaced is freed, a block
   that was never written takes no room, a write of no bytes copies nothing, a write copies up no
-  other file, and a renamed directory's names aren't copied up.
+  other file, a link that's followed isn't copied up, and nor are a renamed directory's names.
 
 Random calls are compared with a plain tree that has no layers, while the union's layers are sealed
-and restacked (tests/against_model.tests). That covers every attribute, and files of several blocks.
-Three sandboxes are also run at once on one base. test/as_dependency.sh adds the package to a new
-project, runs the example above and the demo there, and checks that it can print what calls return.
+and restacked (tests/against_model.tests). That covers every attribute, files of several blocks,
+and links that dangle, loop or hold "..". Three sandboxes are also run at once on one base.
+test/as_dependency.sh adds the package to a new project, runs the example above and the demo there,
+and checks that it can print what calls return.
 
 test/full_size.stet measures memory. Listing a million names takes under 1 MiB, and 1,000 sandboxes
 change the mode and name of a 256 MiB file in under 16 MiB. It also tries 200,000 nested directories
 and 2,000 layers. test/freeing.stet measures what's still held after files and directories shrink.
+test/many_links.stet lists and follows a million links in under 1 MiB, and follows targets of
+200,000 steps.
 
 test/pruning.stet deletes 100,000 files, and tries to remove their directory after each. It checks
 that this takes under 5 s of CPU time, in five orders and on six kinds of stack.
@@ -137,6 +193,8 @@ The package isn't meant to stand up to a hostile sandbox, which could exploit th
   byte after a hole can add 16 KiB to `stored_bytes()`, and a block may take twice its size in memory.
 - A volume keeps the slot of each deleted file or directory, and uses it for the next one.
 - `changes()` spells out every path, so its size grows with the square of a tree's depth.
+- Each link that's followed, and each run of `..` in a target, costs another lookup from the root.
+  So a target that goes 2,000 directories down, and then has `d/../` 2,000 times, takes 0.1 s.
 - A listing steps over each whiteout. To empty a large lower directory, call `remove_all`, or list
   again `after` the last name that you removed.
 - The check that a directory is empty, in `remove` and `rename`, starts from a bookmark that skips
@@ -153,6 +211,7 @@ directories. These are from one core of one machine.
 |-|-|
 | Starting a sandbox | Under 0.1 µs |
 | `status` of a lower file | 0.3 µs in order, and 4 µs at random |
+| Following a link on the way | Half as much again as that `status` in order |
 | `list` | 0.1 µs for each name |
 | Creating, deleting, copying up or setting the mode of a small file | 0.5 to 1 µs |
 | Deleting one of 100,000 lower files, in any order, and trying to remove their directory | 1 to 4 µs |
