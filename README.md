@@ -194,7 +194,7 @@ The package isn't meant to stand up to a hostile sandbox, which could exploit th
 - A volume keeps the slot of each deleted file or directory, and uses it for the next one.
 - `changes()` spells out every path, so its size grows with the square of a tree's depth.
 - Each link that's followed, and each run of `..` in a target, costs another lookup from the root.
-  So a target that goes 2,000 directories down, and then has `d/../` 2,000 times, takes 0.1 s.
+  So a target that goes 2,000 directories down, and then has `d/../` 2,000 times, takes 50 ms.
 - A listing steps over each whiteout. To empty a large lower directory, call `remove_all`, or list
   again `after` the last name that you removed.
 - The check that a directory is empty, in `remove` and `rename`, starts from a bookmark that skips
