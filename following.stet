@@ -95,7 +95,6 @@ fn Union.take_detour(
   var walk = Walk(proof_only(self), location, follows_last), found = first
   loop {
     decreases (walk.links_left, walk.steps.size - walk.next)
-    invariant identical(walk.union, self) and walk.follows_last == follows_last
     invariant walk.destination() == real and @is_answer_for(walk.names, found)
     invariant walk.next == walk.steps.size or walk.steps[walk.next] == ".."
 
@@ -210,7 +209,6 @@ fn Walk.go_up(edit self) {
     proof walks_to_steps(self)
     _ = @names.pop()
     @next += 1
-    proof has_real_parent(@union, @names)
     proof walks_to_steps(self)
   }
 }
@@ -222,8 +220,6 @@ fn Walk.go_down(edit self) {
   claim @next == @steps.size or @steps[@next] == ".."
 
   while @next < @steps.size and @steps[@next] != ".." {
-    invariant @names + @steps[@next..] == old @names + (old @steps)[old @next..]
-
     @names.push(@steps[@next])
     @next += 1
   }

@@ -69,7 +69,6 @@ proof fn walks_down(
     spec parent = ancestor(names, 1)
     spec steps = [names[names.size - 1]] + rest
     walks_down(union, root, parent, steps, links_left, follows_last)
-    prove parent + steps == names + rest and parent + [steps[0]] == names and steps[1..] == rest
   }
 }
 
@@ -118,8 +117,6 @@ proof fn walks_to_link(walk: Walk, link: Link, names_after: Int) {
   spec here = ancestor(walk.names, names_after)
   spec steps = [walk.names[parent.size]] + rest
   has_real_parent(walk.union, here)
-  prove ancestor(here, 1) == parent
-  has_real_parent(walk.union, parent)
   walks_down(walk.union, walk.at([]), parent, steps, walk.links_left, walk.follows_last)
   prove parent + steps == walk.names + walk.steps[walk.next..]
   prove parent + [steps[0]] == here and steps[1..] == rest
