@@ -289,6 +289,8 @@ fn Union.has_beneath(self, location: Location) -> Bool {
 // Fails unless a file was found at this path.
 fn Found.require_file(take self, path: Str) -> FoundFile {
   from self
+  claim succeeds == (old self is :file(_))
+  claim if succeeds { identical(old self, :file(result)) }
 
   match self {
     :file(found) => found

@@ -55,6 +55,10 @@ spec fn Union.names_movable(self, path: Str) -> Bool {
 
 // Fails unless this is something at the location that can be taken out of its parent.
 fn Found.require_movable(self, location: Location) -> Kind {
+  claim succeeds
+    == (not location.names.is_empty() and self is :file(_) | :directory(_) | :link(_, _))
+  claim if succeeds { (result is :directory) == (self is :directory(_)) }
+
   if location.names.is_empty() { fail location.error(:is_root) }
 
   match self {
