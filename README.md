@@ -173,8 +173,8 @@ enough memory for it.
 Random calls are compared with a plain tree that has no layers, while the union's layers are sealed
 and restacked (tests/against_model.tests). That covers every attribute, files of several blocks,
 and links that dangle, loop or hold "..". Three sandboxes are also run at once on one base.
-test/as_dependency.sh adds the package to a new project, runs the example above and the demo there,
-and checks that it can print what calls return.
+slow/as_dependency.sh adds the package to a new project, runs the example above and the demo there,
+and checks that it can print what calls return. The gate doesn't run it, so run it from this folder.
 
 test/full_size.stet measures memory. Listing a million names takes under 1 MiB, and 1,000 sandboxes
 change the mode and name of a 256 MiB file in under 16 MiB. It also tries 200,000 nested directories
