@@ -1,12 +1,14 @@
 # Notes
 
 ## Open questions
-1. What should `make_directories` give for a last link that loops, or that needs over 40 links? The
-   ticket says both "any other last link gives `exists`" and "needing more gives `too_many_links`".
-   It gives `exists`, since that rule is the narrower. An earlier link gives `too_many_links`.
-2. May a link be renamed onto the very file that it points to? It may, as on Linux, since "a link is
-   renamed and replaced as a file is" and the caller named that file. The file is then gone. Rule 10
-   is read as being about what a call reaches through the link.
+1. What should a trim do in a directory that was deleted and made again, or renamed into place? The
+   ticket drops whatever equals the layers' own at that path, but there that could lose a file or
+   bring back a deleted one (rules 3, 5 and 12). So a record leaves only if the same would show
+   without it. A remade directory leaves whole if it's just what the layers show, and otherwise
+   keeps its marker and its records. Its equal files stop storing their bytes either way.
+2. Should such a directory leave when telling that it adds nothing means searching the base? It
+   stays, since a trim's time mustn't depend on the base's size. So it stays if a layer records a
+   name in it that the sandbox doesn't, even a name that the layers have deleted.
 
 ## Rules that must always hold
 1. Nothing that I do in my sandbox changes a lower layer, or shows up in another sandbox.
@@ -25,6 +27,8 @@
    links loop.
 10. Removing, renaming or replacing a link never changes what it points to.
 11. No rename cuts a directory off from the root, or loses what was in it.
+12. A trim never drops a difference, even of one byte or one attribute.
+13. A trim never stores more than before, and a second one straight after it changes nothing.
 
 ## Other rules
 - A new file has mode 644, a new directory 755 and a new link 777, with owner and group 0 and the
@@ -34,6 +38,10 @@
 - If both of a rename's paths are at fault, an `invalid_path` comes first, and then what's wrong with
   the old path. So `rename("none", "b/")` fails with `missing`, even if b is a file.
 - Each of a rename's paths may follow 40 links.
+- `make_directories` gives `exists` for a last link that loops, or that needs over 40 links. An
+  earlier link gives `too_many_links`.
+- A link may be renamed onto the very file that it points to, and that file is then gone. Rule 10 is
+  about what a call reaches through the link.
 - `make_link` checks its target first, and a bad one's error names the link's path.
 - A target that leads under a file, as "file/x" and "file/.." do, gives `not_a_directory` and not
   `missing`. Its status is none.
@@ -50,3 +58,5 @@
 - A layer may be stacked on other layers than those it was made over. Its markers then apply to
   those, and a redirect that finds no directory shows only the layer's own names.
 - A file whose data wasn't copied keeps that data on any base, and so keeps its layer in memory.
+- A trim keeps every whiteout. A directory that was renamed away and back is trimmed like one that
+  never moved, and keeps its redirect if it stays.
