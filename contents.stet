@@ -60,6 +60,28 @@ internal fn Contents.stored_bytes(self) -> Int {
   total
 }
 
+// A hole equals zeros. This looks only at the blocks that are stored.
+internal fn Contents.has_same_bytes(self, other: Contents) -> Bool {
+  if @size != other.size { return false }
+  for number, block in @blocks {
+    is_same = match other.blocks.get(number) {
+      some(other_block) => is_same_block(block, other_block)
+      none => is_zeros(block)
+    }
+
+    if not is_same { return false }
+  }
+
+  other.blocks.all((number, block) => @blocks.has(number) or is_zeros(block))
+}
+
+fn is_same_block(a: [u8], b: [u8]) -> Bool {
+  shared = min(a.size, b.size)
+  a[..shared] == b[..shared] and is_zeros(a[shared..]) and is_zeros(b[shared..])
+}
+
+fn is_zeros(bytes: [u8]) -> Bool { bytes.all(byte => byte == 0) }
+
 // Fills the start of the buffer, and returns how many bytes that took.
 internal fn Contents.read_at(self, offset: Size, edit buffer: [u8]) -> Size {
   claim result == min(buffer.size, max(@size - offset, 0))

@@ -56,3 +56,31 @@ test "a hole costs no memory, even in the largest file" {
   contents.resize(1)
   expect contents.stored_bytes() == 0
 }
+
+// Makes a file of three blocks, which is a hole but for these bytes.
+fn sparse(bytes: [(Edge, Bool)]) -> Contents {
+  var contents = Contents.new()
+  contents.resize(3 * block_size + 3)
+  for (at, is_set) in bytes { contents.write_at(at.offset(), [u8(Int(is_set))]) }
+  contents
+}
+
+type FewBytes = List<(Edge, Bool)> where it.size <= 3
+
+test "files are the same just when they read the same" (both: FewBytes, a: FewBytes, b: FewBytes) {
+  first = sparse(both + a)
+  second = sparse(both + b)
+  expect first.has_same_bytes(second)
+    == (read_range(first, 0, first.size) == read_range(second, 0, second.size))
+}
+
+test "a hole equals zeros, and no other byte or size" {
+  hole = sparse([])
+  var written = Contents.new()
+  written.write_at(0, List.filled(hole.size, u8(0)))
+  expect written.has_same_bytes(hole) and hole.has_same_bytes(written)
+  expect not hole.has_same_bytes(hole.resized_copy(hole.size + 1))
+
+  written.write_at(each(0, block_size - 1, block_size, hole.size - 1), [1])
+  expect not written.has_same_bytes(hole) and not hole.has_same_bytes(written)
+}
