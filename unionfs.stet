@@ -6,7 +6,7 @@ pub module
 must only panic explicitly
 
 part lookup, following, copy_up, files, directories, links, listing, emptiness, removal
-part attributes, renaming
+part attributes, renaming, layer_parts, trimming
 part meaning, rules, proofs/paths, proofs/merging, proofs/edits, proofs/moves, proofs/walks
 
 import json

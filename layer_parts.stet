@@ -1,0 +1,71 @@
+// Walks down what the layers alone show, one name at a time. A lookup starts from the root, so one
+// for each record would take time that grows with the square of a tree's depth.
+
+part of unionfs
+
+// One of the layers' directories that are merged at a path. A list of them starts with the highest,
+// and is empty unless the layers show a directory there.
+data Part { level: Size, id: Id<Directory> }
+
+// Returns the parts of what the layers below `top` show at a path.
+fn Union.parts_at(self, names: [Text], top: Size) -> List<Part> {
+  proved require top <= @layers.size
+
+  var parts = List<Part>(), route = Route([])
+  route.redirect(names, 0)
+  for level in reverse 0..top {
+    if route.is_closed { break }
+    if directory_at(@volume(level), route.names) is some(id) { parts.push(Part { level, id }) }
+    _ = route.cross(@volume(level))
+  }
+
+  parts
+}
+
+fn directory_at(holder: Volume, names: [Str]) -> Id<Directory>? {
+  var id = holder.root
+  for name in names {
+    some(:directory(child)) = holder.entry(id, name) else return none
+    id = child
+  }
+
+  id
+}
+
+fn Union.directory_of(self, part: Part) -> read Directory {
+  layer = @layers.get(part.level) else panic("a part is in one of the layers")
+  layer.volume.value.directory(part.id)
+}
+
+// Returns the parts of what a directory has under a name.
+fn Union.parts_inside(self, parts: [Part], name: Str) -> List<Part> {
+  var inside = List<Part>()
+  for part in parts {
+    entry = @directory_of(part).entries.get(name) else continue
+    :directory(id) = entry else break
+    child = Part { level: part.level, id }
+    inside.push(child)
+    match @directory_of(child).beneath {
+      :same_name => {}
+      :opaque => break
+      :redirect(target) => return inside + @parts_at(target, part.level)
+    }
+  }
+
+  inside
+}
+
+// Returns the file or link that a directory shows under a name, as the upper volume would refer to
+// it.
+fn Union.leaf_inside(self, parts: [Part], name: Str) -> Entry? {
+  for part in parts {
+    entry = @directory_of(part).entries.get(name) else continue
+    return match entry {
+      :file(file) => :file(@refer_to(FoundFile { level: part.level, file }))
+      :link(link) => :link(link)
+      :directory(_) | :whiteout => none
+    }
+  }
+
+  none
+}
