@@ -70,6 +70,8 @@ internal fn NameTable.new() -> NameTable<V> { NameTable { by_name: Map(), runs: 
 
 internal fn NameTable.get(self, name: Str) -> edit V? { @by_name.get(name) }
 
+internal fn NameTable.is_empty(self) -> Bool { @by_name.is_empty() }
+
 // In no particular order.
 internal fn NameTable.values<V: Owned + Copy>(self) -> List<V> { @by_name.values() }
 

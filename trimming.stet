@@ -1,32 +1,38 @@
 // Dropping what the upper volume holds to no effect.
+//
+// A record is compared with what the layers alone show at its path. In a directory that was remade
+// or renamed, that isn't what would show without it, so there it has to equal both.
 
 part of unionfs
 
 // A directory of the upper volume that's being trimmed.
 data Visit {
   id: Id<Directory>,
-  lower: List<Part>,  // What the layers alone have at its path.
-  name: Text = "",    // The entry that has been reached.
+  lower: List<Part>,    // What the layers alone have at its path.
+  beneath: List<Part>,  // What it's merged with.
+  name: Text = "",      // The entry that has been reached.
 }
 
-// Stops storing the files whose bytes are those that the layers show at the same path. Returns how
-// many stored bytes that freed.
+// Stops storing the files whose bytes are those that the layers show at the same path, and drops
+// the records that add nothing. Returns how many stored bytes that freed.
 pub fn Union.trim(edit self) -> Int {
-  var visit = Visit { id: @upper.root, lower: @parts_at([], @layers.size) }
+  root = @parts_at([], @layers.size)
+  var visit = Visit { id: @upper.root, lower: root, beneath: root }
   var ancestors = List<Visit>(), freed = 0
   loop {
     match @advance(edit visit) {
-      some(:directory(id)) => {
-        lower = @parts_inside(visit.lower, visit.name)
-
-        // With no directory to compare it with, all that's inside is new.
-        if not lower.is_empty() { ancestors.push(replace(edit visit, Visit { id, lower })) }
+      some(:directory(id)) => if @enter(visit, id) is some(child) {
+        ancestors.push(replace(edit visit, child))
       }
       some(leaf) => {
         bytes = @trim_leaf(visit, leaf)
         freed = freed.checked_add(bytes) else panic("what was stored fit in memory")
       }
-      none => visit = ancestors.pop() else return freed
+      none => {
+        parent = ancestors.pop() else return freed
+        child = replace(edit visit, parent)
+        if @adds_nothing(visit, child) { @drop_record(visit) }
+      }
     }
   }
 }
@@ -38,17 +44,49 @@ fn Union.advance(self, edit visit: Visit) -> Entry? {
   cursor.value()
 }
 
+// Returns none if the layers have no directory to compare this one with, so that all of it is new.
+fn Union.enter(self, parent: Visit, id: Id<Directory>) -> Visit? {
+  lower = @parts_inside(parent.lower, parent.name)
+  if lower.is_empty() { return none }
+  beneath: List<Part> = match @upper.directory(id).beneath {
+    :same_name => @parts_inside(parent.beneath, parent.name)
+    :opaque => []
+    :redirect(target) => @parts_at(target, @layers.size)
+  }
+
+  Visit { id, lower, beneath }
+}
+
 // Trims an entry that isn't a directory, and returns how many bytes that freed.
 fn Union.trim_leaf(edit self, visit: Visit, leaf: Entry) -> Int {
   twin = @leaf_inside(visit.lower, visit.name)
-  if leaf is :file(file)
-      and file.source is :own(_)
-      and twin is some(:file(lower))
-      and @has_same_bytes(file, lower) {
-    return @share_bytes(visit, file, lower)
+  is_same = @is_same_leaf(leaf, twin)
+  is_redundant = is_same
+    and (visit.beneath == visit.lower
+      or @is_same_leaf(leaf, @leaf_inside(visit.beneath, visit.name)))
+
+  var freed = 0
+  if leaf is :file(file) and file.source is :own(_) and twin is some(:file(lower)) {
+    // If the attributes are the same, the bytes have been compared already.
+    if is_same or (file.attributes != lower.attributes and @has_same_bytes(file, lower)) {
+      freed = @share_bytes(visit, file, lower)
+    }
   }
 
-  0
+  if is_redundant { @drop_record(visit) }
+  freed
+}
+
+fn Union.is_same_leaf(self, leaf: Entry, other: Entry?) -> Bool {
+  match leaf {
+    :file(file) => other is some(:file(twin))
+      and file.attributes == twin.attributes
+      and @has_same_bytes(file, twin)
+    :link(link) => other is some(:link(twin))
+      and link.attributes == twin.attributes
+      and link.target.value == twin.target.value
+    :directory(_) | :whiteout => false
+  }
 }
 
 fn Union.has_same_bytes(self, file: File, other: File) -> Bool {
@@ -61,4 +99,23 @@ fn Union.share_bytes(edit self, visit: Visit, file: File, lower: File) -> Int {
   shared = File { attributes: file.attributes, source: lower.source }
   if @upper.put(visit.id, visit.name, :file(shared)) is some(replaced) { @discard(replaced) }
   freed
+}
+
+// Whether a directory's record can go, now that its entries have been trimmed.
+fn Union.adds_nothing(self, parent: Visit, child: Visit) -> Bool {
+  directory = @upper.directory(child.id)
+  inherited = @parts_inside(parent.beneath, parent.name)
+  directory.entries.is_empty()
+    and child.beneath == inherited
+    and @has_attributes(child.lower, directory.attributes)
+    and @has_attributes(inherited, directory.attributes)
+}
+
+fn Union.has_attributes(self, parts: [Part], attributes: Attributes) -> Bool {
+  parts.first() is some(highest) and @directory_of(highest).attributes == attributes
+}
+
+// Drops the entry that has been reached, and leaves no whiteout.
+fn Union.drop_record(edit self, visit: Visit) {
+  if @upper.detach(visit.id, visit.name, needs_whiteout: false) is some(entry) { @discard(entry) }
 }

@@ -1,5 +1,5 @@
 import unionfs { Layer, Union }
-import ./helpers { layer_with, text_of }
+import ./helpers { layer_with, names_in, text_of }
 
 fn system() -> Layer {
   var image = Union()
@@ -25,7 +25,7 @@ test "a file that's written again with the same bytes is trimmed" {
   union.write("/bin/cc", "CC")
   expect union.stored_bytes() == 2 and changed_paths(union) == "/usr /usr/bin /usr/bin/cc"
   expect union.trim() == 2
-  expect union.stored_bytes() == 0
+  expect union.stored_bytes() == 0 and union.changes().is_empty()
   expect text_of(union, "/bin/cc") == "CC" and union.status("/bin/cc")?.attributes.mode == 0o755
   expect union.trim() == 0
 
@@ -41,6 +41,10 @@ test "a file with other attributes stops storing its bytes, and stays listed" {
   expect union.stored_bytes() == 0
   expect records(union) == ["/etc directory", "/etc/conf file_with_lower_data"]
   expect text_of(union, "/etc/conf") == "C" and union.status("/etc/conf")?.attributes.mode == 0o600
+
+  union.set_attributes("/etc/conf", mode: 0o644)
+  expect union.trim() == 0
+  expect union.changes().is_empty()
 }
 
 test "other bytes stay, and so do equal bytes at another path" {
@@ -50,6 +54,7 @@ test "other bytes stay, and so do equal bytes at another path" {
   union.write("/etc/new", "C")
   expect union.trim() == 1
   expect union.stored_bytes() == 3
+  expect changed_paths(union) == "/etc /etc/new /usr /usr/bin /usr/bin/cc"
 }
 
 test "a file is compared with what the highest layer shows" {
@@ -60,6 +65,7 @@ test "a file is compared with what the highest layer shows" {
 
   union.write("/etc/conf", "C2")
   expect union.trim() == 2
+  expect union.changes().is_empty()
 }
 
 test "a trim follows the layers' redirects" {
@@ -70,7 +76,8 @@ test "a trim follows the layers' redirects" {
   union.make_directories("/usr/bin")
   union.write("/usr/bin/cc", "CC")
   expect union.trim() == 2
-  expect records(union).has("/usr/bin/cc file") and text_of(union, "/opt/bin/cc") == "CC"
+  expect changed_paths(union) == "/usr /usr/bin /usr/bin/cc"
+    and text_of(union, "/opt/bin/cc") == "CC"
 }
 
 test "a trim follows no links" {
@@ -80,4 +87,111 @@ test "a trim follows no links" {
   union.write("/bin/cc", "CC")
   expect union.trim() == 0
   expect records(union) == ["/bin opaque_directory", "/bin/cc file"]
+}
+
+test "links and directories leave the list unless they differ" {
+  var union = Union([system()])
+  union.write("/var/tmp/t", "T")
+  union.remove("/var/tmp/t")
+  union.remove("/bin")
+  union.make_link("/bin", "usr/bin")
+  expect union.trim() == 0
+  expect union.changes().is_empty()
+
+  union.remove("/bin")
+  union.make_link("/bin", "usr/bin/")
+  union.set_attributes("/var/tmp", owner: 7)
+  expect union.trim() == 0
+  expect changed_paths(union) == "/bin /var /var/tmp"
+}
+
+test "any one attribute keeps a record" {
+  path = each("/bin", "/etc", "/etc/conf")
+  var union = Union([system()])
+  match each(0..4) {
+    0 => union.set_attributes(path, mode: 0o700, follow_link: false)
+    1 => union.set_attributes(path, owner: 1, follow_link: false)
+    2 => union.set_attributes(path, group: 1, follow_link: false)
+    else => union.set_attributes(path, modified: Moment.from_ms(1), follow_link: false)
+  }
+
+  before = union.changes()
+  expect union.trim() == 0
+  expect union.changes() == before
+}
+
+test "a hole is trimmed as zeros are, however large it is" {
+  var union = Union([system()])
+  union.resize("/data/zeros", 0)
+  union.resize("/data/zeros", 40_000)
+  union.write_at("/data/huge", 1 << 49, [0])
+  expect union.trim() == 1
+  expect union.changes().is_empty()
+
+  union.write_at("/data/zeros", 39_999, "x")
+  expect union.trim() == 0
+  expect changed_paths(union) == "/data /data/zeros"
+}
+
+test "a layer that's sealed after a trim lacks the dropped records" {
+  var union = Union([system()])
+  union.write("/etc/conf", "C")
+  union.write("/etc/new", "N")
+  expect union.trim() == 1
+  layer = union.seal()
+  expect layer.stored_bytes() == 1 and text_of(Union([system(), layer]), "/etc/conf") == "C"
+
+  elsewhere = Union([layer_with([("etc/conf", "other")]), layer])
+  expect text_of(elsewhere, "/etc/conf") == "other" and text_of(elsewhere, "/etc/new") == "N"
+}
+
+test "what was deleted stays deleted" {
+  var union = Union([system()])
+  union.remove("/etc/conf")
+  union.remove_all("/usr")
+  union.make_directories("/usr/bin")
+  before = union.changes()
+  expect union.trim() == 0
+  expect union.changes() == before
+  expect names_in(union, "/etc") == "" and names_in(union, "/usr/bin") == ""
+}
+
+test "an equal file in a remade directory stops storing its bytes, and isn't lost" {
+  var union = Union([layer_with([("lib/a", "A"), ("lib/b", "B")])])
+  union.remove_all("/lib")
+  union.make_directory("/lib")
+  union.write("/lib/a", "A")
+  expect union.trim() == 1
+  expect records(union) == ["/lib opaque_directory", "/lib/a file_with_lower_data"]
+  expect names_in(union, "/lib") == "a" and text_of(union, "/lib/a") == "A"
+}
+
+test "in a renamed directory, a record leaves only if it equals the files at both paths" {
+  new_files = [("new/both", "1"), ("new/here", "x"), ("new/there", "3")]
+  old_files = [("lib/both", "1"), ("lib/here", "2"), ("lib/there", "x")]
+  var union = Union([layer_with(new_files), layer_with(old_files)])
+  union.remove_all("/lib")
+  union.rename("/new", "/lib")
+  for (name, text) in [("both", "1"), ("here", "2"), ("there", "3")] {
+    union.write("/lib/{name}", text)
+  }
+
+  expect union.trim() == 2
+  expect records(union) == [
+    `/lib redirect("/new")`,
+    "/lib/here file_with_lower_data",
+    "/lib/there file",
+    "/new whiteout",
+  ]
+  expect union.list("/lib").map(item => text_of(union, "/lib/{item.name}")) == ["1", "2", "3"]
+}
+
+test "what was renamed away and back leaves no record" {
+  path = each("/usr", "/usr/bin/cc", "/bin")
+  var union = Union([system()])
+  union.rename(path, "/away")
+  union.rename("/away", path)
+  union.write("/bin/cc", "CC")
+  expect union.trim() == 2
+  expect union.changes().is_empty()
 }
