@@ -1,16 +1,18 @@
 // Dropping what the upper volume holds to no effect.
 //
 // A record is compared with what the layers alone show at its path. In a directory that was remade
-// or renamed, that isn't what would show without it, so there it has to equal both.
+// or renamed, that isn't what would show without it, so there it has to equal both. Or
+// else it leaves with the whole directory, if that's just what the layers show.
 
 part of unionfs
 
 // A directory of the upper volume that's being trimmed.
 data Visit {
   id: Id<Directory>,
-  lower: List<Part>,    // What the layers alone have at its path.
-  beneath: List<Part>,  // What it's merged with.
-  name: Text = "",      // The entry that has been reached.
+  lower: List<Part>,     // What the layers alone have at its path.
+  beneath: List<Part>,   // What it's merged with.
+  name: Text = "",       // The entry that has been reached.
+  is_same: Bool = true,  // Each entry so far shows just what the layers do.
 }
 
 // Stops storing the files whose bytes are those that the layers show at the same path, and drops
@@ -21,17 +23,18 @@ pub fn Union.trim(edit self) -> Int {
   var ancestors = List<Visit>(), freed = 0
   loop {
     match @advance(edit visit) {
-      some(:directory(id)) => if @enter(visit, id) is some(child) {
-        ancestors.push(replace(edit visit, child))
+      some(:directory(id)) => match @enter(visit, id) {
+        some(child) => ancestors.push(replace(edit visit, child))
+        none => visit.is_same = false
       }
       some(leaf) => {
-        bytes = @trim_leaf(visit, leaf)
+        bytes = @trim_leaf(edit visit, leaf)
         freed = freed.checked_add(bytes) else panic("what was stored fit in memory")
       }
       none => {
         parent = ancestors.pop() else return freed
         child = replace(edit visit, parent)
-        if @adds_nothing(visit, child) { @drop_record(visit) }
+        @trim_directory(edit visit, child)
       }
     }
   }
@@ -58,7 +61,7 @@ fn Union.enter(self, parent: Visit, id: Id<Directory>) -> Visit? {
 }
 
 // Trims an entry that isn't a directory, and returns how many bytes that freed.
-fn Union.trim_leaf(edit self, visit: Visit, leaf: Entry) -> Int {
+fn Union.trim_leaf(edit self, edit visit: Visit, leaf: Entry) -> Int {
   twin = @leaf_inside(visit.lower, visit.name)
   is_same = @is_same_leaf(leaf, twin)
   is_redundant = is_same
@@ -74,6 +77,7 @@ fn Union.trim_leaf(edit self, visit: Visit, leaf: Entry) -> Int {
   }
 
   if is_redundant { @drop_record(visit) }
+  if not is_same { visit.is_same = false }
   freed
 }
 
@@ -101,14 +105,33 @@ fn Union.share_bytes(edit self, visit: Visit, file: File, lower: File) -> Int {
   freed
 }
 
-// Whether a directory's record can go, now that its entries have been trimmed.
-fn Union.adds_nothing(self, parent: Visit, child: Visit) -> Bool {
+// Drops a directory's record if it adds nothing, now that its entries have been trimmed.
+fn Union.trim_directory(edit self, edit parent: Visit, child: Visit) {
   directory = @upper.directory(child.id)
-  inherited = @parts_inside(parent.beneath, parent.name)
-  directory.entries.is_empty()
-    and child.beneath == inherited
+  is_same = child.is_same
     and @has_attributes(child.lower, directory.attributes)
-    and @has_attributes(inherited, directory.attributes)
+    and (child.beneath == child.lower
+      or (@covers(directory, child.lower) and @covers(directory, child.beneath)))
+
+  // This is what would show without the record.
+  inherited = @parts_inside(parent.beneath, parent.name)
+  is_redundant = if inherited == child.lower {
+    is_same
+  } else {
+    directory.entries.is_empty()
+      and child.beneath == inherited
+      and @has_attributes(child.lower, directory.attributes)
+      and @has_attributes(inherited, directory.attributes)
+  }
+
+  if is_redundant { @drop_record(parent) }
+  if not is_same { parent.is_same = false }
+}
+
+// Whether a directory has an entry for each name in the parts. Even a whiteout's name counts, since
+// stepping over those would take time that depends on the size of the base.
+fn Union.covers(self, directory: Directory, parts: [Part]) -> Bool {
+  parts.all(part => directory.entries.has_names_of(@directory_of(part).entries))
 }
 
 fn Union.has_attributes(self, parts: [Part], attributes: Attributes) -> Bool {

@@ -1,5 +1,5 @@
 import unionfs { Layer, Union }
-import ./helpers { layer_with, names_in, text_of }
+import ./helpers { layer_with, names_in, restacked, text_of }
 
 fn system() -> Layer {
   var image = Union()
@@ -194,4 +194,60 @@ test "what was renamed away and back leaves no record" {
   union.write("/bin/cc", "CC")
   expect union.trim() == 2
   expect union.changes().is_empty()
+}
+
+// Removes /usr, and installs it again as it was.
+fn reinstalled() -> Union {
+  var union = Union([system()])
+  union.remove_all("/usr")
+  union.make_directories("/usr/bin")
+  union.write("/usr/bin/cc", "CC")
+  union.set_attributes("/usr/bin/cc", mode: 0o755)
+  union
+}
+
+test "a tree that's remade just as it was leaves no record" {
+  var union = reinstalled()
+  union.remove("/var/tmp")
+  union.make_directory("/var/tmp")
+  expect union.trim() == 2
+  expect union.changes().is_empty() and text_of(union, "/bin/cc") == "CC"
+}
+
+test "a remade tree with one difference keeps all its records" {
+  var union = reinstalled()
+  match each(0..4) {
+    0 => union.write("/usr/bin/new", "")
+    1 => union.make_directory("/usr/a")
+    2 => union.set_attributes("/usr/bin", group: 1)
+    else => union.set_attributes("/usr/bin/cc", group: 1)
+  }
+
+  before = changed_paths(union)
+  expect union.trim() == 2
+  expect changed_paths(union) == before and records(union).has("/usr opaque_directory")
+}
+
+test "a remade directory stays if a layer has deleted a name in it" {
+  var emptied = Union([system()])
+  emptied.remove("/etc/conf")
+  var union = Union([system(), emptied.seal()])
+  union.remove("/etc")
+  union.make_directory("/etc")
+  expect union.trim() == 0
+  expect records(union) == ["/etc opaque_directory"]
+}
+
+test "a directory that's renamed onto an empty one leaves only if it's empty too" {
+  var union = Union([system()])
+  union.rename("/etc", "/var/tmp")
+  expect union.trim() == 0
+  expect names_in(union, "/var/tmp") == "conf"
+
+  union = Union([system()])
+  union.make_directory("/spare")
+  union = restacked(union)
+  union.rename("/spare", "/var/tmp")
+  expect union.trim() == 0
+  expect records(union) == ["/spare whiteout"]
 }
