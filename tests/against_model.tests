@@ -2,8 +2,8 @@
 // layers.
 
 import random
-import unionfs { Error, Layer, Mode, Union }
-import ./model { Call, Endings, Given, Tree, spelled }
+import unionfs { Change, Error, Layer, Mode, Union }
+import ./model { Call, Endings, Given, Node, Tree, is_within, spelled }
 
 fn apply(edit union: Union, call: Call, endings: Endings) {
   path = spelled(call.first_path(), endings.first)
@@ -348,6 +348,109 @@ test "files of several blocks, with holes, are copied up whole" (seed: u32) {
       buffer.truncate(world.union.read_at(path, offset, edit buffer))
       expect buffer == expected
     }
+  }
+
+  for sealed in world.sealed { expect_same(Union(sealed.stack), sealed.tree) }
+}
+
+// Trims the union, whose layers show `lower`, and checks which records are left.
+fn World.trim(edit self, lower: Tree) {
+  before = @union.changes()
+  stored = @union.stored_bytes()
+  freed = @union.trim()
+  after = @union.changes()
+  expect freed >= 0 and @union.stored_bytes() == stored - freed
+  expect_same(@union, @tree)
+  expect @union.trim() == 0
+  expect @union.changes() == after and @union.stored_bytes() == stored - freed
+
+  // A record either leaves, or stays as it was but for the bytes that it no longer stores.
+  var kept = List<Change>()
+  for Change { path, record } in before {
+    if not after.any(change => change.path == path) {
+      expect @tree.repeats(lower, before, path)
+    } else if record is :file and lower.nodes.get(path)?.bytes == @tree.nodes[path].bytes {
+      kept.push(Change { path, record: :file_with_lower_data })
+    } else {
+      kept.push(Change { path, record })
+    }
+  }
+
+  expect after == kept
+  for Change { path, .. } in after {
+    if @tree.repeats(lower, after, path) and @tree.can_do_without(lower, after, path) {
+      expect @may_need_search(after, path)
+    }
+  }
+}
+
+// Whether it may take a search of the base to tell that a directory's marker hides nothing.
+fn World.may_need_search(self, changes: [Change], path: Str) -> Bool {
+  has_marker = changes.any(change => {
+    is_within(change.path, path) and change.record is :opaque_directory | :redirect(_)
+  })
+
+  has_marker
+    and (changes.any(change => change.record is :redirect(origin) and origin != change.path)
+      or @union.layers.any(layer => layer.changes().any(change => change.record is :whiteout)))
+}
+
+// Makes a node again, with the attributes that it had.
+fn World.reinstall(edit self, path: Text, node: Node) {
+  if node.bytes is some(bytes) {
+    @call(:write(path, bytes))
+  } else if node.target is some(target) {
+    @call(:remove(path))
+    @call(:make_link(path, target))
+  } else {
+    @call(:make_directories(path))
+  }
+
+  had = node.attributes
+  @call(:set_attributes(path, Given {
+    mode: had.mode,
+    owner: had.owner,
+    group: had.group,
+    modified: had.modified,
+    follow_link: false,
+  }))
+}
+
+// Makes most of a lower tree again, in place or after removing it.
+fn World.reinstall_tree(edit self, lower: Tree, edit rng: random.Rng) {
+  top = pick_path(lower, edit rng, 0)
+  if rng.below(2) == 0 { @call(:remove_all(top)) }
+  for path in lower.nodes.keys().sorted() {
+    if is_within(path, top) and rng.below(10) > 0 { @reinstall(path, lower.nodes[path]) }
+  }
+}
+
+test "a trim drops what adds nothing, and no difference" (seed: u32, restacks: Bool) {
+  set_time_limit(120s)
+  var rng = random.new(seed), world = World {}
+  for _ in 0..30 { world.call(pick_linked_call(world.tree, edit rng)) }
+  for _ in 0..6 {
+    world.seal()
+    if restacks and rng.below(3) == 0 { world.restack(edit rng) }
+    lower = copy world.tree
+    for _ in 0..16 {
+      match rng.below(8) {
+        0 | 1 => world.call(pick_call(world.tree, edit rng))
+        2 => world.call(pick_linked_call(world.tree, edit rng))
+        3 => {
+          path = pick_path(world.tree, edit rng, 0)
+          world.call(:rename(path, "/away"))
+          if rng.below(2) == 0 { world.reinstall_tree(lower, edit rng) }
+          world.call(
+            :rename("/away", if rng.below(2) == 0 { path } else { pick_path(lower, edit rng, 0) })
+          )
+        }
+        4 | 5 => world.reinstall_tree(lower, edit rng)
+        else => world.trim(lower)
+      }
+    }
+
+    world.trim(lower)
   }
 
   for sealed in world.sealed { expect_same(Union(sealed.stack), sealed.tree) }

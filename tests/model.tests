@@ -295,3 +295,17 @@ pub fn Tree.beneath(self, changes: [Change], sealed: Tree) -> Tree {
 
   merged
 }
+
+// Whether a record, and each one inside it, equals what's at its path in `lower`.
+pub fn Tree.repeats(self, lower: Tree, changes: [Change], path: Str) -> Bool {
+  changes.filter(change => is_within(change.path, path)).all(change => {
+    change.record is not :whiteout and lower.nodes.get(change.path) == @nodes[change.path]
+  })
+}
+
+// Whether this tree would still show over `lower`, without the records at a path or inside it.
+pub fn Tree.can_do_without(self, lower: Tree, changes: [Change], path: Str) -> Bool {
+  lower.beneath(changes.filter(change => not is_within(change.path, path)), self) == self
+}
+
+pub fn is_within(path: Str, outer: Str) -> Bool { path == outer or is_inside(path, outer) }
