@@ -2,8 +2,8 @@
 //
 // The upper volume counts its own names in a directory. The layers' names can't be counted without
 // merging them all, but one that's hidden stays hidden. So the search for one that's left starts at
-// a bookmark, which only moves forward. Removals move it, since a refused call can't change
-// anything.
+// a bookmark. Removals move it forward, since a refused call can't change anything. Only a trim
+// uncovers a name, and it moves the bookmark back.
 
 part of unionfs
 

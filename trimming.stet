@@ -12,6 +12,7 @@ data Visit {
   lower: List<Part>,     // What the layers alone have at its path.
   beneath: List<Part>,   // What it's merged with.
   name: Text = "",       // The entry that has been reached.
+  previous: Text = "",   // The one before that.
   is_same: Bool = true,  // Each entry so far shows just what the layers do.
 }
 
@@ -43,7 +44,7 @@ pub fn Union.trim(edit self) -> Int {
 // Moves on to the directory's next entry, in order of name.
 fn Union.advance(self, edit visit: Visit) -> Entry? {
   cursor = try @upper.directory(visit.id).entries.first_after(visit.name)
-  visit.name = cursor.name
+  visit.previous = replace(edit visit.name, cursor.name)
   cursor.value()
 }
 
@@ -141,4 +142,9 @@ fn Union.has_attributes(self, parts: [Part], attributes: Attributes) -> Bool {
 // Drops the entry that has been reached, and leaves no whiteout.
 fn Union.drop_record(edit self, visit: Visit) {
   if @upper.detach(visit.id, visit.name, needs_whiteout: false) is some(entry) { @discard(entry) }
+
+  // A lower name shows again, so the bookmark mustn't be past it.
+  if @upper.directory(visit.id).bookmark.after >= visit.name {
+    @upper.set_bookmark(visit.id, Bookmark { after: visit.previous })
+  }
 }

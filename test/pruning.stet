@@ -40,6 +40,7 @@ type Setup =
   | redirected
   | rewritten         // They're in the writable volume, after as many whiteouts.
   | sealed_whiteouts  // A layer that was made over another base has that many whiteouts.
+  | trimmed           // They were deleted and written again, and a trim has dropped those records.
 
 // Returns a layer with every `step`th file.
 fn layer_of(first: Size = 0, step: Size = 1) -> Layer {
@@ -77,6 +78,14 @@ fn union_for(setup: Setup) -> Union {
       union
     }
     :sealed_whiteouts => Union([layer_of(), emptied_union().seal()])
+    :trimmed => {
+      var union = Union([layer_of()])
+      union.set_attributes("d", mode: 0o700)
+      for file in 0..file_count { union.remove(path_of(file)) }
+      for file in 0..file_count { union.write(path_of(file), "") }
+      _ = union.trim()
+      union
+    }
   }
 }
 
