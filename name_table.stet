@@ -70,10 +70,20 @@ internal fn NameTable.new() -> NameTable<V> { NameTable { by_name: Map(), runs: 
 
 internal fn NameTable.get(self, name: Str) -> edit V? { @by_name.get(name) }
 
-internal fn NameTable.is_empty(self) -> Bool { @by_name.is_empty() }
+internal fn NameTable.is_empty(self) -> Bool {
+  claim if result {
+    every name: Text { @value(name) is none }
+  }
+
+  @by_name.is_empty()
+}
 
 // This stops at the first name that's missing, so a much larger `other` costs no more.
 internal fn NameTable.has_names_of(self, other: NameTable<V>) -> Bool {
+  claim if result {
+    every name: Text { other.value(name) is none or @value(name) is not none }
+  }
+
   other.by_name.all((name, _) => @by_name.has(name))
 }
 

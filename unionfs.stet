@@ -8,6 +8,7 @@ must only panic explicitly
 part lookup, following, copy_up, files, directories, links, listing, emptiness, removal
 part attributes, renaming, layer_parts, trimming
 part meaning, rules, proofs/paths, proofs/merging, proofs/edits, proofs/moves, proofs/walks
+part proofs/parts, proofs/trims
 
 import json
 import ./changes
