@@ -71,12 +71,6 @@ internal fn Contents.has_same_bytes(self, other: Contents) -> Bool {
 
   if @size != other.size { return false }
   for number, block in @blocks {
-    invariant every done, mine in @blocks {
-      _rest.has(done) or every at in 0..block_size {
-        byte_in(mine, at) == byte_in(other.blocks.get(done) else [], at)
-      }
-    }
-
     is_same = match other.blocks.get(number) {
       some(other_block) => is_same_block(block, other_block)
       none => is_zeros(block)

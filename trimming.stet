@@ -28,10 +28,13 @@ pub fn Union.trim(edit self) -> Int {
   var visit = Visit { id: @upper.root, path: proof_only([]), lower: root, beneath: root }
   var ancestors = List<Visit>(), freed = 0
   loop {
-    invariant identical(@layers, old @layers) and @upper.adds_no_data(old @upper)
-    invariant @looks_like(old self)
-    invariant @is_visiting(visit) and @has_compared(visit, visit.name)
-    invariant @leads_to(ancestors, visit.path)
+    // No step changes what's shown.
+    invariant @looks_like(old self) and @upper.adds_no_data(old @upper)
+
+    // Nor does it outdate what's known of this directory, or of those above it.
+    invariant @is_visiting(visit)
+      and @has_compared(visit, visit.name)
+      and @leads_to(ancestors, visit.path)
 
     spec before = self
     match @advance(edit visit) {
@@ -111,11 +114,8 @@ fn Union.trim_leaf(edit self, edit visit: Visit, leaf: Entry) -> Int {
     }
   }
 
-  spec shared = self
   proof still_repeats(old self, self, visit)
   if is_redundant { @drop_record(visit) }
-  proof trims_twice(old self, shared, self, visit.entry_path())
-  proof still_repeats(old self, self, visit)
   proof still_visiting(old self, self, visit, visit.entry_path())
   if not is_same { visit.is_same = false }
   freed
@@ -193,7 +193,6 @@ fn Union.trim_directory(edit self, edit parent: Visit, child: Visit) {
   proof if is_redundant and inherited == child.lower { repeats_through_parts(self, child.path) }
   proof if is_redundant and inherited != child.lower { bare_directory_repeats(self, child) }
   if is_redundant { @drop_record(parent) }
-  proof still_repeats(old self, self, parent)
   proof still_visiting(old self, self, parent, parent.entry_path())
   if not is_same { parent.is_same = false }
 }

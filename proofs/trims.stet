@@ -109,7 +109,6 @@ proof fn parts_of_entry(union: Union, visit: Visit) {
   claim identical(node_within(union.layers, visit.lower, visit.name), union.lower_node(path))
   claim identical(node_within(union.layers, visit.beneath, visit.name), union.lower_node(inherited))
 
-  child_step(union.upper, visit.path, visit.name)
   steps_inside(union.layers, union.layers.size, visit.path, visit.name)
   steps_inside(union.layers, union.layers.size, path_beneath(union.upper, visit.path), visit.name)
 }
@@ -134,8 +133,6 @@ proof fn passes_to_parts(union: Union, visit: Visit, other: [Str], lower: [Str]?
   claim identical(union.shown(other), union.lower_node(joined(lower, other[visit.path.size..])))
 
   spec beneath = path_beneath(union.upper, visit.path)
-  child_step(union.upper, visit.path, other[visit.path.size])
-  prove other[..visit.path.size + 1] == visit.path + [other[visit.path.size]]
   has_nothing_inside(union.upper, visit.path, other)
   same_parts_show_the_same(union.layers, beneath, lower, other[visit.path.size..])
 }
@@ -150,7 +147,6 @@ proof fn nothing_is_uncovered(union: Union, entries: NameTable<Entry>, lower: [S
   steps_inside(union.layers, union.layers.size, lower, rest[0])
   if lower is some(names) {
     nothing_is_inside_lower(union.layers, names + [rest[0]], rest[1..])
-    prove names + [rest[0]] + rest[1..] == names + rest
   }
 }
 
@@ -183,12 +179,8 @@ proof fn inside_repeats(union: Union, visit: Visit, other: AnyPath) {
   spec rest = other.names[visit.path.size..]
   spec name = other.names[visit.path.size]
   spec beneath = path_beneath(union.upper, visit.path)
-  prove visit.path + rest == other.names
   if union.upper.entry_in(visit.id, name) is not none {
-    spec child = visit.path + [name]
     prove union.has_compared(visit, name)
-    prove union.repeats_at(child, child, other.names)
-    prove child.is_prefix_of(other.names) and child + other.names[child.size..] == other.names
   } else if visit.beneath == visit.lower {
     passes_to_parts(union, visit, other.names, visit.path)
   } else if union.upper.directories.get(visit.id) is some(directory) {
@@ -207,7 +199,6 @@ proof fn repeats_through_parts(union: Union, path: [Str]) {
   claim union.repeats(path, inherited)
 
   prove every other: AnyPath { union.repeats_at(path, inherited, other.names) } by {
-    prove union.repeats_at(path, path, other.names)
     if path.is_prefix_of(other.names) {
       same_parts_show_the_same(union.layers, inherited, path, other.names[path.size..])
     }
@@ -272,11 +263,6 @@ proof fn record_dropped(before: Union, after: Union, path: [Str], parent: Id<Dir
     prove before.repeats_at(path, inherited, other.names)
     if path.is_prefix_of(other.names) {
       passes_through(after.upper, other.names, path.size, other.names.size)
-      prove other.names[..path.size] == path and other.names[..other.names.size] == other.names
-      prove identical(
-        after.shown(other.names),
-        before.lower_node(joined(inherited, other.names[path.size..])),
-      )
     }
   }
 }
@@ -307,27 +293,9 @@ proof fn bookmark_set(start: Union, before: Union, after: Union, path: [Str]) {
   }
 }
 
-proof fn still_looks_like(start: Union, before: Union, after: Union) {
-  require before.looks_like(start), after.looks_like(before)
-  claim after.looks_like(start)
-}
-
-proof fn trims_twice(start: Union, before: Union, after: Union, path: [Str]) {
-  require before.trims(start, path), after.trims(before, path)
-  claim after.trims(start, path)
-
-  still_looks_like(start, before, after)
-}
-
 proof fn repeats_after(before: Union, after: Union, path: [Str], lower: [Str]?) {
   require identical(after.layers, before.layers), after.looks_like(before)
   claim if before.repeats(path, lower) { after.repeats(path, lower) }
-
-  if before.repeats(path, lower) {
-    prove every other: AnyPath { after.repeats_at(path, lower, other.names) } by {
-      prove before.repeats_at(path, lower, other.names)
-    }
-  }
 }
 
 // Trimming the entry that a visit has reached doesn't change what that repeats.
@@ -341,10 +309,7 @@ proof fn still_repeats(before: Union, after: Union, visit: Visit) {
   claim if before.repeats(path, path) { after.repeats(path, path) }
   claim if before.repeats(path, inherited) { after.repeats(path, inherited) }
 
-  prove agree_at(after.upper, before.upper, AnyPath { names: visit.path }.names)
-  prove ancestor(path, 1) == visit.path
   repeats_after(before, after, path, path)
-  repeats_after(before, after, path, inherited)
 }
 
 proof fn still_visiting(before: Union, after: Union, visit: Visit, path: [Str]) {
@@ -352,12 +317,8 @@ proof fn still_visiting(before: Union, after: Union, visit: Visit, path: [Str]) 
   require visit.entry_path().is_prefix_of(path)
   claim after.is_visiting(visit)
 
-  prove agree_at(after.upper, before.upper, AnyPath { names: visit.path }.names)
   prove every name: Text { name >= visit.name or after.has_compared(visit, name) } by {
     spec child = AnyPath { names: visit.path + [name] }
-    prove name == visit.name or not path.is_prefix_of(child.names) by {
-      prove path[visit.path.size] == visit.name and child.names[visit.path.size] == name
-    }
 
     child_step(before.upper, visit.path, name)
     child_step(after.upper, visit.path, name)
@@ -370,7 +331,6 @@ proof fn trim_goes_on(start: Union, before: Union, after: Union, ancestors: [Vis
   require after.trims(before, visit.entry_path())
   claim after.looks_like(start) and after.leads_to(ancestors, visit.path)
 
-  still_looks_like(start, before, after)
   prove every depth in 0..ancestors.size { after.is_visiting(ancestors[depth]) } by {
     still_visiting(before, after, ancestors[depth], visit.entry_path())
   }
