@@ -72,6 +72,10 @@ fn time_small_files() {
   )
 
   union = Union(layers)
+  for path in paths { union.write(path, [u8(1); 100]) }
+  timed("trim a rewritten file", file_count, () => total += union.trim())
+
+  union = Union(layers)
   union.make_link("share", "usr/share")
   timed(
     "status through a link, in order",
@@ -116,6 +120,8 @@ fn time_large_file() {
   )
   timed("set its mode", 1, () => union.set_attributes("large", mode: 0o600))
   timed("copy it up, for each MiB", 1024, () => union.write_at("large", 0, "!"))
+  union.write_at("large", 0, [1])
+  timed("trim it, for each MiB", 1024, () => if union.trim() != 1 << 30 { panic("kept a copy") })
 }
 
 fn main() {
