@@ -50,6 +50,7 @@ demo/main.stet is a longer example. Build it with `stet build demo/main.stet -o 
 | `real_path(path)` | Returns the path from the root to something that exists, with no links, dots or spare slashes. |
 | `remove(path)`, `remove_all(path)` | Remove a file, a link or an empty directory, or a whole tree. |
 | `rename(old_path, new_path)` | Moves a file, a link or a directory. It may replace a file or a link, or an empty directory. |
+| `trim()` | Drops the data and the records that only repeat the layers, and returns how many stored bytes that freed. |
 | `changes()`, `stored_bytes()` | Show the records and the data that the writable volume holds. A `Layer` has these too. |
 
 A call that's refused fails with `Error { path, reason }`. Paths start at the root, and can't be
@@ -99,6 +100,33 @@ union, and a path's prefix doesn't tell you where it ends up: ask `real_path`. O
 **In layers,** a link hides what's beneath it as a file does. A higher directory hides a lower link,
 and never merges with where it leads. So make a layer over the base that it's meant for: one that's
 made over nothing, with `/lib/own`, hides the base's link `/lib`. A redirect follows no links.
+
+## Trimming
+A build often writes a file again with the same bytes, or leaves a temporary file's directories in
+`changes()`. Call `trim()` before you seal, and the layer won't carry those. It can't fail, changes
+nothing that the union shows, and never happens by itself.
+
+It compares each of the writable volume's files, links and directories with the one of the same kind
+that the layers alone show at the same path. It follows no links, and equal bytes at another path
+don't count.
+
+| What's the same | What a trim does |
+|-|-|
+| A file's bytes, where a hole equals zeros | Stops storing them, so that it's a `file_with_lower_data` |
+| A file's bytes and attributes | Drops its record too |
+| A link's target and attributes | Drops its record |
+| A directory's attributes, with no changes left inside it | Drops its record |
+
+Other records stay as they are, and so does one without which something else would show. That
+matters in a directory that was deleted and made again, or renamed into place. If a remade tree is
+just what the layers show, all its records leave. If it differs, or a layer has deleted a name in
+it, they stay, though its equal files stop storing their bytes.
+
+**A layer that's sealed afterward lacks the dropped records,** so on another base, that base's files
+show there. Don't trim a layer that has to bring its own copies to any base.
+
+A trim's time depends on the records, the stored bytes that it compares and the number of layers,
+and not on how many files the base has or how large a hole is.
 
 ## What's proved
 meaning.stet defines what a stack of volumes *shows* at each path: the highest volume's file,
@@ -151,11 +179,17 @@ in those terms, and hold for any layers in any order. Below, a call's path means
   It adds no file data to the writable volume. All that was shown can still be reached from the
   root, apart from the one file, link or empty directory that it replaces.
 
+**Trimming**
+- After a trim, each path shows the same kind, attributes, bytes and target as before, or still
+  shows nothing.
+- A trim adds no file data to the writable volume, and changes none that it keeps.
+
 **Hangs and crashes**
 - Each call that takes a path comes to an end, and so does each step of a listing.
 - No index, sum or conversion can fail, but for those in pool.stet. It checks on every call that a
   stored id is in use, that a volume has at most 2^32 files and as many directories, and that the
-  total of its bytes fits in an Int.
+  total of its bytes fits in an Int. A trim checks its own total, and the layers' positions that it
+  has noted, in the same way.
 
 The other proofs cover calls that return. None limits how long a call takes, or shows that there's
 enough memory for it.
@@ -166,13 +200,17 @@ enough memory for it.
 - That a new file has mode 644, and a new directory 755.
 - Which reason and path a refusal gives.
 - What `changes()` and `stored_bytes()` report, and that `changes()` ends.
+- That a trim ends, which records it drops, the count that it returns, and that a second one
+  straight after it changes nothing.
 - That no more is stored than is needed: what's deleted, cut off or replaced is freed, a block
   that was never written takes no room, a write of no bytes copies nothing, a write copies up no
   other file, a link that's followed isn't copied up, and nor are a renamed directory's names.
 
 Random calls are compared with a plain tree that has no layers, while the union's layers are sealed
 and restacked (tests/against_model.tests). That covers every attribute, files of several blocks,
-and links that dangle, loop or hold "..". Three sandboxes are also run at once on one base.
+trims, and links that dangle, loop or hold "..". Three sandboxes are also run at once on one
+base.
+
 slow/as_dependency.sh adds the package to a new project, runs the example above and the demo there,
 and checks that it can print what calls return. The gate doesn't run it, so run it from this folder.
 
@@ -180,10 +218,11 @@ test/full_size.stet measures memory. Listing a million names takes under 1 MiB, 
 change the mode and name of a 256 MiB file in under 16 MiB. It also tries 200,000 nested directories
 and 2,000 layers. test/freeing.stet measures what's still held after files and directories shrink.
 test/many_links.stet lists and follows a million links in under 1 MiB, and follows targets of
-200,000 steps.
+200,000 steps. test/large_trims.stet checks that a trim gives memory back, and times it on 500,000
+files, 200,000 nested directories, 2,000 layers, and small sandboxes over a large base.
 
 test/pruning.stet deletes 100,000 files, and tries to remove their directory after each. It checks
-that this takes under 5 s of CPU time, in five orders and on six kinds of stack.
+that this takes under 5 s of CPU time, in five orders and on seven kinds of stack.
 
 ## What costs more than you might expect
 The package isn't meant to stand up to a hostile sandbox, which could exploit these.
@@ -200,6 +239,9 @@ The package isn't meant to stand up to a hostile sandbox, which could exploit th
 - The check that a directory is empty, in `remove` and `rename`, starts from a bookmark that skips
   whiteouts. Every 16th removal from the directory moves it, and pays a step for each one that it
   passes. A new sandbox has no bookmarks, so until then each check steps over the layers' whiteouts.
+  A bookmark also waits while the sandbox has files of its own there, so it may be behind after the
+  last of those is removed or trimmed.
+- A trim reads both files even when one only refers to the other's bytes, if their attributes match.
 - Cutting a sparse file short takes a step for each block that's cut off, counting holes, or for
   each one that's stored if that's fewer.
 
@@ -218,3 +260,4 @@ directories. These are from one core of one machine.
 | Creating or deleting at random, in one directory of a million names | 2 to 3 µs |
 | Renaming a tree of a million files | 20 µs |
 | Copying up a large file | 1 ms for each MiB |
+| Trimming a rewritten file | 1 µs, and 0.2 ms for each MiB |
