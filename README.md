@@ -132,7 +132,11 @@ and not on how many files the base has or how large a hole is.
 meaning.stet defines what a stack of volumes *shows* at each path: the highest volume's file,
 directory or link, after whiteouts, opaque directories and redirects. It also defines the real path
 that a caller's path *leads to*, by following its links one name at a time. The claims are written
-in those terms, and hold for any layers in any order. Below, a call's path means that real one.
+in those terms. Below, a call's path means that real one.
+
+The rules hold for a union on any layers, in any order. They don't promise that its changes look the
+same once they're sealed and stacked on *another* base. There, a directory that was new, or remade
+and then trimmed, may show that base's files.
 
 **Layers and failures**
 - No call changes a union's layers.
@@ -160,8 +164,9 @@ in those terms, and hold for any layers in any order. Below, a call's path means
 - With no `max_size`, `read` returns a file of up to 2^30 bytes, and refuses a larger one.
 - A listing has each visible name exactly once, in byte order, with the status from the highest
   layer that has it. With `after`, it has just the greater names.
-- A listing starts with at most one cursor for each volume, and then allocates no memory. The
-  compiler checks that in this package's own native builds, and not in yours.
+- A listing holds at most one position in each volume, however many names there are, and allocates
+  no memory as it goes. The compiler checks for allocation in this package's own native builds, and
+  not in yours.
 
 **Changing**
 - A call changes only what it names, what's inside that, and the ancestors that `make_directories`
@@ -182,14 +187,15 @@ in those terms, and hold for any layers in any order. Below, a call's path means
 **Trimming**
 - After a trim, each path shows the same kind, attributes, bytes and target as before, or still
   shows nothing.
-- A trim adds no file data to the writable volume, and changes none that it keeps.
+- A trim adds no file data to the writable volume. That it frees any is only tested.
 
 **Hangs and crashes**
 - Each call that takes a path comes to an end, and so does each step of a listing.
-- No index, sum or conversion can fail, but for those in pool.stet. It checks on every call that a
-  stored id is in use, that a volume has at most 2^32 files and as many directories, and that the
-  total of its bytes fits in an Int. A trim checks its own total, and the layers' positions that it
-  has noted, in the same way.
+- No call panics on an index, a sum or a conversion, with three exceptions. These aren't proved, but
+  are checked on every call that relies on them:
+  - Each file, directory or layer that the package refers to internally still exists.
+  - A volume has at most 2^32 files, and as many directories.
+  - The totals that `stored_bytes()` and `trim()` return fit in an Int.
 
 The other proofs cover calls that return. None limits how long a call takes, or shows that there's
 enough memory for it.
@@ -200,8 +206,8 @@ enough memory for it.
 - That a new file has mode 644, and a new directory 755.
 - Which reason and path a refusal gives.
 - What `changes()` and `stored_bytes()` report, and that `changes()` ends.
-- That a trim ends, which records it drops, the count that it returns, and that a second one
-  straight after it changes nothing.
+- That a trim ends, which bytes and records it drops, the count that it returns, and that a second
+  one straight after it changes nothing.
 - That no more is stored than is needed: what's deleted, cut off or replaced is freed, a block
   that was never written takes no room, a write of no bytes copies nothing, a write copies up no
   other file, a link that's followed isn't copied up, and nor are a renamed directory's names.
@@ -227,7 +233,7 @@ that this takes under 5 s of CPU time, in five orders and on seven kinds of stac
 ## What costs more than you might expect
 The package isn't meant to stand up to a hostile sandbox, which could exploit these.
 - A file whose data wasn't copied keeps its whole layer in memory, and all that that layer keeps,
-  even when no stack has them.
+  even when no stack has them. A trim can leave such files, and so keep more memory than it frees.
 - A file is stored in blocks of 16 KiB, each from its start to the last byte written in it. So one
   byte after a hole can add 16 KiB to `stored_bytes()`, and a block may take twice its size in memory.
 - A volume keeps the slot of each deleted file or directory, and uses it for the next one.
