@@ -251,3 +251,51 @@ test "a directory that's renamed onto an empty one leaves only if it's empty too
   expect union.trim() == 0
   expect records(union) == ["/spare whiteout"]
 }
+
+test "a directory that was cleared stays cleared on another base" {
+  var image = Union()
+  for directory in ["/cache", "/spare"] { image.make_directory(directory) }
+  var union = Union([image.seal()])
+  union.remove("/cache")
+  var expected: List<Text> = ["/cache opaque_directory"]
+  if each(false, true) {
+    union.rename("/spare", "/cache")
+    expected = [`/cache redirect("/spare")`, "/spare whiteout"]
+  } else {
+    union.make_directory("/cache")
+  }
+
+  expect union.trim() == 0
+  expect records(union) == expected
+
+  image.write("/cache/stale", "")
+  expect names_in(Union([image.seal(), union.seal()]), "/cache") == ""
+}
+
+test "a reinstalled tree stays listed, and hides what another base has in it" {
+  base = layer_with([("pkg/a", "AA"), ("pkg/sub/b", "B")])
+  var union = Union([base])
+  union.remove_all("/pkg")
+  union.make_directories("/pkg/sub")
+  union.write("/pkg/a", "AA")
+  union.write("/pkg/sub/b", "B")
+  for freed in [3, 0] {
+    expect union.trim() == freed
+    expect union.stored_bytes() == 0
+    expect records(union) == [
+      "/pkg opaque_directory",
+      "/pkg/a file_with_lower_data",
+      "/pkg/sub directory",
+      "/pkg/sub/b file_with_lower_data",
+    ]
+  }
+
+  stack = Union([base, layer_with([("pkg/old", ""), ("pkg/sub/old", "")]), union.seal()])
+  expect names_in(stack, "/pkg") == "a sub" and names_in(stack, "/pkg/sub") == "b"
+
+  union = Union([base])
+  union.rename("/pkg", "/t")
+  union.rename("/t", "/pkg")
+  expect union.trim() == 0
+  expect union.changes().is_empty()
+}
