@@ -237,6 +237,19 @@ spec fn Union.looks_like(self, before: Union) -> Bool {
   }
 }
 
+// Whether two volumes have the same path beneath each of theirs, whatever they're stacked on. This
+// leaves out the files and links of `before`, whose records a trim may drop.
+spec fn hides_the_same(holder: Volume, before: Volume) -> Bool {
+  every other: AnyPath {
+    path_beneath(holder, other.names) == path_beneath(before, other.names)
+      or any size in 1..=other.names.size { has_leaf_at(before, other.names[..size]) }
+  }
+}
+
+spec fn has_leaf_at(holder: Volume, path: [Str]) -> Bool {
+  entry_at(holder, path) is some(:file(_) | :link(_))
+}
+
 // Whether a path is free, in a directory that exists.
 spec fn Union.is_vacant(self, path: [Str]) -> Bool {
   not path.is_empty() and @shown(path) is none and @shown(ancestor(path, 1)) is some(:directory(_))

@@ -24,6 +24,9 @@ pub fn Union.trim(edit self) -> Int {
   claim @looks_like(old self)
   claim @upper.adds_no_data(old @upper)
 
+  // What was deleted stays hidden on any base, and what was renamed stays so.
+  claim hides_the_same(@upper, old @upper)
+
   root = @parts_at([], @layers.size)
   var visit = Visit { id: @upper.root, path: proof_only([]), lower: root, beneath: root }
   var ancestors = List<Visit>(), freed = 0

@@ -353,11 +353,30 @@ test "files of several blocks, with holes, are copied up whole" (seed: u32) {
   for sealed in world.sealed { expect_same(Union(sealed.stack), sealed.tree) }
 }
 
+// Stacks the union's changes on a base that has one more file in each directory of `lower`, which
+// holds that directory's path. Returns which of those each directory then shows, if any.
+fn World.strays_shown(self, lower: Tree) -> List<List<u8>?> {
+  var other_base = Union(@union.layers)
+  for path, _ in lower.nodes {
+    if lower.is_directory(path) { other_base.write("{path}/stray", path) }
+  }
+
+  stack = Union(@union.layers + [other_base.seal(), @union.seal()])
+  directories = @tree.nodes.keys().filter(path => @tree.is_directory(path))
+  directories.map(path => if stack.status("{path}/stray") is none {
+    none
+  } else {
+    some(stack.read("{path}/stray"))
+  })
+}
+
 // Trims the union, whose layers show `lower`, and checks which records are left.
 fn World.trim(edit self, lower: Tree) {
   before = @union.changes()
   stored = @union.stored_bytes()
+  strays = @strays_shown(lower)
   freed = @union.trim()
+  expect @strays_shown(lower) == strays
   after = @union.changes()
   expect freed >= 0 and @union.stored_bytes() == stored - freed
   expect_same(@union, @tree)
