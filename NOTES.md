@@ -1,14 +1,7 @@
 # Notes
 
 ## Open questions
-1. What should a trim do in a directory that was deleted and made again, or renamed into place? The
-   ticket drops whatever equals the layers' own at that path, but there that could lose a file or
-   bring back a deleted one (rules 3, 5 and 12). So a record leaves only if the same would show
-   without it. A remade directory leaves whole if it's just what the layers show, and otherwise
-   keeps its marker and its records. Its equal files stop storing their bytes either way.
-2. Should such a directory leave when telling that it adds nothing means searching the base? It
-   stays, since a trim's time mustn't depend on the base's size. So it stays if a layer records a
-   name in it that the sandbox doesn't, even a name that the layers have deleted.
+None.
 
 ## Rules that must always hold
 1. Nothing that I do in my sandbox changes a lower layer, or shows up in another sandbox.
@@ -29,6 +22,7 @@
 11. No rename cuts a directory off from the root, or loses what was in it.
 12. A trim never drops a difference, even of one byte or one attribute.
 13. A trim never stores more than before, and a second one straight after it changes nothing.
+14. A trim never undoes my deletion of a directory, on whatever base the layer is later stacked.
 
 ## Other rules
 - A new file has mode 644, a new directory 755 and a new link 777, with owner and group 0 and the
@@ -58,5 +52,5 @@
 - A layer may be stacked on other layers than those it was made over. Its markers then apply to
   those, and a redirect that finds no directory shows only the layer's own names.
 - A file whose data wasn't copied keeps that data on any base, and so keeps its layer in memory.
-- A trim keeps every whiteout. A directory that was renamed away and back is trimmed like one that
-  never moved, and keeps its redirect if it stays.
+- A directory counts as renamed away and back if its redirect leads where its name would anyway, as
+  it does inside a parent that was renamed too. If a trim keeps it, it keeps its redirect.

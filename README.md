@@ -117,10 +117,11 @@ don't count.
 | A link's target and attributes | Drops its record |
 | A directory's attributes, with no changes left inside it | Drops its record |
 
-Other records stay as they are, and so does one without which something else would show. That
-matters in a directory that was deleted and made again, or renamed into place. If a remade tree is
-just what the layers show, all its records leave. If it differs, or a layer has deleted a name in
-it, they stay, though its equal files stop storing their bytes.
+Other records stay as they are. A trim keeps every whiteout, and the marker of each directory that
+was deleted and made again, or renamed into place, so what you deleted stays deleted on any base.
+Inside such a directory, equal files stop storing their bytes, but a record leaves only if the same
+shows without it. So a reinstalled tree stays listed. A directory that was renamed away and back is
+trimmed like one that never moved.
 
 **A layer that's sealed afterward lacks the dropped records,** so on another base, that base's files
 show there. Don't trim a layer that has to bring its own copies to any base.
@@ -135,8 +136,8 @@ that a caller's path *leads to*, by following its links one name at a time. The 
 in those terms. Below, a call's path means that real one.
 
 The rules hold for a union on any layers, in any order. They don't promise that its changes look the
-same once they're sealed and stacked on *another* base. There, a directory that was new, or remade
-and then trimmed, may show that base's files.
+same once they're sealed and stacked on *another* base. There, a directory that was new may show
+that base's files.
 
 **Layers and failures**
 - No call changes a union's layers.
@@ -187,6 +188,9 @@ and then trimmed, may show that base's files.
 **Trimming**
 - After a trim, each path shows the same kind, attributes, bytes and target as before, or still
   shows nothing.
+- On any base, a trim changes nothing about which of that base's directories are hidden, merged or
+  moved, except at or under a file or a link of the sandbox's own. So a directory that was deleted,
+  or deleted and made again, stays so.
 - A trim adds no file data to the writable volume. That it frees any is only tested.
 
 **Hangs and crashes**

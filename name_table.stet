@@ -78,15 +78,6 @@ internal fn NameTable.is_empty(self) -> Bool {
   @by_name.is_empty()
 }
 
-// This stops at the first name that's missing, so a much larger `other` costs no more.
-internal fn NameTable.has_names_of(self, other: NameTable<V>) -> Bool {
-  claim if result {
-    every name: Text { other.value(name) is none or @value(name) is not none }
-  }
-
-  other.by_name.all((name, _) => @by_name.has(name))
-}
-
 // In no particular order.
 internal fn NameTable.values<V: Owned + Copy>(self) -> List<V> { @by_name.values() }
 

@@ -1,8 +1,8 @@
 // Dropping what the upper volume holds to no effect.
 //
 // A record is compared with what the layers alone show at its path. In a directory that was remade
-// or renamed, that isn't what would show without it. So there it has to equal both, or else leave
-// with the whole directory, if that's just what the layers show.
+// or renamed, that isn't what would show without it. So there it has to equal both. That
+// directory's own marker stays, as a whiteout does, since it may hide something on another base.
 
 part of unionfs
 
@@ -10,11 +10,10 @@ part of unionfs
 data Visit {
   id: Id<Directory>,
   path: ProofOnly<List<Text>>,
-  lower: List<Part>,     // What the layers alone have at its path.
-  beneath: List<Part>,   // What it's merged with.
-  name: Text = "",       // The entry that has been reached.
-  previous: Text = "",   // The one before that.
-  is_same: Bool = true,  // Each entry so far shows just what the layers do.
+  lower: List<Part>,    // What the layers alone have at its path.
+  beneath: List<Part>,  // What it's merged with.
+  name: Text = "",      // The entry that has been reached.
+  previous: Text = "",  // The one before that.
 }
 
 // Stops storing the files whose bytes are those that the layers show at the same path, and drops
@@ -31,30 +30,31 @@ pub fn Union.trim(edit self) -> Int {
   var visit = Visit { id: @upper.root, path: proof_only([]), lower: root, beneath: root }
   var ancestors = List<Visit>(), freed = 0
   loop {
-    // No step changes what's shown.
+    // No step changes what's shown, or what's hidden.
     invariant @looks_like(old self) and @upper.adds_no_data(old @upper)
+    invariant keeps_markers(@upper, old @upper)
 
     // Nor does it outdate what's known of this directory, or of those above it.
-    invariant @is_visiting(visit)
-      and @has_compared(visit, visit.name)
-      and @leads_to(ancestors, visit.path)
+    invariant @is_visiting(visit) and @leads_to(ancestors, visit.path)
 
     spec before = self
     match @advance(edit visit) {
-      some(:directory(id)) => match @enter(visit, id) {
-        some(child) => ancestors.push(replace(edit visit, child))
-        none => visit.is_same = false
+      some(:directory(id)) => if @enter(visit, id) is some(child) {
+        ancestors.push(replace(edit visit, child))
       }
       some(leaf) => {
-        bytes = @trim_leaf(edit visit, leaf)
+        bytes = @trim_leaf(visit, leaf)
         proof trim_goes_on(old self, before, self, ancestors, visit)
         freed = freed.checked_add(bytes) else panic("what was stored fit in memory")
       }
       none => {
-        parent = ancestors.pop() else return freed
-        child = replace(edit visit, parent)
-        @trim_directory(edit visit, child)
-        proof trim_goes_on(old self, before, self, ancestors, visit)
+        if ancestors.is_empty() { return freed }
+        is_redundant = @is_redundant_directory(ancestors, visit)
+        visit = ancestors.remove(ancestors.size - 1)
+        if is_redundant {
+          @drop_record(visit)
+          proof trim_goes_on(old self, before, self, ancestors, visit)
+        }
       }
     }
   }
@@ -62,9 +62,9 @@ pub fn Union.trim(edit self) -> Int {
 
 // Moves on to the directory's next entry, in order of name.
 fn Union.advance(self, edit visit: Visit) -> Entry? {
-  proved require @is_visiting(visit) and @has_compared(visit, visit.name)
+  proved require @is_visiting(visit)
   claim visit.path == old visit.path and @is_visiting(visit)
-  claim if result is none { @has_compared_all(visit) } else { @has_reached(visit, result) }
+  claim result is none or @has_reached(visit, result)
 
   cursor = try @upper.directory(visit.id).entries.first_after(visit.name)
   visit.previous = replace(edit visit.name, cursor.name)
@@ -74,9 +74,7 @@ fn Union.advance(self, edit visit: Visit) -> Entry? {
 // Returns none if the layers have no directory to compare this one with, so that all of it is new.
 fn Union.enter(self, parent: Visit, id: Id<Directory>) -> Visit? {
   proved require @is_visiting(parent) and @has_reached(parent, :directory(id))
-  claim if result is some(child) {
-    child.path == parent.entry_path() and child.name.is_empty() and @is_visiting(child)
-  }
+  claim if result is some(child) { child.path == parent.entry_path() and @is_visiting(child) }
 
   proof parts_of_entry(self, parent)
   lower = @parts_inside(parent.lower, parent.name)
@@ -91,11 +89,9 @@ fn Union.enter(self, parent: Visit, id: Id<Directory>) -> Visit? {
 }
 
 // Trims an entry that isn't a directory, and returns how many bytes that freed.
-fn Union.trim_leaf(edit self, edit visit: Visit, leaf: Entry) -> Int {
+fn Union.trim_leaf(edit self, visit: Visit, leaf: Entry) -> Int {
   proved require @is_visiting(visit) and @has_reached(visit, leaf) and leaf is not :directory(_)
-  claim visit.path == old visit.path and visit.name == old visit.name
   claim @trims(old self, visit.entry_path())
-  claim @is_visiting(visit) and @has_compared(visit, visit.name)
 
   proof parts_of_entry(self, visit)
   twin = @leaf_inside(visit.lower, visit.name)
@@ -104,7 +100,6 @@ fn Union.trim_leaf(edit self, edit visit: Visit, leaf: Entry) -> Int {
     and (visit.beneath == visit.lower
       or @is_same_leaf(leaf, @leaf_inside(visit.beneath, visit.name)))
 
-  proof if is_same { leaf_repeats(self, visit.entry_path(), visit.entry_path()) }
   proof if is_redundant {
     leaf_repeats(self, visit.entry_path(), inherited_path(@upper, visit.entry_path()))
   }
@@ -117,10 +112,9 @@ fn Union.trim_leaf(edit self, edit visit: Visit, leaf: Entry) -> Int {
     }
   }
 
+  prove leaf is :whiteout or has_leaf_at(@upper, visit.entry_path())
   proof still_repeats(old self, self, visit)
   if is_redundant { @drop_record(visit) }
-  proof still_visiting(old self, self, visit, visit.entry_path())
-  if not is_same { visit.is_same = false }
   freed
 }
 
@@ -150,7 +144,7 @@ fn Union.has_same_bytes(self, file: File, other: File) -> Bool {
 fn Union.share_bytes(edit self, visit: Visit, file: File, lower: File) -> Int {
   proved require @has_reached(visit, :file(file)) and lower.source is :lower(_, _)
   proved require @upper.bytes_of(file).reads_as(@upper.bytes_of(lower))
-  claim @trims(old self, visit.entry_path())
+  claim @trims(old self, visit.entry_path()) and has_leaf_at(@upper, visit.entry_path())
 
   freed = @upper.contents_of(file).stored_bytes()
   shared = File { attributes: file.attributes, source: lower.source }
@@ -159,53 +153,61 @@ fn Union.share_bytes(edit self, visit: Visit, file: File, lower: File) -> Int {
   proof bytes_shared(old self, self, visit.entry_path(), visit.id)
   if replaced is some(entry) { @discard(entry) }
   proof tidied(old self, put, self, visit.entry_path())
+  proof entry_changed(old self, put, visit.entry_path(), visit.id)
+  proof agrees_when_pruned(put.upper, @upper, visit.entry_path())
   freed
 }
 
-// Drops a directory's record if it adds nothing, now that its entries have been trimmed.
-fn Union.trim_directory(edit self, edit parent: Visit, child: Visit) {
-  proved require @is_visiting(parent) and not parent.name.is_empty()
-  proved require child.path == parent.entry_path()
-    and @is_visiting(child)
-    and @has_compared_all(child)
-  claim parent.path == old parent.path and parent.name == old parent.name
-  claim @trims(old self, parent.entry_path())
-  claim @is_visiting(parent) and @has_compared(parent, parent.name)
+// Whether a directory's record adds nothing, now that its entries have been trimmed.
+fn Union.is_redundant_directory(self, ancestors: [Visit], visit: Visit) -> Bool {
+  proved require @is_visiting(visit)
+    and @leads_to(ancestors, visit.path)
+    and not ancestors.is_empty()
+  claim if result { @may_drop(visit.path) }
 
-  proof parts_of_entry(self, parent)
-  proof first_part_is_shown(@layers, @layers.size, child.path)
-  proof first_part_is_shown(@layers, @layers.size, inherited_path(@upper, child.path))
-  directory = @upper.directory(child.id)
-  is_same = child.is_same
-    and @has_attributes(child.lower, directory.attributes)
-    and (child.beneath == child.lower
-      or (@covers(directory, child.lower) and @covers(directory, child.beneath)))
+  directory = @upper.directory(visit.id)
+  is_redundant = directory.entries.is_empty()
+    and @has_attributes(visit.lower, directory.attributes)
+    and @has_attributes(visit.beneath, directory.attributes)
+    and match directory.beneath {
+      :same_name => true
+      :opaque => false
+      :redirect(target) => @is_inherited(ancestors, target)  // It was renamed away and back.
+    }
 
-  // This is what would show without the record.
-  inherited = @parts_inside(parent.beneath, parent.name)
-  is_redundant = if inherited == child.lower {
-    is_same
-  } else {
-    directory.entries.is_empty()
-      and child.beneath == inherited
-      and @has_attributes(child.lower, directory.attributes)
-      and @has_attributes(inherited, directory.attributes)
-  }
-
-  proof if is_same { directory_repeats(self, child) }
-  proof if is_redundant and inherited == child.lower { repeats_through_parts(self, child.path) }
-  proof if is_redundant and inherited != child.lower { bare_directory_repeats(self, child) }
-  if is_redundant { @drop_record(parent) }
-  proof still_visiting(old self, self, parent, parent.entry_path())
-  if not is_same { parent.is_same = false }
+  proof first_part_is_shown(@layers, @layers.size, path_beneath(@upper, visit.path))
+  proof if is_redundant { bare_directory_repeats(self, visit) }
+  is_redundant
 }
 
-// Whether a directory has an entry for each name in the parts. Even a whiteout's name counts, since
-// stepping over those would take time that depends on the size of the base.
-fn Union.covers(self, directory: Directory, parts: [Part]) -> Bool {
-  claim if result { covers(@layers, directory.entries, parts) }
+// Whether `target` would lie beneath the entry that the visits lead to, if that had no marker.
+fn Union.is_inherited(self, visits: [Visit], target: [Text]) -> Bool {
+  spec path = visits[visits.size - 1].entry_path()
 
-  parts.all(part => directory.entries.has_names_of(@directory_of(part).entries))
+  proved require not visits.is_empty() and @leads_to(visits, path)
+  claim if result {
+    inherited_path(@upper, path) is some(names) and names == target
+  }
+
+  var rest = target
+  for depth, visit in reverse visits {
+    invariant target == rest + path[depth..]
+    invariant inherited_path(@upper, path)
+      == joined(inherited_path(@upper, path[..depth]), path[depth..])
+
+    prove visit.path == path[..depth] and visit.name == path[depth] and @is_at(visit)
+    proof child_step(@upper, visit.path, visit.name)
+    if rest.last() != visit.name { return false }
+    rest = rest[..rest.size - 1]
+    if depth == 0 { break }  // This is the root.
+    match @upper.directory(visit.id).beneath {
+      :same_name => {}
+      :opaque => return false
+      :redirect(start) => return start == rest
+    }
+  }
+
+  rest.is_empty()
 }
 
 fn Union.has_attributes(self, parts: [Part], attributes: Attributes) -> Bool {
@@ -216,7 +218,7 @@ fn Union.has_attributes(self, parts: [Part], attributes: Attributes) -> Bool {
 fn Union.drop_record(edit self, visit: Visit) {
   spec path = visit.entry_path()
 
-  proved require @is_at(visit) and @repeats(path, inherited_path(@upper, path))
+  proved require @is_at(visit) and @may_drop(path)
   claim @trims(old self, path)
 
   detached = @upper.detach(visit.id, visit.name, needs_whiteout: false)

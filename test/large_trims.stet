@@ -69,10 +69,16 @@ fn check_wide_directory() {
     if is_remade { union.remove_all("d") }
     fill(edit union)
     verify("500,000 rewritten files are trimmed", () => union.trim() == wide_size)
-    verify("they leave no record, and no work for later trims", () => {
-      for _ in 0..100_000 { _ = union.trim() }
-      union.changes().is_empty()
-    })
+    if is_remade {
+      verify("in a remade directory they stay listed, and store nothing", () => {
+        union.trim() == 0 and union.changes().size == wide_size + 1 and union.stored_bytes() == 0
+      })
+    } else {
+      verify("they leave no record, and no work for later trims", () => {
+        for _ in 0..100_000 { _ = union.trim() }
+        union.changes().is_empty()
+      })
+    }
   }
 
   var emptied = Union([base])
@@ -106,7 +112,8 @@ fn check_deep_tree() {
     union.make_directories(path)
     union.write("{path}file", "deep")
     verify("a file 200,000 directories down is trimmed", () => {
-      union.trim() == 4 and union.changes().is_empty()
+      // A remade tree stays listed, and its paths would take too much room to spell out.
+      union.trim() == 4 and (is_remade or union.changes().is_empty()) and union.stored_bytes() == 0
     })
   }
 }

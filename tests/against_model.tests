@@ -3,7 +3,7 @@
 
 import random
 import unionfs { Change, Error, Layer, Mode, Union }
-import ./model { Call, Endings, Given, Node, Tree, is_within, spelled }
+import ./model { Call, Endings, Given, Node, Tree, is_marker, is_within, spelled }
 
 fn apply(edit union: Union, call: Call, endings: Endings) {
   path = spelled(call.first_path(), endings.first)
@@ -387,7 +387,7 @@ fn World.trim(edit self, lower: Tree) {
   var kept = List<Change>()
   for Change { path, record } in before {
     if not after.any(change => change.path == path) {
-      expect @tree.repeats(lower, before, path)
+      expect @tree.repeats(lower, before, path) and not is_marker(before, Change { path, record })
     } else if record is :file and lower.nodes.get(path)?.bytes == @tree.nodes[path].bytes {
       kept.push(Change { path, record: :file_with_lower_data })
     } else {
@@ -398,20 +398,9 @@ fn World.trim(edit self, lower: Tree) {
   expect after == kept
   for Change { path, .. } in after {
     if @tree.repeats(lower, after, path) and @tree.can_do_without(lower, after, path) {
-      expect @may_need_search(after, path)
+      expect after.any(change => is_within(change.path, path) and is_marker(after, change))
     }
   }
-}
-
-// Whether it may take a search of the base to tell that a directory's marker hides nothing.
-fn World.may_need_search(self, changes: [Change], path: Str) -> Bool {
-  has_marker = changes.any(change => {
-    is_within(change.path, path) and change.record is :opaque_directory | :redirect(_)
-  })
-
-  has_marker
-    and (changes.any(change => change.record is :redirect(origin) and origin != change.path)
-      or @union.layers.any(layer => layer.changes().any(change => change.record is :whiteout)))
 }
 
 // Makes a node again, with the attributes that it had.

@@ -308,4 +308,18 @@ pub fn Tree.can_do_without(self, lower: Tree, changes: [Change], path: Str) -> B
   lower.beneath(changes.filter(change => not is_within(change.path, path)), self) == self
 }
 
+// Whether a change says that its directory was made again, or renamed from somewhere else. One that
+// was renamed away and back has a redirect to where its parent would lead anyway.
+pub fn is_marker(changes: [Change], change: Change) -> Bool {
+  :redirect(origin) = change.record else return change.record is :opaque_directory
+  var inherited: Text? = change.path
+  for Change { path, record } in changes {
+    if not is_inside(change.path, path) { continue }
+    if record is :opaque_directory { inherited = none }
+    if record is :redirect(start) { inherited = "{start}{change.path[path.size..]}" }
+  }
+
+  inherited != origin
+}
+
 pub fn is_within(path: Str, outer: Str) -> Bool { path == outer or is_inside(path, outer) }

@@ -206,12 +206,13 @@ fn reinstalled() -> Union {
   union
 }
 
-test "a tree that's remade just as it was leaves no record" {
+test "a tree that's remade just as it was stores nothing, and keeps its records" {
   var union = reinstalled()
   union.remove("/var/tmp")
   union.make_directory("/var/tmp")
   expect union.trim() == 2
-  expect union.changes().is_empty() and text_of(union, "/bin/cc") == "CC"
+  expect changed_paths(union) == "/usr /usr/bin /usr/bin/cc /var /var/tmp"
+  expect union.stored_bytes() == 0 and text_of(union, "/bin/cc") == "CC"
 }
 
 test "a remade tree with one difference keeps all its records" {
@@ -238,7 +239,7 @@ test "a remade directory stays if a layer has deleted a name in it" {
   expect records(union) == ["/etc opaque_directory"]
 }
 
-test "a directory that's renamed onto an empty one leaves only if it's empty too" {
+test "a directory that's renamed onto an empty one stays, even if it's empty too" {
   var union = Union([system()])
   union.rename("/etc", "/var/tmp")
   expect union.trim() == 0
@@ -249,7 +250,28 @@ test "a directory that's renamed onto an empty one leaves only if it's empty too
   union = restacked(union)
   union.rename("/spare", "/var/tmp")
   expect union.trim() == 0
-  expect records(union) == ["/spare whiteout"]
+  expect records(union) == ["/spare whiteout", "/var directory", `/var/tmp redirect("/spare")`]
+}
+
+test "a directory that's back at its own path stays, if it replaced another there" {
+  var union = Union([layer_with([("a/d/file", ""), ("b/d/file", "")])])
+  union.rename("/a/d", "/away")
+  union.remove("/a")
+  union.rename("/b", "/a")
+  union.remove_all("/a/d")
+  union.rename("/away", "/a/d")
+  expect union.trim() == 0
+  expect records(union) == [`/a redirect("/b")`, `/a/d redirect("/a/d")`, "/b whiteout"]
+}
+
+test "a directory that's renamed away and back inside a renamed one leaves no record" {
+  var union = Union([layer_with([("a/d/file", ""), ("b/d/file", "")])])
+  union.remove_all("/a")
+  union.rename("/b", "/a")
+  union.rename("/a/d", "/away")
+  union.rename("/away", "/a/d")
+  expect union.trim() == 0
+  expect records(union) == [`/a redirect("/b")`, "/b whiteout"]
 }
 
 test "a directory that was cleared stays cleared on another base" {
