@@ -1,4 +1,4 @@
-import unionfs { Attributes, Layer, Union }
+import unionfs { Attributes, Change, Layer, Mode, Union }
 import ./helpers { base, layer_with, names_in, text_of }
 
 test "changing attributes copies no data, and the first write then does" {
@@ -45,4 +45,44 @@ test "a directory keeps its attributes and its names when it's copied up" {
     path => (union.status(path) else panic("lost")).attributes.owner
   ) == [1, 2, 3]
   expect names_in(union, "usr/lib") == "libc libm libz"
+}
+
+fn root_of(union: Union) -> Attributes { (union.status("/") else panic("lost")).attributes }
+
+fn layer_with_root(mode: Mode, owner: u32? = none) -> Layer {
+  var image = Union()
+  image.set_attributes("/", mode, owner)
+  image.seal()
+}
+
+const root_change = Change { path: "/", record: :directory }
+
+test "the root has the attributes of the highest layer that set them" {
+  private = layer_with_root(0o700, owner: 5)
+  untouched = Union().seal()
+  wrote = layer_with([("f", "")])
+  opened = layer_with_root(0o711)
+  expect root_of(Union([private, untouched, wrote])) == Attributes { mode: 0o700, owner: 5 }
+  expect root_of(Union([private, untouched, opened, wrote])) == Attributes { mode: 0o711 }
+  expect root_of(Union([untouched])) == Attributes { mode: 0o755 }
+  expect opened.changes() == [root_change] and untouched.changes().is_empty()
+}
+
+test "the root is listed first once it's set, until a trim finds it the same" {
+  var union = Union([layer_with_root(0o700, owner: 5)])
+  union.set_attributes("/", mode: 0o750)
+  union.write("/f", "")
+  file_change = Change { path: "/f", record: :file }
+  expect union.changes() == [root_change, file_change]
+  expect union.trim() == 0
+  expect union.changes() == [root_change, file_change]
+
+  other_base = layer_with_root(0o555)
+  expect root_of(Union([other_base, union.seal()])) == Attributes { mode: 0o750, owner: 5 }
+
+  union.set_attributes("/", mode: 0o700)
+  expect union.trim() == 0
+  expect union.changes() == [file_change]
+  expect root_of(union) == Attributes { mode: 0o700, owner: 5 }
+  expect root_of(Union([other_base, union.seal()])) == Attributes { mode: 0o555 }
 }
