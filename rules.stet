@@ -99,6 +99,17 @@ fn restacked(union: Union) -> Union {
   Union(layers)
 }
 
+// A layer that lists no changes changes nothing that's shown, wherever it's stacked.
+fn with_and_without(layer: Layer, below: List<Layer>, above: List<Layer>) -> (Union, Union) {
+  claim every path: AnyPath {
+    if layer.changes().is_empty() {
+      identical(result.0.shown(path.names), result.1.shown(path.names))
+    }
+  }
+
+  (Union(below + [layer] + above), Union(below + above))
+}
+
 // Removing a link changes nothing else, wherever the link points.
 fn link_is_removed_alone(take union: Union, path: Str, as_tree: Bool) -> Union {
   spec place = (old union).destination(path, false).names

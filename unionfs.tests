@@ -67,6 +67,7 @@ test "the calls in rules.stet return" {
   expect read_by_default(union, "d/b").size == 2
   expect is_removed_just_when_empty(union, "d")
   expect remade_directory_is_empty(union, "d")
+  expect with_and_without(Union().seal(), union.layers, []).0.status("d/c") is not none
 
   union.make_link("link", "d")
   expect link_is_removed_alone(union, "link", each(true, false)).status("d/a") is not none

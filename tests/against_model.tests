@@ -3,7 +3,7 @@
 
 import random
 import unionfs { Change, Error, Layer, Mode, Union }
-import ./model { Call, Endings, Given, Node, Tree, is_marker, is_within, spelled }
+import ./model { Call, Endings, Given, Node, Tree, in_tree, is_marker, is_within, spelled }
 
 fn apply(edit union: Union, call: Call, endings: Endings) {
   path = spelled(call.first_path(), endings.first)
@@ -63,7 +63,12 @@ fn expect_same(union: Union, tree: Tree) {
 // A layer, with the stack that it was sealed on and what that showed.
 data Sealed { layer: Layer, stack: List<Layer>, tree: Tree }
 
-data World { union: Union = Union(), tree: Tree = Tree(), sealed: List<Sealed> = [] }
+data World {
+  union: Union = Union(),
+  tree: Tree = Tree(),
+  sealed: List<Sealed> = [],
+  has_set_root: Bool = false,  // In this sandbox, and no trim has found it the same since.
+}
 
 fn World.call(edit self, call: Call, endings: Endings = Endings {}) {
   changes = @union.changes()
@@ -74,6 +79,12 @@ fn World.call(edit self, call: Call, endings: Endings = Endings {}) {
   @tree.call(call, endings) catch e { expected = e }
   expect refusal == expected
 
+  if refusal is none and call is :set_attributes(path, given) {
+    follows_last = given.follow_link or endings.first != ""
+    if @tree.look_up(spelled(path, endings.first), follows_last) == "" { @has_set_root = true }
+  }
+
+  expect (@union.changes().first() == Change { path: "/", record: :directory }) == @has_set_root
   if refusal is not none { expect @union.changes() == changes }
   if refusal is not none or call is :set_attributes(_, _) { expect @union.stored_bytes() == stored }
   if call is :rename(_, _) { expect @union.stored_bytes() <= stored }
@@ -88,6 +99,7 @@ fn World.seal(edit self) {
   stack = @union.layers + [layer]
   @sealed.push(Sealed { layer, stack, tree: @tree })
   @union = Union(stack)
+  @has_set_root = false
 }
 
 // Stacks some of the layers in any order, even twice, so that their markers meet other bases.
@@ -97,7 +109,7 @@ fn World.restack(edit self, edit rng: random.Rng) {
   for _ in 0..rng.below(9) {
     chosen = rng.choice(@sealed) else break
     stack.push(chosen.layer)
-    @tree = @tree.beneath(chosen.layer.changes(), chosen.tree)
+    @tree = @tree.beneath(in_tree(chosen.layer.changes()), chosen.tree)
   }
 
   @union = Union(stack)
@@ -372,21 +384,24 @@ fn World.strays_shown(self, lower: Tree) -> List<List<u8>?> {
 
 // Trims the union, whose layers show `lower`, and checks which records are left.
 fn World.trim(edit self, lower: Tree) {
-  before = @union.changes()
+  before = in_tree(@union.changes())
   stored = @union.stored_bytes()
   strays = @strays_shown(lower)
   freed = @union.trim()
   expect @strays_shown(lower) == strays
-  after = @union.changes()
+  after = in_tree(@union.changes())
   expect freed >= 0 and @union.stored_bytes() == stored - freed
   expect_same(@union, @tree)
   expect @union.trim() == 0
-  expect @union.changes() == after and @union.stored_bytes() == stored - freed
+  expect in_tree(@union.changes()) == after and @union.stored_bytes() == stored - freed
 
   // A record either leaves, or stays as it was but for the bytes that it no longer stores.
   var kept = List<Change>()
   for Change { path, record } in before {
-    if not after.any(change => change.path == path) {
+    if path == "" {
+      @has_set_root = @tree.nodes[""] != lower.nodes[""]
+      if @has_set_root { kept.push(Change { path, record }) }
+    } else if not after.any(change => change.path == path) {
       expect @tree.repeats(lower, before, path) and not is_marker(before, Change { path, record })
     } else if record is :file and lower.nodes.get(path)?.bytes == @tree.nodes[path].bytes {
       kept.push(Change { path, record: :file_with_lower_data })

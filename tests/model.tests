@@ -279,11 +279,15 @@ fn Tree.rename(edit self, old_path: Str, new_path: Str) {
   @copy_inside(before, old_path, new_path)
 }
 
+// Spells the root as a tree does.
+pub fn in_tree(changes: [Change]) -> List<Change> {
+  changes.map(change => Change { ..change, path: change.path.trim_suffix("/") })
+}
+
 // Returns this tree with a layer unpacked over it. The layer's files and attributes are taken from
 // `sealed`, which is what its union showed when it was sealed.
 pub fn Tree.beneath(self, changes: [Change], sealed: Tree) -> Tree {
   var merged = copy self
-  merged.nodes[""] = sealed.nodes[""]
   for change in changes {
     if not (change.record is :directory and merged.is_directory(change.path)) {
       merged.erase(change.path)
