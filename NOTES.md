@@ -23,10 +23,13 @@ None.
 12. A trim never drops a difference, even of one byte or one attribute.
 13. A trim never stores more than before, and a second one straight after it changes nothing.
 14. A trim never undoes my deletion of a directory, on whatever base the layer is later stacked.
+15. A layer that lists no changes changes nothing that's shown, wherever it's stacked.
 
 ## Other rules
 - A new file has mode 644, a new directory 755 and a new link 777, with owner and group 0 and the
-  time 1970. Copying up keeps attributes, and a union's root starts with those of its highest layer.
+  time 1970. Copying up keeps attributes.
+- Any `set_attributes` on a directory records all four of its attributes, even if it gives none or
+  the same ones. That goes for the root too.
 - No clock is read, so a write leaves a file's time as it was.
 - No name is reserved.
 - If both of a rename's paths are at fault, an `invalid_path` comes first, and then what's wrong with

@@ -63,6 +63,10 @@ Doubled slashes, and a `.` before the last name, are ignored. A path's ending do
 - `remove`, `remove_all` and `rename` refuse a last name of `.`, as in `d/.` or `d/./`, with
   `invalid_path`. They refuse the root with `is_root`, however it's spelled.
 
+A sandbox or a layer carries the root's attributes only if they were set in that sandbox. It then
+carries all four, and lists `/` first among its changes, as a directory. The root shows those of the
+highest volume that carries them, or else a new directory's.
+
 ## Symbolic links
 After `make_link("/bin", "usr/bin")`, a call on `/bin/sh` does just what it would do on
 `/usr/bin/sh`, and doesn't copy the link up. Its errors still name `/bin/sh`.
@@ -116,6 +120,7 @@ don't count.
 | A file's bytes and attributes | Drops its record too |
 | A link's target and attributes | Drops its record |
 | A directory's attributes, with no changes left inside it | Drops its record |
+| The root's attributes, whatever else has changed | Drops its record |
 
 Other records stay as they are. A trim keeps every whiteout, and the marker of each directory that
 was deleted and made again, or renamed into place, so what you deleted stays deleted on any base.
@@ -145,6 +150,9 @@ that base's files.
 - Each call that takes a path succeeds just when it should, so none of this holds by refusing.
 - A new union shows what its layers show. Sealing a union, and stacking that layer on its layers,
   changes nothing that's shown.
+- Unless a sandbox carries the root's attributes, its root has those of the highest layer that does,
+  or else a new directory's. That it carries them only once they've been set is only tested.
+- A layer that lists no changes changes nothing that's shown, wherever it's stacked.
 
 **Spelling**
 - A path that ends in `/` or `/.` never reads, changes, creates or removes a file or a link at the

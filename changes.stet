@@ -35,9 +35,13 @@ Change is Shown {
   fn text(self) -> Text { "Change \{ path: {json.quote(@path)}, record: {@record} }" }
 }
 
-// Returns every entry below the root. Each directory is followed by its entries, in order of name.
+// The root comes first, if the volume carries its attributes. Each directory is followed by its
+// entries, in order of name.
 internal fn changes_in(holder: Volume) -> List<Change> {
+  claim if result.is_empty() { holder.is_blank() }
+
   var changes = List<Change>()
+  if holder.carries_root { changes.push(Change { path: "/", record: :directory }) }
 
   // For each directory that's being walked, its path and its next name.
   var pending = List<(Text, Cursor<Entry>)>()
@@ -46,6 +50,8 @@ internal fn changes_in(holder: Volume) -> List<Change> {
   }
 
   while pending.pop() is some((parent, cursor)) {
+    invariant holder.is_blank() or not changes.is_empty() or not pending.is_empty()
+
     path = "{parent}/{cursor.name}"
     changes.push(Change { path, record: record_of(holder, cursor.value()) })
     if cursor.next() is some(sibling) { pending.push((parent, sibling)) }

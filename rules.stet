@@ -102,8 +102,13 @@ fn restacked(union: Union) -> Union {
 // A layer that lists no changes changes nothing that's shown, wherever it's stacked.
 fn with_and_without(layer: Layer, below: List<Layer>, above: List<Layer>) -> (Union, Union) {
   claim every path: AnyPath {
-    if layer.changes().is_empty() {
+    if layer.changes() returns listed and listed.is_empty() {
       identical(result.0.shown(path.names), result.1.shown(path.names))
+    }
+  } by {
+    if layer.volume.value.is_blank() {
+      blank_layer_keeps_root(layer, below, above)
+      blank_layer_is_ignored(layer, below, above, above.size, path.names)
     }
   }
 

@@ -26,6 +26,11 @@ pub fn Union.trim(edit self) -> Int {
   // What was deleted stays hidden on any base, and what was renamed stays so.
   claim hides_the_same(@upper, old @upper)
 
+  if @upper.root_attributes() == root_attributes_of(@layers) {
+    @upper.drop_root_record()
+    proof root_record_dropped(old self, self)
+  }
+
   root = @parts_at([], @layers.size)
   var visit = Visit { id: @upper.root, path: proof_only([]), lower: root, beneath: root }
   var ancestors = List<Visit>(), freed = 0
@@ -218,7 +223,7 @@ fn Union.has_attributes(self, parts: [Part], attributes: Attributes) -> Bool {
 fn Union.drop_record(edit self, visit: Visit) {
   spec path = visit.entry_path()
 
-  proved require @is_at(visit) and @may_drop(path)
+  proved require @is_at(visit) and not visit.name.is_empty() and @may_drop(path)
   claim @trims(old self, path)
 
   detached = @upper.detach(visit.id, visit.name, needs_whiteout: false)

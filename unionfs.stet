@@ -36,6 +36,8 @@ pub type Kind = file | directory | link
 pub data Status { kind: Kind, size: Size, attributes: Attributes }
 
 pub type Union { pub readonly layers: List<Layer>, upper: Volume }
+  // Until its attributes are set, the root has those that the layers show.
+  claim @upper.carries_root or @upper.attributes_of(@upper.root) == root_shown_by(@layers)
   // The layers are never written.
   claim every pub method { identical(@layers, old @layers) }
   // A call that fails changes nothing.
@@ -48,19 +50,28 @@ pub fn Union.new(take layers: List<Layer> = []) -> Union {
   claim identical(result.layers, old layers)
 
   // It shows just what its layers show. With none, that's an empty root.
+  claim identical(result.shown([]), some(:directory(root_shown_by(layers))))
   claim every path: AnyPath {
-    (layers.is_empty() and path.names.is_empty())
+    path.names.is_empty()
       or identical(result.shown(path.names), shown_by(layers, layers.size, path.names))
   } by {
     shows_its_layers(result, path.names)
   }
 
-  var root_attributes = volume.new_directory_attributes
-  if layers.last() is some(top) {
-    root_attributes = top.volume.directories.at(top.volume.root).attributes
+  upper = Volume(root_attributes_of(layers))
+  Union { layers, upper }
+}
+
+fn root_attributes_of(layers: [Layer]) -> Attributes {
+  claim result == root_shown_by(layers)
+
+  for level, layer in reverse layers {
+    invariant root_shown_by(layers[..level]) == root_shown_by(layers)
+
+    if layer.volume.carries_root { return layer.volume.value.root_attributes() }
   }
 
-  Union { layers, upper: Volume(root_attributes) }
+  volume.new_directory_attributes
 }
 
 // Makes the writable volume a layer, which can be stacked on this union's layers. No data is

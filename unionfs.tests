@@ -1,7 +1,8 @@
 // Makes a layer with these paths. One that ends in a slash is a directory, and any other is a file
 // of the given size. A directory's mode is that size too, to tell which layer it's from.
 fn layer_of(paths: [Str], size: Mode) -> Layer {
-  var made = Volume(Attributes { mode: size })
+  var made = Volume(volume.new_directory_attributes)
+  made.set_attributes(made.root, Attributes { mode: size })
   for path in paths {
     var parent = made.root
     names = path.split('/').list()

@@ -50,7 +50,7 @@ internal type Directory {
   internal readonly own_count: Size = 0,
   own_names: ProofOnly<SpecSet<Text>> = proof_only(SpecSet<Text>()),
 }
-  claim @own_count == @own_names.size() and not @own_names.has("")
+  claim @own_count == @own_names.size() and @entries.value("") is none
   claim every name: Text {
     @own_names.has(name) == (@entries.value(name) is some(:file(_) | :directory(_) | :link(_)))
   }
@@ -67,7 +67,7 @@ internal spec fn Directory.an_own_name(self) -> Text {
 
 // Puts an entry under a name, or takes the name out. Returns the entry that was there.
 fn Directory.set(edit self, name: Str, take entry: Entry?) -> Entry? {
-  proved require not (name.is_empty() and is_own(entry))
+  proved require not name.is_empty()
 
   proof name_table.limits_names(@entries, @own_names)
   adds_name = is_own(entry)
@@ -89,6 +89,8 @@ internal type Volume {
   internal readonly root: Id<Directory>,
   internal readonly directories: Pool<Directory>,
   internal readonly contents: Pool<Contents>,
+  // Whether the root's attributes were set here. If not, they only repeat those beneath.
+  internal readonly carries_root: Bool = false,
 }
   claim is_tree(@root, @directories, @contents)
 
@@ -192,8 +194,16 @@ internal fn Volume.set_attributes(edit self, id: Id<Directory>, attributes: Attr
       and @beneath_of(other) == (old self).beneath_of(other)
   }
 
+  claim @carries_root == (old @carries_root or id == @root)
+
   @directories.at(id).attributes = attributes
+  if id == @root { @carries_root = true }
 }
+
+internal fn Volume.root_attributes(self) -> Attributes { @directories.at(@root).attributes }
+
+// Leaves the root's attributes to whatever this volume is stacked on.
+internal fn Volume.drop_root_record(edit self) { @carries_root = false }
 
 internal fn Volume.set_beneath(edit self, id: Id<Directory>, take beneath: Beneath) {
   claim @keeps_entries(old self) and identical(@contents, old @contents)
@@ -241,6 +251,7 @@ internal fn Volume.detach(
   name: Str,
   needs_whiteout: Bool,
 ) -> Entry? {
+  proved require not name.is_empty()
   claim identical(result, (old self).entry_in(parent, name))
   claim if result is some(entry) { @is_detached(entry) }
   claim identical(@entry_in(parent, name), if needs_whiteout { some(:whiteout) } else { none })
@@ -259,7 +270,8 @@ internal fn Volume.move(
   new_name: Str,
   take entry: Entry,
 ) -> Entry? {
-  proved require not new_name.is_empty() and @can_put(old_parent, old_name, entry)
+  proved require not old_name.is_empty() and not new_name.is_empty()
+  proved require @can_put(old_parent, old_name, entry)
   proved require old_parent != new_parent or old_name != new_name
   claim if result is some(replaced) { @is_detached(replaced) }
   claim identical(

@@ -64,6 +64,11 @@ internal spec fn shares_storage(entry: Entry, other: Entry?) -> Bool {
   }
 }
 
+// Whether a volume records nothing.
+internal spec fn Volume.is_blank(self) -> Bool {
+  not @carries_root and every name: Text { @entry_in(@root, name) is none }
+}
+
 // Whether an entry may be put under this name, without breaking the tree.
 internal spec fn Volume.can_put(self, parent: Id<Directory>, name: Str, entry: Entry) -> Bool {
   is_stored(entry, @root, @directories, @contents) and is_only_at(entry, @directories, parent, name)

@@ -175,3 +175,44 @@ proof fn ignores_higher_layers(layers: [Layer], more: [Layer], count: Int, path:
     )
   }
 }
+
+proof fn blank_layer_keeps_root(layer: Layer, below: [Layer], above: [Layer]) {
+  require layer.volume.value.is_blank()
+  decreases above.size
+  claim root_shown_by(below + [layer] + above) == root_shown_by(below + above)
+
+  if not above.is_empty() {
+    blank_layer_keeps_root(layer, below, above[..above.size - 1])
+  }
+}
+
+// A layer that records nothing passes every path through, from under `count` of those above it.
+proof fn blank_layer_is_ignored(
+  layer: Layer,
+  below: [Layer],
+  above: [Layer],
+  count: Int,
+  path: [Str],
+) {
+  spec with_it = below + [layer] + above
+  spec without = below + above
+
+  require layer.volume.value.is_blank(), 0 <= count <= above.size
+  decreases count
+
+  claim path.is_empty()
+    or identical(
+      shown_by(with_it, below.size + 1 + count, path),
+      shown_by(without, below.size + count, path),
+    )
+
+  if count > 0 {
+    if path_beneath(above[count - 1].volume.value, path) is some(lower) {
+      blank_layer_is_ignored(layer, below, above, count - 1, lower)
+    }
+  } else if not path.is_empty() {
+    has_nothing_inside(layer.volume.value, [], path)
+    ignores_higher_layers(below, with_it, below.size, path)
+    ignores_higher_layers(below, without, below.size, path)
+  }
+}
