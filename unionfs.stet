@@ -10,6 +10,7 @@ part attributes, renaming, layer_parts, trimming
 part meaning, rules, proofs/paths, proofs/merging, proofs/edits, proofs/moves, proofs/walks
 part proofs/parts, proofs/trims
 
+import cost
 import json
 import ./changes
 import ./contents { Contents }
@@ -84,7 +85,12 @@ pub fn Union.seal(take self) -> Layer {
 
 // How many bytes of file data the writable volume holds. The layers don't count, and nor does a
 // hole, except where it comes before other bytes in the same 16 KiB block.
-pub fn Union.stored_bytes(self) -> Int { @upper.stored_bytes() }
+pub fn Union.stored_bytes(self) -> Int {
+  // It takes no longer as the volume grows.
+  claim cost.steps() <= 1
+
+  @upper.stored_bytes()
+}
 
 // What the writable volume records, with its markers. Each directory is followed by its entries.
 pub fn Union.changes(self) -> List<Change> { changes.changes_in(@upper) }

@@ -4,6 +4,7 @@
 
 part volume_shape
 
+import cost
 import ./changes { Change, changes_in }
 import ./contents { Contents }
 import ./name_table { NameTable }
@@ -319,7 +320,11 @@ internal fn Volume.discard(edit self, take entry: Entry) {
 pub type Layer { internal readonly volume: Frozen<Volume> }
 
 // How many bytes of file data the layer holds itself, counted as Union.stored_bytes does.
-pub fn Layer.stored_bytes(self) -> Int { @volume.value.stored_bytes() }
+pub fn Layer.stored_bytes(self) -> Int {
+  claim cost.steps() <= 1
+
+  @volume.value.stored_bytes()
+}
 
 // What the layer records, with its markers. Each directory is followed by its entries.
 pub fn Layer.changes(self) -> List<Change> { changes_in(@volume.value) }

@@ -94,8 +94,25 @@ fn World.call(edit self, call: Call, endings: Endings = Endings {}) {
   expect @union.stored_bytes() <= own_files.sum(file => @tree.nodes[file.path].bytes?.size else 0)
 }
 
+// Checks the total against what each file holds, which is what removing that file frees.
+fn World.audit(self) {
+  var union = copy @union
+  for file in union.changes().filter(change => change.record is :file) {
+    bytes = union.read(file.path)
+    stored = union.stored_bytes()
+    union.remove(file.path)
+
+    // A hole reads as zeros, and no call here writes a zero.
+    expect bytes.count(byte => byte != 0) <= stored - union.stored_bytes() <= bytes.size
+  }
+
+  expect union.stored_bytes() == 0
+}
+
 fn World.seal(edit self) {
+  @audit()
   layer = @union.seal()
+  expect layer.stored_bytes() == @union.stored_bytes()
   stack = @union.layers + [layer]
   @sealed.push(Sealed { layer, stack, tree: @tree })
   @union = Union(stack)
@@ -392,6 +409,7 @@ fn World.trim(edit self, lower: Tree) {
   after = in_tree(@union.changes())
   expect freed >= 0 and @union.stored_bytes() == stored - freed
   expect_same(@union, @tree)
+  @audit()
   expect @union.trim() == 0
   expect in_tree(@union.changes()) == after and @union.stored_bytes() == stored - freed
 
