@@ -24,6 +24,7 @@ None.
 13. A trim never stores more than before, and a second one straight after it changes nothing.
 14. A trim never undoes my deletion of a directory, on whatever base the layer is later stacked.
 15. A layer that lists no changes changes nothing that's shown, wherever it's stacked.
+16. The stored bytes that are reported are what the volume's files hold, after any calls.
 
 ## Other rules
 - A new file has mode 644, a new directory 755 and a new link 777, with owner and group 0 and the

@@ -201,6 +201,11 @@ that base's files.
   or deleted and made again, stays so.
 - A trim adds no file data to the writable volume. That it frees any is only tested.
 
+**Stored bytes**
+- `stored_bytes()` is the total of the blocks that a sandbox or a layer holds, after any calls. That
+  each of those blocks belongs to a file that's still there is only tested.
+- Asking for it takes at most one step, however many files and bytes there are.
+
 **Hangs and crashes**
 - Each call that takes a path comes to an end, and so does each step of a listing.
 - No call panics on an index, a sum or a conversion, with three exceptions. These aren't proved, but
@@ -209,15 +214,15 @@ that base's files.
   - A volume has at most 2^32 files, and as many directories.
   - The totals that `stored_bytes()` and `trim()` return fit in an Int.
 
-The other proofs cover calls that return. None limits how long a call takes, or shows that there's
-enough memory for it.
+The other proofs cover calls that return. None of them limits how long a call takes, or shows that
+there's enough memory for it.
 
 ## What's only tested
 - That the definitions in meaning.stet are those that a user expects, above all for a layer that's
   stacked on another base than its own, and for where a link leads.
 - That a new file has mode 644, and a new directory 755.
 - Which reason and path a refusal gives.
-- What `changes()` and `stored_bytes()` report, and that `changes()` ends.
+- Which records `changes()` lists, and that it ends.
 - That a trim ends, which bytes and records it drops, the count that it returns, and that a second
   one straight after it changes nothing.
 - That no more is stored than is needed: what's deleted, cut off or replaced is freed, a block
@@ -241,6 +246,7 @@ files, 200,000 nested directories, 2,000 layers, and small sandboxes over a larg
 
 test/pruning.stet deletes 100,000 files, and tries to remove their directory after each. It checks
 that this takes under 5 s of CPU time, in five orders and on seven kinds of stack.
+test/quota.stet asks for the stored bytes after each of 300,000 writes, in that time too.
 
 ## What costs more than you might expect
 The package isn't meant to stand up to a hostile sandbox, which could exploit these.
@@ -248,6 +254,7 @@ The package isn't meant to stand up to a hostile sandbox, which could exploit th
   even when no stack has them. A trim can leave such files, and so keep more memory than it frees.
 - A file is stored in blocks of 16 KiB, each from its start to the last byte written in it. So one
   byte after a hole can add 16 KiB to `stored_bytes()`, and a block may take twice its size in memory.
+  A file that's cut short inside a hole may still count that block's part of the hole.
 - A volume keeps the slot of each deleted file or directory, and uses it for the next one.
 - `changes()` spells out every path, so its size grows with the square of a tree's depth.
 - Each link that's followed, and each run of `..` in a target, costs another lookup from the root.

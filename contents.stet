@@ -9,15 +9,19 @@ const block_size = 16_384
 
 internal type Contents {
   internal readonly size: Size = 0,
+  internal readonly stored_bytes: Int = 0,
   blocks: Map<Int, List<u8>> = Map(),
   peak: Peak = Peak(),
 }
+  claim @stored_bytes == bytes_in(@blocks)
   // No block holds bytes at or beyond `size`, so a file that grows again shows only zeros there.
   claim every number, block in @blocks {
     number >= 0
       and block.size <= block_size
       and (block.is_empty() or number * block_size + block.size <= @size)
   }
+
+spec fn bytes_in(blocks: Map<Int, List<u8>>) -> Int { blocks.values().sum(block => block.size) }
 
 // The byte at an offset. It's 0 in a hole, and past the end.
 internal spec fn Contents.byte(self, at: Int) -> u8 {
@@ -57,12 +61,6 @@ internal fn Contents.new() -> Contents {
   claim result.size == 0
 
   Contents {}
-}
-
-internal fn Contents.stored_bytes(self) -> Int {
-  var total = 0
-  for _, block in @blocks { total += block.size }
-  total
 }
 
 // A hole equals zeros. This looks only at the blocks that are stored.
@@ -127,6 +125,7 @@ internal fn Contents.write_at(edit self, offset: Size, bytes: [u8]) {
   var done = 0
   while done < bytes.size {
     invariant 0 <= done <= bytes.size and @size == old @size
+    invariant @stored_bytes == bytes_in(@blocks)
     invariant every number, block in @blocks {
       number >= 0
         and block.size <= block_size
@@ -141,11 +140,10 @@ internal fn Contents.write_at(edit self, offset: Size, bytes: [u8]) {
 
     start = (offset + done) % block_size
     end = min(bytes.size, done + block_size - start)
-    write_in_block(
-      edit @blocks.get_or_insert((offset + done) / block_size, []),
-      start,
-      bytes[done..end],
-    )
+    edit block = @blocks.get_or_insert((offset + done) / block_size, [])
+    size_before = block.size
+    write_in_block(edit block, start, bytes[done..end])
+    @stored_bytes += block.size - size_before
     done = end
   }
 
@@ -171,8 +169,10 @@ internal fn Contents.resize(edit self, size: Size) {
   if size < @size {
     @drop_blocks_from(size.ceil_div(block_size))
     if edit @blocks.get(size / block_size) is some(block) {
+      size_before = block.size
       block.truncate(size % block_size)
       block.shrink_to_fit()
+      @stored_bytes -= size_before - block.size
     }
   }
 
@@ -194,9 +194,12 @@ fn Contents.drop_blocks_from(edit self, first: Int) {
   end = @size.ceil_div(block_size)
   count = @blocks.size
   if end - first < count {
-    for number in first..end { @blocks.swap_remove(number) }
+    for number in first..end {
+      if @blocks.swap_remove(number) is some(block) { @stored_bytes -= block.size }
+    }
   } else {
     @blocks.retain((number, _) => number < first)
+    @stored_bytes = count_bytes(@blocks)
   }
 
   if @peak.note_removal(count, @blocks.size) { @blocks.shrink_to_fit() }
@@ -224,5 +227,14 @@ internal fn Contents.resized_copy(self, size: Size) -> Contents {
     }
   }
 
-  Contents { size, blocks }
+  Contents { size, stored_bytes: count_bytes(blocks), blocks }
+}
+
+fn count_bytes(blocks: Map<Int, List<u8>>) -> Int {
+  proved require every _, block in blocks { block.size <= block_size }
+  claim result == bytes_in(blocks)
+
+  var total = 0
+  for _, block in blocks { total += block.size }
+  total
 }

@@ -40,7 +40,7 @@ test "a sparse file agrees with one list of bytes" (steps: Steps, start: Edge, c
       }
     }
 
-    expect contents.size == model.size and contents.stored_bytes() <= model.size
+    expect contents.size == model.size and contents.stored_bytes <= model.size
     expect read_range(contents, 0, model.size + 1) == model
   }
 
@@ -51,10 +51,17 @@ test "a sparse file agrees with one list of bytes" (steps: Steps, start: Edge, c
 test "a hole costs no memory, even in the largest file" {
   var contents = Contents.new()
   contents.write_at((1 << 56) - 3, "end")
-  expect contents.size == 1 << 56 and contents.stored_bytes() == block_size
+  expect contents.size == 1 << 56 and contents.stored_bytes == block_size
   expect read_range(contents, (1 << 56) - 4, 9) == "\0end".bytes
   contents.resize(1)
-  expect contents.stored_bytes() == 0
+  expect contents.stored_bytes == 0
+}
+
+test "a file that's cut short inside a hole still counts that block's part of it" {
+  var contents = Contents.new()
+  for at in [0, 16_000] { contents.write_at(at, "x") }
+  contents.resize(15_000)
+  expect contents.stored_bytes == 15_000
 }
 
 // Makes a file of three blocks, which is a hole but for these bytes.

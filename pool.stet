@@ -16,6 +16,10 @@ internal spec fn Pool.get(self, id: Id<T>) -> T? { try @slots.get(id.index) }
 
 internal spec fn Pool.count(self) -> Int { @slots.count(slot => slot is not none) }
 
+internal spec fn Pool.sum(self, measure: pure fn(T) -> Int) -> Int {
+  @slots.sum(slot => if slot is some(value) { measure(value) } else { 0 })
+}
+
 internal fn Pool.new() -> Pool<T> { Pool { slots: [], vacant: [] } }
 
 internal fn Pool.size(self) -> Int { @slots.size - @vacant.size }
@@ -51,14 +55,4 @@ internal fn Pool.remove(edit self, id: Id<T>) -> T {
   value = slot.take() else panic("a value is removed only once")
   @vacant.push(id.index)
   value
-}
-
-internal fn Pool.sum(self, measure: fn(T) -> Int) -> Int {
-  var total = 0
-  for slot in @slots {
-    value = slot else continue
-    total = total.checked_add(measure(value)) else panic("what's measured fits in memory")
-  }
-
-  total
 }

@@ -151,7 +151,7 @@ fn Union.share_bytes(edit self, visit: Visit, file: File, lower: File) -> Int {
   proved require @upper.bytes_of(file).reads_as(@upper.bytes_of(lower))
   claim @trims(old self, visit.entry_path()) and has_leaf_at(@upper, visit.entry_path())
 
-  freed = @upper.contents_of(file).stored_bytes()
+  freed = @upper.contents_of(file).stored_bytes
   shared = File { attributes: file.attributes, source: lower.source }
   replaced = @upper.put(visit.id, visit.name, :file(shared))
   spec put = self

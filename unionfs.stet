@@ -84,12 +84,13 @@ pub fn Union.seal(take self) -> Layer {
 }
 
 // How many bytes of file data the writable volume holds. The layers don't count, and nor does a
-// hole, except where it comes before other bytes in the same 16 KiB block.
+// hole, except where it comes before other bytes in the same 16 KiB block, or did until the file
+// was cut short.
 pub fn Union.stored_bytes(self) -> Int {
   // It takes no longer as the volume grows.
   claim cost.steps() <= 1
 
-  @upper.stored_bytes()
+  @upper.stored_bytes
 }
 
 // What the writable volume records, with its markers. Each directory is followed by its entries.

@@ -90,10 +90,21 @@ internal type Volume {
   internal readonly root: Id<Directory>,
   internal readonly directories: Pool<Directory>,
   internal readonly contents: Pool<Contents>,
+  internal readonly stored_bytes: Int = 0,
   // Whether the root's attributes were set here. If not, they only repeat those beneath.
   internal readonly carries_root: Bool = false,
 }
   claim is_tree(@root, @directories, @contents)
+  claim @stored_bytes == bytes_in(@contents)
+
+spec fn bytes_in(files: Pool<Contents>) -> Int { files.sum(contents => contents.stored_bytes) }
+
+// Returns a volume's total, once one of its files has gone from storing `before` bytes to `after`.
+fn new_total(total: Int, before: Int, after: Int) -> Int {
+  proved require before >= 0 and after >= 0
+
+  total.checked_add(after - before) else panic("what's stored fits in memory")
+}
 
 // Claims read a volume through these, which have an answer even for an id that isn't in use.
 
@@ -134,8 +145,6 @@ internal fn Volume.contents_of(self, file: File) -> read Contents {
     :lower(layer, id) => layer.volume.contents.at(id)
   }
 }
-
-internal fn Volume.stored_bytes(self) -> Int { @contents.sum(contents => contents.stored_bytes()) }
 
 // Returns the entry that this one replaces, if there was one.
 internal fn Volume.put(edit self, parent: Id<Directory>, name: Str, take entry: Entry) -> Entry? {
@@ -182,6 +191,7 @@ internal fn Volume.add_file(
   claim identical(@entry_in(parent, name), some(:file(File { attributes, source: :own(result) })))
   claim identical(@contents.get(result), some(contents)) and @keeps_all_but(old self, parent, name)
 
+  @stored_bytes = new_total(@stored_bytes, 0, contents.stored_bytes)
   id = @contents.add(contents)
   _ = @put(parent, name, :file(File { attributes, source: :own(id) }))
   id
@@ -233,7 +243,10 @@ internal fn Volume.write_at(edit self, id: Id<Contents>, offset: Size, bytes: [u
     and @contents.get(id) is some(after)
     and after.is_written(before, offset, bytes)
 
-  @contents.at(id).write_at(offset, bytes)
+  edit contents = @contents.at(id)
+  stored = contents.stored_bytes
+  contents.write_at(offset, bytes)
+  @stored_bytes = new_total(@stored_bytes, stored, contents.stored_bytes)
 }
 
 internal fn Volume.resize(edit self, id: Id<Contents>, size: Size) {
@@ -242,7 +255,10 @@ internal fn Volume.resize(edit self, id: Id<Contents>, size: Size) {
     and @contents.get(id) is some(after)
     and after.is_resized(before, size)
 
-  @contents.at(id).resize(size)
+  edit contents = @contents.at(id)
+  stored = contents.stored_bytes
+  contents.resize(size)
+  @stored_bytes = new_total(@stored_bytes, stored, contents.stored_bytes)
 }
 
 // Takes a name out of a directory, and returns its entry for the caller to place or discard.
@@ -303,10 +319,13 @@ internal fn Volume.discard(edit self, take entry: Entry) {
   while pending.pop() is some(next) {
     decreases (@directories.count(), pending.size)
     invariant is_tree(@root, @directories, @contents) and @is_pruned_from(old self)
+    invariant @stored_bytes == bytes_in(@contents)
     invariant every other in pending { @is_detached(other) }
 
     match next {
-      :file(file) => if file.source is :own(id) { _ = @contents.remove(id) }
+      :file(file) => if file.source is :own(id) {
+        @stored_bytes = new_total(@stored_bytes, @contents.remove(id).stored_bytes, 0)
+      }
       :directory(id) => {
         directory = @directories.remove(id)
         pending.append(directory.entries.values())
@@ -323,7 +342,7 @@ pub type Layer { internal readonly volume: Frozen<Volume> }
 pub fn Layer.stored_bytes(self) -> Int {
   claim cost.steps() <= 1
 
-  @volume.value.stored_bytes()
+  @volume.value.stored_bytes
 }
 
 // What the layer records, with its markers. Each directory is followed by its entries.
