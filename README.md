@@ -244,9 +244,10 @@ test/many_links.stet lists and follows a million links in under 1 MiB, and follo
 200,000 steps. test/large_trims.stet checks that a trim gives memory back, and times it on 500,000
 files, 200,000 nested directories, 2,000 layers, and small sandboxes over a large base.
 
-test/pruning.stet deletes 100,000 files, and tries to remove their directory after each. It checks
-that this takes under 5 s of CPU time, in five orders and on seven kinds of stack.
-test/quota.stet asks for the stored bytes after each of 300,000 writes, in that time too.
+test/pruning.stet deletes 100,000 files, and after each tries to remove their directory and lists its
+first name. It checks that this takes under 5 s of CPU time, in five orders and on nine kinds of
+stack. test/emptying.stet does so for removing the first name until none is left, and
+test/quota.stet asks for the stored bytes after each of 300,000 writes.
 
 ## What costs more than you might expect
 The package isn't meant to stand up to a hostile sandbox, which could exploit these.
@@ -259,13 +260,12 @@ The package isn't meant to stand up to a hostile sandbox, which could exploit th
 - `changes()` spells out every path, so its size grows with the square of a tree's depth.
 - Each link that's followed, and each run of `..` in a target, costs another lookup from the root.
   So a target that goes 2,000 directories down, and then has `d/../` 2,000 times, takes 50 ms.
-- A listing steps over each whiteout. To empty a large lower directory, call `remove_all`, or list
-  again `after` the last name that you removed.
-- The check that a directory is empty, in `remove` and `rename`, starts from a bookmark that skips
-  whiteouts. Every 16th removal from the directory moves it, and pays a step for each one that it
-  passes. A new sandbox has no bookmarks, so until then each check steps over the layers' whiteouts.
-  A bookmark also waits while the sandbox has files of its own there, so it may be behind after the
-  last of those is removed or trimmed.
+- A listing steps over whiteouts, and so does the check that a directory is empty, in `remove` and
+  `rename`. But both start from a bookmark that skips those before the first name. About every 16th
+  removal from the directory moves it, and pays a step for each one that it passes. A new sandbox has
+  no bookmarks, so until then each listing steps over the layers' whiteouts.
+- A name that's put before its directory's bookmark is kept twice, and takes up to twice as long to
+  create and to delete.
 - A trim reads both files even when one only refers to the other's bytes, if their attributes match.
 - Cutting a sparse file short takes a step for each block that's cut off, counting holes, or for
   each one that's stored if that's fewer.

@@ -47,7 +47,7 @@ pub fn Union.list(self, path: Str, after: Str = "") -> Listing fails Error {
   (found, detour) = @follow(spelled, follows_last: true)
   location = spelled.after(detour)
   match found {
-    :directory(_) => @merge(location.names, after)
+    :directory(_) => @listing(location.names, after)
     :missing(_) => fail location.error(:missing)
     :file(_) | :link(_, _) | :under_file => fail location.error(:not_a_directory)
   }
@@ -57,7 +57,16 @@ spec fn Listing.starts_after(self, union: Union, path: [Str], after: Str) -> Boo
   identical(@place, Place { union, path }) and @last == after
 }
 
-fn Union.merge(self, names: [Str], after: Str) -> Listing {
+// Starts at the upper volume's bookmark. A layer's may have been made over another base.
+fn Union.listing(self, names: [Str], after: Str) -> Listing {
+  from self
+
+  id = directory_at(@upper, names) else return @merge(names, after, "")
+  @merge(names, after, @upper.directory(id).start_after(after))
+}
+
+// Lists the names that are greater than `after`, and aren't less than `first`.
+fn Union.merge(self, names: [Str], after: Str, first: Str) -> Listing {
   from self
   claim result.starts_after(self, names, after) and result.heads.size <= @layers.size + 1
 
@@ -75,7 +84,9 @@ fn Union.merge(self, names: [Str], after: Str) -> Listing {
     }
 
     :directory(directory) = route.cross(@volume(level)) else continue
-    cursor = directory.entries.first_after(after) else continue
+    entries = directory.entries
+    cursor = (if first > after { entries.first_from(first) } else { entries.first_after(after) })
+      else continue
     heads.push(Head { cursor, level, volume: @volume(level) })
   }
 

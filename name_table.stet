@@ -226,6 +226,17 @@ internal fn NameTable.first_after(self, after: Str) -> Cursor<V>? {
   if cursor.name == after { cursor.next() } else { cursor }
 }
 
+// Returns a cursor at the first name that isn't less than `first`.
+internal fn NameTable.first_from(self, first: Str) -> Cursor<V>? {
+  from self
+  claim if result is some(cursor) { identical(cursor.table, self) and cursor.name >= first }
+  claim every name: Text {
+    if name >= first and @get(name) is not none { result is some(cursor) and cursor.name <= name }
+  }
+
+  @cursor_at(@rank_of(first))
+}
+
 fn NameTable.cursor_at(self, rank: Rank) -> Cursor<V>? {
   proved require rank.run >= @runs.size or rank.at < @runs[rank.run].size
 

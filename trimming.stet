@@ -13,7 +13,6 @@ data Visit {
   lower: List<Part>,    // What the layers alone have at its path.
   beneath: List<Part>,  // What it's merged with.
   name: Text = "",      // The entry that has been reached.
-  previous: Text = "",  // The one before that.
 }
 
 // Stops storing the files whose bytes are those that the layers show at the same path, and drops
@@ -72,7 +71,7 @@ fn Union.advance(self, edit visit: Visit) -> Entry? {
   claim result is none or @has_reached(visit, result)
 
   cursor = try @upper.directory(visit.id).entries.first_after(visit.name)
-  visit.previous = replace(edit visit.name, cursor.name)
+  visit.name = cursor.name
   cursor.value()
 }
 
@@ -226,16 +225,16 @@ fn Union.drop_record(edit self, visit: Visit) {
   proved require @is_at(visit) and not visit.name.is_empty() and @may_drop(path)
   claim @trims(old self, path)
 
+  // A lower name will show again, so the bookmark mustn't be past it.
+  if @upper.directory(visit.id).bookmark.first > visit.name {
+    @upper.set_bookmark(visit.id, Bookmark { first: visit.name })
+    proof bookmark_set(old self, old self, self, path)
+  }
+
+  spec before = self
   detached = @upper.detach(visit.id, visit.name, needs_whiteout: false)
   spec dropped = self
-  proof record_dropped(old self, self, path, visit.id)
+  proof record_dropped(before, self, path, visit.id)
   if detached is some(entry) { @discard(entry) }
-  proof tidied(old self, dropped, self, path)
-
-  // A lower name shows again, so the bookmark mustn't be past it.
-  if @upper.directory(visit.id).bookmark.after >= visit.name {
-    spec freed = self
-    @upper.set_bookmark(visit.id, Bookmark { after: visit.previous })
-    proof bookmark_set(old self, freed, self, path)
-  }
+  proof tidied(before, dropped, self, path)
 }

@@ -47,6 +47,8 @@ internal type Directory {
   internal readonly beneath: Beneath = :same_name,
   internal readonly entries: NameTable<Entry> = NameTable.new(),
   internal readonly bookmark: Bookmark = Bookmark {},
+  // The names before the bookmark whose entries aren't whiteouts.
+  early_names: NameTable<()> = NameTable.new(),
   // How many of the entries aren't whiteouts, and which they are.
   internal readonly own_count: Size = 0,
   own_names: ProofOnly<SpecSet<Text>> = proof_only(SpecSet<Text>()),
@@ -56,8 +58,25 @@ internal type Directory {
     @own_names.has(name) == (@entries.value(name) is some(:file(_) | :directory(_) | :link(_)))
   }
 
-// Where to start looking for a name that's left in a directory. See emptiness.stet.
-internal data Bookmark { after: Text = "", removals_since: Size = 0 }
+// Lets a listing start past the whiteouts. See emptiness.stet.
+internal data Bookmark {
+  first: Text = "",  // Every lower name before this one is hidden.
+  removals_since: Size = 0,
+  held_by: Text = "",  // It needn't move while the volume has this name of its own.
+}
+
+internal fn Directory.has_own(self, name: Str) -> Bool { is_own(@entries.get(name)) }
+
+// Returns a name from which to list those that are greater than `after`.
+internal fn Directory.start_after(self, after: Str) -> Str {
+  from self
+
+  if @early_names.first_after(after) is some(early) and early.name < @bookmark.first {
+    early.name
+  } else {
+    @bookmark.first
+  }
+}
 
 // One of the names that `own_count` counts, if there are any.
 internal spec fn Directory.an_own_name(self) -> Text {
@@ -75,6 +94,12 @@ fn Directory.set(edit self, name: Str, take entry: Entry?) -> Entry? {
   replaced = match take entry {
     some(new) => @entries.put(name, new)
     none => @entries.remove(name)
+  }
+
+  if not adds_name {
+    _ = @early_names.remove(name)
+  } else if name < @bookmark.first {
+    _ = @early_names.put(name, ())
   }
 
   @own_names =

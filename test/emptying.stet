@@ -70,6 +70,24 @@ fn check_names_that_return() {
   verify_start(union, ["a", "f050000"], 50_000)
 }
 
+// However many scratch files there are, they mustn't fall into step with the bookmark's moves.
+fn check_scratch_files(scratch_count: Size) {
+  var union = dealt(1)
+  start = cpu_time()
+  for file in 0..file_count / 2 {
+    scratch = List.filled_by(scratch_count, at => "/d/!{name_of(file)}.{at}")
+    for path in scratch { union.write(path, "") }
+    union.remove("/d/{name_of(file)}")
+    for path in scratch { union.remove(path) }
+    if first_name(union) != name_of(file + 1) { panic("failed: a scratch file hid a name") }
+    if file % 100 == 0 and cpu_time() - start > time_limit {
+      panic("failed: {scratch_count} scratch files took over {time_limit}")
+    }
+  }
+
+  Console.print("ok: {scratch_count} scratch files at a time took {cpu_time() - start}")
+}
+
 fn main() {
   names = List.filled_by(file_count, name_of)
   empty(dealt(1), "one layer", names)
@@ -81,4 +99,5 @@ fn main() {
   empty(union, "some names of its own", names + ["zz"])
 
   check_names_that_return()
+  for scratch_count in [1, 3, 15] { check_scratch_files(scratch_count) }
 }

@@ -496,3 +496,32 @@ test "a trim drops what adds nothing, and no difference" (seed: u32, restacks: B
 
   for sealed in world.sealed { expect_same(Union(sealed.stack), sealed.tree) }
 }
+
+test "a wide directory lists what's left, while its names go and come back" (seed: u32) {
+  set_time_limit(120s)
+  var rng = random.new(seed), world = World {}
+  world.call(:make_directory("/a"))
+  for _ in 0..3 {
+    for _ in 0..wide_size { world.call(:write(pick_wide_path(edit rng), [])) }
+    world.seal()
+  }
+
+  var lower = copy world.tree
+  for _ in 0..100 {
+    paths = world.tree.children("/a")
+    match rng.below(40) {
+      0 => {
+        world.seal()
+        lower = world.tree
+      }
+      1 | 2 => world.trim(lower)
+      3 => for call in [Call.rename("/a", "/c"), Call.rename("/c", "/a")] { world.call(call) }
+      4..=12 => world.call(:write(pick_wide_path(edit rng), []))
+      else => if not paths.is_empty() { world.call(pick_pruning_call(paths, edit rng)) }
+    }
+
+    after = if rng.below(2) == 0 { "/a/" } else { pick_wide_path(edit rng) }
+    expect world.union.list("/a", after: after[3..]).map(item => "/a/{item.name}")
+      == world.tree.children("/a").filter(path => path > after)
+  }
+}
