@@ -172,7 +172,8 @@ that base's files.
 - `status`, `read` and `read_at` return what's shown.
 - With no `max_size`, `read` returns a file of up to 2^30 bytes, and refuses a larger one.
 - A listing has each visible name exactly once, in byte order, with the status from the highest
-  layer that has it. With `after`, it has just the greater names.
+  layer that has it. With `after`, it has just the greater names. The bookmark that it starts from
+  never skips a name that's shown.
 - A listing holds at most one position in each volume, however many names there are, and allocates
   no memory as it goes. The compiler checks for allocation in this package's own native builds, and
   not in yours.

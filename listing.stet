@@ -53,30 +53,43 @@ pub fn Union.list(self, path: Str, after: Str = "") -> Listing fails Error {
   }
 }
 
+// Whether the names that are still to come are just those that are shown and greater than `after`.
 spec fn Listing.starts_after(self, union: Union, path: [Str], after: Str) -> Bool {
-  identical(@place, Place { union, path }) and @last == after
+  identical(@place, Place { union, path }) and @last >= after and every name: Text {
+    if after < name <= @last { @place.status(name) is none }
+  }
 }
 
 // Starts at the upper volume's bookmark. A layer's may have been made over another base.
 fn Union.listing(self, names: [Str], after: Str) -> Listing {
   from self
+  claim result.starts_after(self, names, after) and result.heads.size <= @layers.size + 1
 
   id = directory_at(@upper, names) else return @merge(names, after, "")
-  @merge(names, after, @upper.directory(id).start_after(after))
+  start = @upper.directory(id).start_after(after)
+  proof start_skips_nothing(self, names, id, after, start)
+  @merge(names, after, start)
 }
 
 // Lists the names that are greater than `after`, and aren't less than `first`.
 fn Union.merge(self, names: [Str], after: Str, first: Str) -> Listing {
   from self
-  claim result.starts_after(self, names, after) and result.heads.size <= @layers.size + 1
-
   spec place = Place { union: self, path: names }
+
+  claim identical(result.place, place) and result.heads.size <= @layers.size + 1
+  claim result.last == after or after < result.last < first
+
+  spec var last = after  // The greatest name that's skipped in any volume.
   var heads = List<Head>(), route = Route(names)
   for level in reverse 0..@layers.size + 1 {
     invariant route.ancestor(0) == place.path_in(level - 1)
     invariant heads.size <= @layers.size + 1 - level
-    invariant every head in heads { place.has_head(head) and head.cursor.name > after }
-    invariant every higher in level..@layers.size + 1 { place.is_reached(heads, higher, after) }
+    invariant last == after or after < last < first
+    invariant every head in heads {
+      place.has_head(head) and head.cursor.name > after and head.cursor.name >= first
+    }
+
+    invariant every higher in level..@layers.size + 1 { place.is_reached(heads, higher, last) }
 
     if route.is_closed {
       proof stays_hidden(place, level)
@@ -85,13 +98,14 @@ fn Union.merge(self, names: [Str], after: Str, first: Str) -> Listing {
 
     :directory(directory) = route.cross(@volume(level)) else continue
     entries = directory.entries
+    spec last = if entries.last_before(first) > last { entries.last_before(first) } else { last }
     cursor = (if first > after { entries.first_from(first) } else { entries.first_after(after) })
       else continue
     heads.push(Head { cursor, level, volume: @volume(level) })
   }
 
   heads.sort_with(comes_before)  // A sorted list is a heap.
-  Listing { heads, place: proof_only(place), last: proof_only(after) }
+  Listing { heads, place: proof_only(place), last: proof_only(last) }
 }
 
 pub Listing is Iterator {

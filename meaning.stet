@@ -6,8 +6,10 @@ part of unionfs
 spec type Node = file(Attributes, Contents) | directory(Attributes) | link(Link)
 
 // What the upper volume has, or else what the layers show beneath it. This follows no links.
-spec fn Union.shown(self, path: [Str]) -> Node? {
-  node_at(@upper, path) else shown_by(@layers, @layers.size, path_beneath(@upper, path))
+spec fn Union.shown(self, path: [Str]) -> Node? { shown_over(@layers, @upper, path) }
+
+spec fn shown_over(layers: [Layer], upper: Volume, path: [Str]) -> Node? {
+  node_at(upper, path) else shown_by(layers, layers.size, path_beneath(upper, path))
 }
 
 // Where a path leads, once its links have been followed. The names needn't exist.

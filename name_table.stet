@@ -226,6 +226,16 @@ internal fn NameTable.first_after(self, after: Str) -> Cursor<V>? {
   if cursor.name == after { cursor.next() } else { cursor }
 }
 
+// The greatest name that's less than `first`, or else "".
+internal spec fn NameTable.last_before(self, first: Str) -> Str {
+  claim result.is_empty() or result < first
+  claim every name: Text {
+    if name < first and @get(name) is not none { name <= result }
+  }
+
+  @by_name.keys().filter(name => name < first).max() else ""
+}
+
 // Returns a cursor at the first name that isn't less than `first`.
 internal fn NameTable.first_from(self, first: Str) -> Cursor<V>? {
   from self

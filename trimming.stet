@@ -27,6 +27,7 @@ pub fn Union.trim(edit self) -> Int {
 
   if @upper.root_attributes() == root_attributes_of(@layers) {
     @upper.drop_root_record()
+    proof records_keep_bookmarks(old self, @upper)
     proof root_record_dropped(old self, self)
   }
 
@@ -153,11 +154,12 @@ fn Union.share_bytes(edit self, visit: Visit, file: File, lower: File) -> Int {
   freed = @upper.contents_of(file).stored_bytes
   shared = File { attributes: file.attributes, source: lower.source }
   replaced = @upper.put(visit.id, visit.name, :file(shared))
+  proof entry_keeps_bookmarks(old self, @upper, visit.entry_path(), visit.id)
   spec put = self
   proof bytes_shared(old self, self, visit.entry_path(), visit.id)
   if replaced is some(entry) { @discard(entry) }
   proof tidied(old self, put, self, visit.entry_path())
-  proof entry_changed(old self, put, visit.entry_path(), visit.id)
+  proof entry_changed(old @upper, put.upper, visit.entry_path(), visit.id)
   proof agrees_when_pruned(put.upper, @upper, visit.entry_path())
   freed
 }
@@ -228,11 +230,13 @@ fn Union.drop_record(edit self, visit: Visit) {
   // A lower name will show again, so the bookmark mustn't be past it.
   if @upper.directory(visit.id).bookmark.first > visit.name {
     @upper.set_bookmark(visit.id, Bookmark { first: visit.name })
+    proof records_keep_bookmarks(old self, @upper)
     proof bookmark_set(old self, old self, self, path)
   }
 
   spec before = self
   detached = @upper.detach(visit.id, visit.name, needs_whiteout: false)
+  proof entry_keeps_bookmarks(before, @upper, path, visit.id)
   spec dropped = self
   proof record_dropped(before, self, path, visit.id)
   if detached is some(entry) { @discard(entry) }

@@ -8,7 +8,7 @@ must only panic explicitly
 part lookup, following, copy_up, files, directories, links, listing, emptiness, removal
 part attributes, renaming, layer_parts, trimming
 part meaning, rules, proofs/paths, proofs/merging, proofs/edits, proofs/moves, proofs/walks
-part proofs/parts, proofs/trims
+part proofs/parts, proofs/trims, proofs/bookmarks
 
 import cost
 import json
@@ -39,6 +39,8 @@ pub data Status { kind: Kind, size: Size, attributes: Attributes }
 pub type Union { pub readonly layers: List<Layer>, upper: Volume }
   // Until its attributes are set, the root has those that the layers show.
   claim @upper.carries_root or @upper.attributes_of(@upper.root) == root_shown_by(@layers)
+  // No bookmark skips a name that the layers show.
+  claim has_true_bookmarks(@layers, @upper)
   // The layers are never written.
   claim every pub method { identical(@layers, old @layers) }
   // A call that fails changes nothing.

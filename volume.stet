@@ -58,6 +58,10 @@ internal type Directory {
     @own_names.has(name) == (@entries.value(name) is some(:file(_) | :directory(_) | :link(_)))
   }
 
+  claim every name: Text {
+    if name < @bookmark.first and @own_names.has(name) { @early_names.value(name) is not none }
+  }
+
 // Lets a listing start past the whiteouts. See emptiness.stet.
 internal data Bookmark {
   first: Text = "",  // Every lower name before this one is hidden.
@@ -70,6 +74,12 @@ internal fn Directory.has_own(self, name: Str) -> Bool { is_own(@entries.get(nam
 // Returns a name from which to list those that are greater than `after`.
 internal fn Directory.start_after(self, after: Str) -> Str {
   from self
+  claim result <= @bookmark.first
+  claim every name: Text {
+    if after < name < result {
+      @entries.value(name) is none or @entries.value(name) is some(:whiteout)
+    }
+  }
 
   if @early_names.first_after(after) is some(early) and early.name < @bookmark.first {
     early.name
@@ -143,6 +153,10 @@ internal spec fn Volume.attributes_of(self, id: Id<Directory>) -> Attributes {
 
 internal spec fn Volume.beneath_of(self, id: Id<Directory>) -> Beneath {
   @directories.get(id)?.beneath else :opaque
+}
+
+internal spec fn Volume.bookmark_of(self, id: Id<Directory>) -> Str {
+  @directories.get(id)?.bookmark.first else ""
 }
 
 internal spec fn Volume.bytes_of(self, file: File) -> Contents {
@@ -224,6 +238,7 @@ internal fn Volume.add_file(
 
 internal fn Volume.set_attributes(edit self, id: Id<Directory>, attributes: Attributes) {
   claim @keeps_entries(old self) and identical(@contents, old @contents)
+  claim @keeps_bookmarks(old self)
   claim every other: Id<Directory> {
     @attributes_of(other)
         == (if other == id { attributes } else { (old self).attributes_of(other) })
@@ -243,6 +258,7 @@ internal fn Volume.drop_root_record(edit self) { @carries_root = false }
 
 internal fn Volume.set_beneath(edit self, id: Id<Directory>, take beneath: Beneath) {
   claim @keeps_entries(old self) and identical(@contents, old @contents)
+  claim @keeps_bookmarks(old self)
   claim every other: Id<Directory> {
     @beneath_of(other) == (if other == id { beneath } else { (old self).beneath_of(other) })
       and @attributes_of(other) == (old self).attributes_of(other)
@@ -252,10 +268,16 @@ internal fn Volume.set_beneath(edit self, id: Id<Directory>, take beneath: Benea
 }
 
 internal fn Volume.set_bookmark(edit self, id: Id<Directory>, take bookmark: Bookmark) {
+  proved require every name: Text {
+    if @bookmark_of(id) <= name < bookmark.first { not is_own(@entry_in(id, name)) }
+  }
+
   claim @keeps_entries(old self) and identical(@contents, old @contents)
   claim every other: Id<Directory> {
     @beneath_of(other) == (old self).beneath_of(other)
       and @attributes_of(other) == (old self).attributes_of(other)
+      and @bookmark_of(other)
+        == if other == id { bookmark.first } else { (old self).bookmark_of(other) }
   }
 
   @directories.at(id).bookmark = bookmark
@@ -321,7 +343,7 @@ internal fn Volume.move(
     if needs_whiteout { some(:whiteout) } else { none },
   )
   claim identical(@entry_in(new_parent, new_name), some(entry))
-  claim @root == old @root and identical(@contents, old @contents)
+  claim @root == old @root and identical(@contents, old @contents) and @keeps_bookmarks(old self)
   claim every id: Id<Directory> {
     if (old @directories).get(id) is not none {
       @attributes_of(id) == (old self).attributes_of(id)

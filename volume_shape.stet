@@ -89,6 +89,7 @@ internal spec fn Volume.keeps_all_but(
   name: Str,
 ) -> Bool {
   @root == before.root
+    and @keeps_bookmarks(before)
     and (every id: Id<Contents> {
       before.contents.get(id) is none or identical(@contents.get(id), before.contents.get(id))
     })
@@ -105,6 +106,11 @@ internal spec fn Volume.keeps_all_but(
           or identical(@entry_in(id, other), before.entry_in(id, other))
       }
     }
+}
+
+// Whether no bookmark has moved. A new directory's is at the start.
+internal spec fn Volume.keeps_bookmarks(self, before: Volume) -> Bool {
+  every id: Id<Directory> { @bookmark_of(id) == before.bookmark_of(id) }
 }
 
 // Whether this volume is `before`, but for the bytes of one file.
