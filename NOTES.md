@@ -49,12 +49,8 @@ None.
 - A `write_at` or `append` of no bytes, or a `resize` to the same size, copies nothing up. `write`
   copies none of the old bytes, and `resize` only those that it keeps.
 - A file can be up to 2^56 bytes long. A write past that fails with `too_large`.
-- Deleting a name that no layer has leaves no record, and a directory made there isn't opaque. So a
-  remade directory is empty over the layers that it was made over, but if those had nothing there,
-  it may merge with another base.
+- Deleting a name that no layer has leaves no record, and a directory made there isn't opaque.
 - The root can't be removed, renamed or replaced. `remove_all` fails if the path is missing.
-- A layer may be stacked on other layers than those it was made over. Its markers then apply to
-  those, and a redirect that finds no directory shows only the layer's own names.
-- A file whose data wasn't copied keeps that data on any base, and so keeps its layer in memory.
+- A redirect that finds no directory shows only its layer's own names.
 - A directory counts as renamed away and back if its redirect leads where its name would anyway, as
   it does inside a parent that was renamed too. If a trim keeps it, it keeps its redirect.

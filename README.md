@@ -102,8 +102,7 @@ union, and a path's prefix doesn't tell you where it ends up: ask `real_path`. O
   inside itself fails with `into_itself`, whatever links lead there.
 
 **In layers,** a link hides what's beneath it as a file does. A higher directory hides a lower link,
-and never merges with where it leads. So make a layer over the base that it's meant for: one that's
-made over nothing, with `/lib/own`, hides the base's link `/lib`. A redirect follows no links.
+and never merges with where it leads. A redirect follows no links.
 
 ## Trimming
 A build often writes a file again with the same bytes, or leaves a temporary file's directories in
@@ -128,11 +127,29 @@ Inside such a directory, equal files stop storing their bytes, but a record leav
 shows without it. So a reinstalled tree stays listed. A directory that was renamed away and back is
 trimmed like one that never moved.
 
-**A layer that's sealed afterward lacks the dropped records,** so on another base, that base's files
-show there. Don't trim a layer that has to bring its own copies to any base.
+**A layer that's sealed afterward lacks the dropped records,** which matters on another base, as the
+next section says.
 
 A trim's time depends on the records, the stored bytes that it compares and the number of layers,
 and not on how many files the base has or how large a hole is.
+
+## Stacking a layer on another base
+A layer can be stacked on any layers, but it holds only its records, and can't tell what you meant
+by them. **On other layers than those that it was made over, it can hide files or undo a patch, with
+no warning.** That includes stacking two layers that were each made on the same base.
+
+To avoid all of these limits, make each layer in a sandbox on just the layers that it will be stacked
+on, and make it again when one of those changes. Otherwise, read its `changes()` first.
+
+| Limit | Example | Another way to avoid it |
+|-|-|-|
+| A renamed directory shows what the layers beneath now have at its old path, which may be nothing, and hides what they have at its new one. | Two sandboxes on one base each rename `/usr/lib` to `/lib`. With both layers stacked, `/usr/lib/ssl` is at neither path, and the first layer's files in `/lib` are hidden too. Stacking one of them twice hides `ssl` as well. | Rename in one layer, and make the others on top of it. |
+| A file's record brings the bytes that the file had, even if they weren't copied. | A layer that only set a file's mode brings back the old bytes on a patched base. | Stack the patch above the layer, where its file replaces the layer's, mode and all. |
+| A directory's record brings all four of its attributes. Each directory on the way to a change has one, apart from the root. | A layer that wrote `/private/log` makes `/private` 755 again, on a base that has since made it 700. | Set the attributes in a layer above. |
+| A whiteout or a remade directory hides all that's beneath it, and not just what was deleted. | A layer that removed `/cache` also hides a `/cache/keep` that the base has gained. | Remove just the files that you mean. |
+| A directory merges with the base's, unless its own layers had something there that it replaced. | A `/cache` that was made over nothing shows a base's `/cache/stale`, even if it was removed and made again. | Make the layer over one that has the directory, and remove it and make it again there. |
+| A name hides one of another kind beneath it. | A layer that's made over nothing, with `/lib/own`, hides a base's link `/lib`. | Write at the real path, such as `/usr/lib/own`. |
+| A trimmed layer lacks the records that repeated its own base. | A file that was written again with the same bytes shows the other base's bytes, or is missing. | Don't trim a layer that has to bring its own copies. |
 
 ## What's proved
 meaning.stet defines what a stack of volumes *shows* at each path: the highest volume's file,
@@ -141,8 +158,7 @@ that a caller's path *leads to*, by following its links one name at a time. The 
 in those terms. Below, a call's path means that real one.
 
 The rules hold for a union on any layers, in any order. They don't promise that its changes look the
-same once they're sealed and stacked on *another* base. There, a directory that was new may show
-that base's files.
+same once they're sealed and stacked on *another* base. The section above gives those limits.
 
 **Layers and failures**
 - No call changes a union's layers.
