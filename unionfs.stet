@@ -89,6 +89,8 @@ pub fn Union.seal(take self) -> Layer {
 // hole, except where it comes before other bytes in the same 16 KiB block, or did until the file
 // was cut short.
 pub fn Union.stored_bytes(self) -> Int {
+  claim result == volume.bytes_in(@upper.contents)
+
   // It takes no longer as the volume grows.
   claim cost.steps() <= 1
 

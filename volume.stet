@@ -132,7 +132,9 @@ internal type Volume {
   claim is_tree(@root, @directories, @contents)
   claim @stored_bytes == bytes_in(@contents)
 
-spec fn bytes_in(files: Pool<Contents>) -> Int { files.sum(contents => contents.stored_bytes) }
+internal spec fn bytes_in(files: Pool<Contents>) -> Int {
+  files.sum(contents => contents.stored_bytes)
+}
 
 // Returns a volume's total, once one of its files has gone from storing `before` bytes to `after`.
 fn new_total(total: Int, before: Int, after: Int) -> Int {
@@ -387,6 +389,7 @@ pub type Layer { internal readonly volume: Frozen<Volume> }
 
 // How many bytes of file data the layer holds itself, counted as Union.stored_bytes does.
 pub fn Layer.stored_bytes(self) -> Int {
+  claim result == bytes_in(@volume.contents)
   claim cost.steps() <= 1
 
   @volume.value.stored_bytes
