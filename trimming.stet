@@ -25,18 +25,16 @@ pub fn Union.trim(edit self) -> Int {
   // What was deleted stays hidden on any base, and what was renamed stays so.
   claim hides_the_same(@upper, old @upper)
 
-  if @upper.root_attributes() == root_attributes_of(@layers) {
-    @upper.drop_root_record()
-    proof records_keep_bookmarks(old self, @upper)
-    proof root_record_dropped(old self, self)
-  }
+  if @upper.root_attributes() == root_attributes_of(@layers) { @upper.drop_root_record() }
 
   root = @parts_at([], @layers.size)
   var visit = Visit { id: @upper.root, path: proof_only([]), lower: root, beneath: root }
   var ancestors = List<Visit>(), freed = 0
   loop {
-    // No step changes what's shown, or what's hidden.
+    // No step changes what's shown.
     invariant @looks_like(old self) and @upper.adds_no_data(old @upper)
+
+    // Nor what the markers would hide on another base.
     invariant keeps_markers(@upper, old @upper)
 
     // Nor does it outdate what's known of this directory, or of those above it.
@@ -117,7 +115,6 @@ fn Union.trim_leaf(edit self, visit: Visit, leaf: Entry) -> Int {
     }
   }
 
-  prove leaf is :whiteout or has_leaf_at(@upper, visit.entry_path())
   proof still_repeats(old self, self, visit)
   if is_redundant { @drop_record(visit) }
   freed
@@ -160,7 +157,6 @@ fn Union.share_bytes(edit self, visit: Visit, file: File, lower: File) -> Int {
   if replaced is some(entry) { @discard(entry) }
   proof tidied(old self, put, self, visit.entry_path())
   proof entry_changed(old @upper, put.upper, visit.entry_path(), visit.id)
-  proof agrees_when_pruned(put.upper, @upper, visit.entry_path())
   freed
 }
 

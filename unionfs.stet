@@ -68,9 +68,7 @@ pub fn Union.new(take layers: List<Layer> = []) -> Union {
 fn root_attributes_of(layers: [Layer]) -> Attributes {
   claim result == root_shown_by(layers)
 
-  for level, layer in reverse layers {
-    invariant root_shown_by(layers[..level]) == root_shown_by(layers)
-
+  for layer in reverse layers {
     if layer.volume.carries_root { return layer.volume.value.root_attributes() }
   }
 

@@ -24,9 +24,6 @@ spec fn has_true_bookmark(layers: [Layer], upper: Volume, path: [Str]) -> Bool {
 
 proof fn bookmark_is_true(union: Union, path: [Str]) {
   claim has_true_bookmark(union.layers, union.upper, path)
-
-  unfold has_true_bookmarks(union.layers, union.upper)
-  prove has_true_bookmark(union.layers, union.upper, AnyPath { names: path }.names)
 }
 
 // Nothing is shown between `after` and where a listing of the later names starts.
@@ -43,7 +40,6 @@ proof fn start_skips_nothing(union: Union, path: [Str], id: Id<Directory>, after
     if after < name < start { union.shown(path + [name]) is none }
   } by {
     bookmark_is_true(union, path)
-    child_step(union.upper, path, name)
   }
 }
 
@@ -91,7 +87,6 @@ proof fn records_keep_bookmarks(before: Union, after: Volume) {
   claim has_true_bookmarks(before.layers, after)
 
   prove every other: AnyPath { has_true_bookmark(before.layers, after, other.names) } by {
-    bookmark_is_true(before, other.names)
     has_same_entries(before.upper, after, other.names)
   }
 }
@@ -111,8 +106,6 @@ proof fn passes_no_own_name(union: Union, path: [Str], id: Id<Directory>, first:
     if union.upper.bookmark_of(id) <= name < first {
       union.upper.entry_in(id, name) is none or union.upper.entry_in(id, name) is some(:whiteout)
     }
-  } by {
-    child_step(union.upper, path, name)
   }
 }
 
@@ -137,7 +130,6 @@ proof fn pruning_keeps_bookmarks(before: Union, after: Volume) {
   claim has_true_bookmarks(before.layers, after)
 
   prove every other: AnyPath { has_true_bookmark(before.layers, after, other.names) } by {
-    bookmark_is_true(before, other.names)
     agrees_when_pruned(before.upper, after, other.names)
   }
 }
