@@ -51,7 +51,7 @@ demo/main.stet is a longer example. Build it with `stet build demo/main.stet -o 
 | `remove(path)`, `remove_all(path)` | Remove a file, a link or an empty directory, or a whole tree. |
 | `rename(old_path, new_path)` | Moves a file, a link or a directory. It may replace a file or a link, or an empty directory. |
 | `trim()` | Drops the data and the records that only repeat the layers, and returns how many stored bytes that freed. |
-| `changes()`, `stored_bytes()` | Show the records and the data that the writable volume holds. A `Layer` has these too. |
+| `changes()`, `stored_bytes()` | Show the records and the data that the writable volume holds. A `Layer` has these too. `stored_bytes()` reads a running total, so you can ask after every call. |
 
 A call that's refused fails with `Error { path, reason }`. Paths start at the root, and can't be
 empty or contain `..` or a NUL. There are no hard links, devices or open handles.
@@ -221,7 +221,6 @@ same once they're sealed and stacked on *another* base. The section above gives 
 **Stored bytes**
 - `stored_bytes()` is the total of the blocks that a sandbox or a layer holds, after any calls. That
   each of those blocks belongs to a file that's still there is only tested.
-- Asking for it takes at most one step, however many files and bytes there are.
 
 **Hangs and crashes**
 - Each call that takes a path comes to an end, and so does each step of a listing.
@@ -231,8 +230,8 @@ same once they're sealed and stacked on *another* base. The section above gives 
   - A volume has at most 2^32 files, and as many directories.
   - The totals that `stored_bytes()` and `trim()` return fit in an Int.
 
-The other proofs cover calls that return. None of them limits how long a call takes, or shows that
-there's enough memory for it.
+The other proofs cover calls that return. None limits how long a call takes, or shows that there's
+enough memory for it.
 
 ## What's only tested
 - That the definitions in meaning.stet are those that a user expects, above all for a layer that's

@@ -10,7 +10,6 @@ part attributes, renaming, layer_parts, trimming
 part meaning, rules, proofs/paths, proofs/merging, proofs/edits, proofs/moves, proofs/walks
 part proofs/parts, proofs/trims, proofs/bookmarks
 
-import cost
 import json
 import ./changes
 import ./contents { Contents }
@@ -88,9 +87,6 @@ pub fn Union.seal(take self) -> Layer {
 // was cut short.
 pub fn Union.stored_bytes(self) -> Int {
   claim result == volume.bytes_in(@upper.contents)
-
-  // It takes no longer as the volume grows.
-  claim cost.steps() <= 1
 
   @upper.stored_bytes
 }

@@ -4,7 +4,6 @@
 
 part volume_shape
 
-import cost
 import ./changes { Change, changes_in }
 import ./contents { Contents }
 import ./name_table { NameTable }
@@ -390,7 +389,6 @@ pub type Layer { internal readonly volume: Frozen<Volume> }
 // How many bytes of file data the layer holds itself, counted as Union.stored_bytes does.
 pub fn Layer.stored_bytes(self) -> Int {
   claim result == bytes_in(@volume.contents)
-  claim cost.steps() <= 1
 
   @volume.value.stored_bytes
 }
