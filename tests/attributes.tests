@@ -86,3 +86,19 @@ test "the root is listed first once it's set, until a trim finds it the same" {
   expect root_of(union) == Attributes { mode: 0o700, owner: 5 }
   expect root_of(Union([other_base, union.seal()])) == Attributes { mode: 0o555 }
 }
+
+test "the root is recorded through a link, even if no attribute is given" {
+  private = layer_with_root(0o700, owner: 5)
+  link_change = Change { path: "/top", record: :link("/") }
+  var union = Union([private])
+  union.make_link("/top", "/")
+  union.set_attributes("/top")
+  expect union.changes() == [root_change, link_change]
+  expect root_of(Union([union.seal()])) == Attributes { mode: 0o700, owner: 5 }
+
+  union = Union([private])
+  union.make_link("/top", "/")
+  union.set_attributes("/top", mode: 0o700, follow_link: false)
+  expect union.changes() == [link_change]
+  expect union.status("/top", follow_link: false)?.attributes.mode == 0o700
+}

@@ -114,3 +114,35 @@ test "a link may be moved to where it leads, or onto its own file" {
   union.rename("/bin", "/bin/bin")
   expect names_in(union, "/usr/bin") == "bin dash z" and union.read_link("/usr/bin/dash") == "dash"
 }
+
+test "each of a rename's paths may follow 40 links" {
+  var union = Union()
+  union.write("/a", "")
+  union.make_link("/s", ".")
+  forty = "/s".repeat(40)
+  union.rename("{forty}/a", "{forty}/b")
+  expect names_in(union, "/") == "b s"
+
+  expect union.rename("{forty}/s/b", "/c") fails Error {
+    path: "{forty}/s/b",
+    reason: :too_many_links,
+  }
+
+  expect union.rename("/b", "{forty}/s/c") fails Error {
+    path: "{forty}/s/c",
+    reason: :too_many_links,
+  }
+
+  expect union.rename("none", "b/") fails Error { path: "none", reason: :missing }
+}
+
+test "make_directories takes a last link that needs over 40 links for something in its way" {
+  var union = Union()
+  union.make_directory("/d")
+  union.make_link("/c1", "d")
+  for n in 2..=41 { union.make_link("/c{n}", "c{n - 1}") }
+
+  expect union.make_directories("/c40") succeeds
+  expect union.make_directories("/c41") fails Error { path: "/c41", reason: :exists }
+  expect union.make_directories("/c41/x") fails Error { path: "/c41/x", reason: :too_many_links }
+}

@@ -1,5 +1,5 @@
-import unionfs { Error, Union }
-import ./helpers { base, text_of }
+import unionfs { Change, Error, Union }
+import ./helpers { base, layer_with, text_of }
 
 test "a lower file is copied up by its first change, and only then" {
   layers = [base()]
@@ -101,4 +101,21 @@ test "a refusal names the path and the reason" {
   expect union.make_directory("usr/lib") fails Error { reason: :exists, .. }
   expect union.make_directories("etc/hosts/a/b") fails Error { reason: :not_a_directory, .. }
   expect "{Error { path: "a", reason: :missing }}" == "a: no such file or directory"
+}
+
+test "the stored bytes follow a file as it's renamed, cut, extended and replaced" {
+  var union = Union([layer_with([("f", "hello")])])
+  union.rename("/f", "/g")
+  union.set_attributes("/g", mode: 0o600)
+  expect union.stored_bytes() == 0
+  union.resize("/g", 2)
+  expect union.stored_bytes() == 2
+  union.write_at("/g", 16_384, "x")
+  expect union.stored_bytes() == 3
+  union.write("/h", "abcd")
+  expect union.stored_bytes() == 7
+  union.rename("/h", "/g")
+  expect union.stored_bytes() == 4
+  expect union.changes()
+    == [Change { path: "/f", record: :whiteout }, Change { path: "/g", record: :file }]
 }

@@ -37,3 +37,22 @@ test "only a directory can be listed" {
   expect union.list("var") fails Error { reason: :missing, .. }
   expect names_in(Union(), "/") == ""
 }
+
+test "a name that comes back is listed, after its directory was mostly emptied and renamed" {
+  names = List.filled_by(50, file => "f{file.zero_pad(2)}")
+  var image = Union()
+  image.make_directory("/d")
+  for name in names { image.write("/d/{name}", "") }
+  var union = Union([image.seal()])
+  for name in names[..40] { union.remove("/d/{name}") }
+  union.rename("/d", "/e")
+  union.write("/e/f05", "")
+  rest = names[40..].join(" ")
+  expect names_in(union, "/e") == "f05 {rest}"
+  expect union.list("/e", after: "f05").map(item => item.name).join(" ") == rest
+
+  image.write("/d/a", "")
+  elsewhere = Union([image.seal(), union.seal()])
+  expect names_in(elsewhere, "/e") == "a f05 {rest}"
+  expect elsewhere.status("/d") is none
+}

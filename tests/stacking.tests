@@ -44,3 +44,22 @@ test "a layer undoes a patch to what it recorded, unless it's made again or goes
     expect kept.status("/usr/lib")?.attributes.mode == 0o700
   }
 }
+
+test "what a deletion hides on another base depends on the record that it left" {
+  first = layer_with([("cache/old", "")])
+  second = layer_with([("cache/old", ""), ("cache/keep", "")])
+
+  var whole = Union([first])
+  whole.remove_all("/cache")
+  expect Union([second, whole.seal()]).status("/cache") is none
+
+  var one_file = Union([first])
+  one_file.remove("/cache/old")
+  expect names_in(Union([second, one_file.seal()]), "/cache") == "keep"
+
+  var over_nothing = Union()
+  over_nothing.make_directory("/cache")
+  over_nothing.remove("/cache")
+  over_nothing.make_directory("/cache")
+  expect names_in(Union([second, over_nothing.seal()]), "/cache") == "keep old"
+}

@@ -321,3 +321,17 @@ test "a reinstalled tree stays listed, and hides what another base has in it" {
   expect union.trim() == 0
   expect union.changes().is_empty()
 }
+
+test "a directory that was renamed away and back keeps its redirect while it has a change" {
+  var union = Union([layer_with([("d/x", "")])])
+  union.rename("/d", "/t")
+  union.rename("/t", "/d")
+  union.write("/d/new", "N")
+  expect union.trim() == 0
+  expect records(union) == [`/d redirect("/d")`, "/d/new file"]
+  expect names_in(union, "/d") == "new x"
+
+  union.remove("/d/new")
+  expect union.trim() == 0
+  expect union.changes().is_empty()
+}
