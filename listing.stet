@@ -43,11 +43,10 @@ pub fn Union.list(self, path: Str, after: Str = "") -> Listing fails Error {
   claim if succeeds { result.starts_after(self, real.names, after) }
   claim if succeeds { result.heads.size <= @layers.size + 1 }
 
-  spelled = Location.parse(path)
-  (found, detour) = @follow(spelled, follows_last: true)
-  location = spelled.after(detour)
+  var location = Location.parse(path)
+  found = @follow(edit location, follows_last: true)
   match found {
-    :directory(_) => @listing(location.names, after)
+    :directory(_) => @listing(location.all_names(), after)
     :missing(_) => fail location.error(:missing)
     :file(_) | :link(_, _) | :under_file => fail location.error(:not_a_directory)
   }
@@ -61,9 +60,9 @@ spec fn Listing.starts_after(self, union: Union, path: [Str], after: Str) -> Boo
 }
 
 // Starts at the upper volume's bookmark. A layer's may have been made over another base.
-fn Union.listing(self, names: [Str], after: Str) -> Listing {
+fn Union.listing(self, take names: List<Str>, after: Str) -> Listing {
   from self
-  claim result.starts_after(self, names, after) and result.heads.size <= @layers.size + 1
+  claim result.starts_after(self, old names, after) and result.heads.size <= @layers.size + 1
 
   id = directory_at(@upper, names) else return @merge(names, after, "")
   start = @upper.directory(id).start_after(after)
@@ -72,9 +71,9 @@ fn Union.listing(self, names: [Str], after: Str) -> Listing {
 }
 
 // Lists the names that are greater than `after`, and aren't less than `first`.
-fn Union.merge(self, names: [Str], after: Str, first: Str) -> Listing {
+fn Union.merge(self, take names: List<Str>, after: Str, first: Str) -> Listing {
   from self
-  spec place = Place { union: self, path: names }
+  spec place = Place { union: self, path: old names }
 
   claim identical(result.place, place) and result.heads.size <= @layers.size + 1
   claim result.last == after or after < result.last < first

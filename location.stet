@@ -2,31 +2,28 @@
 
 import ./errors { Error, Reason }
 
+// Where a call acts. It starts as the caller spelled it, and following.stet moves it to the real
+// path.
 internal type Location {
-  internal readonly path: Str,
-  internal readonly names: List<Str>,
-  // These keep what the path's ending says, which `names` leaves out.
+  internal readonly path: Str,  // As the caller spelled it, for errors.
+  stored_names: StoredNames,
+  // How many names at the end the caller spelled, after the last link that was followed.
+  internal readonly spelled_count: Size,
+  // These keep what the path's ending says, which the names leave out.
   internal readonly must_be_directory: Bool,
   internal readonly last_name_is_dot: Bool,
 }
-  claim are_names(@names)
+  claim are_names(@names())
 
-// The real path that links have led a location to. It owns its names, so that the union that holds
-// those links can be changed.
-internal type Detour {
-  internal readonly names: List<Text>,
-  internal readonly must_be_directory: Bool,
-  // How many names at the end the caller spelled, after the last link that was followed.
-  internal readonly spelled_count: Size,
-}
-  claim are_names(@names)
+// Names from a link are copied, so that the union that holds it can be changed. Copying the
+// caller's too would slow every call down.
+type StoredNames = borrowed(List<Str>) | copied(List<Text>)
 
-internal fn Detour.new(names: [Str], must_be_directory: Bool, spelled_count: Size) -> Detour {
-  proved require are_names(names)
-  claim result.names == names and result.must_be_directory == must_be_directory
-  claim result.spelled_count == spelled_count
-
-  Detour { names: names.map(name => copy name), must_be_directory, spelled_count }
+internal spec fn Location.names(self) -> [Str] {
+  match @stored_names {
+    :borrowed(names) => names
+    :copied(names) => names
+  }
 }
 
 internal spec fn are_names(names: [Str]) -> Bool {
@@ -53,20 +50,21 @@ internal spec fn is_movable_path(path: Str) -> Bool {
 }
 
 internal spec fn names_of(path: Str) -> [Str] {
-  if Location.parse(path) returns location { location.names } else { [] }
+  if Location.parse(path) returns location { location.names() } else { [] }
 }
 
 // Every path starts at the root, with or without a slash. Doubled slashes and "." are skipped.
 internal fn Location.parse(path: Str) -> Location {
   claim succeeds == is_valid_path(path)
   claim if succeeds {
-    result.names.map(name => name.bytes)
+    result.names().map(name => name.bytes)
       == path.parts('/').filter(name => not name.is_empty() and name != ".")
   }
 
   claim if succeeds {
     result.must_be_directory == is_directory_path(path)
       and result.last_name_is_dot == not is_movable_path(path)
+      and result.spelled_count == result.names().size
   }
 
   // An empty path is usually an unset variable, and a name with a NUL would be cut short on a real
@@ -81,7 +79,13 @@ internal fn Location.parse(path: Str) -> Location {
     if not last_name_is_dot { names.push(name) }
   }
 
-  Location { path, names, must_be_directory: ends_as_directory(path), last_name_is_dot }
+  Location {
+    path,
+    spelled_count: names.size,
+    stored_names: :borrowed(names),
+    must_be_directory: ends_as_directory(path),
+    last_name_is_dot,
+  }
 }
 
 internal fn ends_as_directory(path: Str) -> Bool { path.ends_with("/") or path.ends_with("/.") }
@@ -99,42 +103,107 @@ internal fn steps_in(target: Str) -> List<Str> {
 // lose d itself. The root is left for the caller to refuse, however it's spelled.
 internal fn Location.parse_movable(path: Str) -> Location {
   location = Location.parse(path)
-  if location.last_name_is_dot and not location.names.is_empty() {
-    fail location.error(:invalid_path)
-  }
+  if location.last_name_is_dot and not location.is_root() { fail location.error(:invalid_path) }
 
   location
 }
 
-// Returns the real location, which still has the caller's spelling for its errors.
-internal fn Location.after(take self, detour: Detour?) -> Location {
-  claim if detour is some(real) {
-    result.names == real.names and result.must_be_directory == real.must_be_directory
-  } else {
-    result.names == old @names and result.must_be_directory == old @must_be_directory
-  }
+// Moves to the real path that links have led to.
+internal fn Location.move_to(
+  edit self,
+  take names: List<Text>,
+  must_be_directory: Bool,
+  spelled_count: Size,
+) {
+  proved require are_names(names)
+  claim @names() == old names and @must_be_directory == must_be_directory
+  claim @spelled_count == spelled_count
 
-  real = detour else return self
-  var names = List<Str>()
-  for name in real.names { names.push(name) }
-  Location { ..self, names, must_be_directory: real.must_be_directory }
+  @stored_names = :copied(names)
+  @must_be_directory = must_be_directory
+  @spelled_count = spelled_count
 }
+
+// How many names lead here from the root.
+internal fn Location.depth(self) -> Size {
+  claim result == @names().size
+
+  match @stored_names {
+    :borrowed(names) => names.size
+    :copied(names) => names.size
+  }
+}
+
+internal fn Location.is_root(self) -> Bool { @depth() == 0 }
+
+internal fn Location.name_at(self, at: Size) -> Str {
+  proved require at < @depth()
+  claim result == @names()[at]
+
+  match @stored_names {
+    :borrowed(names) => names[at]
+    :copied(names) => names[at]
+  }
+}
+
+internal fn Location.first_names(self, count: Size) -> List<Str> {
+  proved require count <= @depth()
+  claim result == @names()[..count]
+
+  match @stored_names {
+    :borrowed(names) => copy names[..count]
+    :copied(names) => borrow_each(names[..count])
+  }
+}
+
+internal fn borrow_each(names: [Text]) -> List<Str> {
+  claim result == names
+
+  var borrowed = List<Str>()
+  for name in names { borrowed.push(name) }
+  borrowed
+}
+
+internal fn Location.all_names(self) -> List<Str> { @first_names(@depth()) }
 
 // The root has no name and no parent.
 internal fn Location.name(self) -> Str {
-  proved require not @names.is_empty()
+  proved require not @is_root()
 
-  @names[@names.size - 1]
+  @name_at(@depth() - 1)
 }
 
-internal fn Location.parent(self) -> [Str] {
-  proved require not @names.is_empty()
+internal fn Location.parent(self) -> List<Str> {
+  proved require not @is_root()
 
-  @names[..@names.size - 1]
+  @first_names(@depth() - 1)
 }
 
 internal fn Location.is_within(self, other: Location) -> Bool {
-  @names.first_items(other.names.size) == other.names
+  claim result == other.names().is_prefix_of(@names())
+
+  if other.depth() > @depth() { return false }
+  for at in 0..other.depth() {
+    if @name_at(at) != other.name_at(at) { return false }
+  }
+
+  true
+}
+
+internal fn Location.is_same_as(self, other: Location) -> Bool {
+  claim result == (@names() == other.names())
+
+  @depth() == other.depth() and @is_within(other)
+}
+
+// Spells the path from the root, with no dots or spare slashes.
+internal fn Location.plain_path(self) -> Text {
+  claim result.bytes == "/".bytes + @names().join("/").bytes
+
+  match @stored_names {
+    :borrowed(names) => "/{names.join("/")}"
+    :copied(names) => "/{names.join("/")}"
+  }
 }
 
 internal fn Location.error(self, reason: Reason) -> Error { Error { path: @path, reason } }

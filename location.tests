@@ -1,8 +1,8 @@
 test "each spelling of a path gives the same names" {
-  expect Location.parse(each("usr/lib", "/usr/lib", "//usr/./lib/", "./usr//lib/.")).names
+  expect Location.parse(each("usr/lib", "/usr/lib", "//usr/./lib/", "./usr//lib/.")).all_names()
     == ["usr", "lib"]
-  expect Location.parse(each("/", ".", "//./")).names.is_empty()
-  expect Location.parse("/.../.wh.é ").names == ["...", ".wh.é "]
+  expect Location.parse(each("/", ".", "//./")).is_root()
+  expect Location.parse("/.../.wh.é ").all_names() == ["...", ".wh.é "]
 }
 
 test "a path that could mislead is refused" {

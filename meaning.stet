@@ -29,17 +29,10 @@ spec fn Destination.is_reached(self) -> Bool { @end is :reached }
 // Whether a file or a link may be there, as the path and the targets are spelled.
 spec fn Destination.admits_leaf(self) -> Bool { @is_reached() and not @must_be_directory }
 
-// Whether this is where a location leads by a detour, or else by itself.
-spec fn Destination.is_after(self, location: Location, detour: Detour?) -> Bool {
-  if detour is some(real) {
-    @names == real.names
-      and @must_be_directory == real.must_be_directory
-      and @spelled_count == real.spelled_count
-  } else {
-    @names == location.names
-      and @must_be_directory == location.must_be_directory
-      and @spelled_count == location.names.size
-  }
+spec fn Destination.is_at(self, location: Location) -> Bool {
+  @names == location.names()
+    and @must_be_directory == location.must_be_directory
+    and @spelled_count == location.spelled_count
 }
 
 spec fn Union.destination(self, path: Str, follows_last: Bool) -> Destination {
@@ -51,14 +44,14 @@ spec fn Union.destination(self, path: Str, follows_last: Bool) -> Destination {
 }
 
 spec fn Union.destination_of(self, location: Location, follows_last: Bool) -> Destination {
-  @walk(start_of(location), location.names, 40, follows_last)
+  @walk(start_of(location), location.names(), 40, follows_last)
 }
 
 spec fn start_of(location: Location) -> Destination {
   Destination {
     names: [],
     must_be_directory: location.must_be_directory,
-    spelled_count: location.names.size,
+    spelled_count: location.spelled_count,
   }
 }
 

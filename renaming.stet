@@ -30,16 +30,13 @@ pub fn Union.rename(edit self, old_path: Str, new_path: Str) fails Error {
   // No data is copied.
   claim @upper.adds_no_data(old @upper)
 
-  old_spelled = Location.parse_movable(old_path)
-  new_spelled = Location.parse_movable(new_path)
-  (at_source, old_detour) = @resolve(old_spelled, follows_last: false)
-  source = old_spelled.after(old_detour)
+  var source = Location.parse_movable(old_path), target = Location.parse_movable(new_path)
+  at_source = @resolve(edit source, follows_last: false)
   kind = at_source.require_movable(source)
 
-  (at_target, new_detour) = @follow(new_spelled, follows_last: false)
-  target = new_spelled.after(new_detour)
+  at_target = @follow(edit target, follows_last: false)
   if target.must_be_directory { check_no_leaf_at(target, at_target, kind) }
-  if source.names == target.names { return }
+  if source.is_same_as(target) { return }
 
   @check_target(target, at_target, source, kind)
   proof ends_are_apart(self, source, new_names)
@@ -47,7 +44,7 @@ pub fn Union.rename(edit self, old_path: Str, new_path: Str) fails Error {
   entry: Entry = match at_source {
     :file(found) => :file(@refer_to(found))
     :link(link, _) => :link(link)
-    else => :directory(@copy_up_directory(source.names))
+    else => :directory(@copy_up_directory(source, source.depth()))
   }
 
   spec copied = self
@@ -76,11 +73,11 @@ spec fn Union.is_good_target(self, target: [Str], source: [Str]) -> Bool {
 }
 
 fn Union.check_target(self, target: Location, found: Found, source: Location, kind: Kind) {
-  proved require @ends_at(target.names, found, false)
-  proved require (kind is not :directory) == @shows_leaf(source.names)
-  claim succeeds == @is_good_target(target.names, source.names)
+  proved require @ends_at(target.names(), found, false)
+  proved require (kind is not :directory) == @shows_leaf(source.names())
+  claim succeeds == @is_good_target(target.names(), source.names())
 
-  if target.names.is_empty() { fail target.error(:is_root) }
+  if target.is_root() { fail target.error(:is_root) }
   if kind is :directory and target.is_within(source) { fail target.error(:into_itself) }
 
   match found {
@@ -90,21 +87,21 @@ fn Union.check_target(self, target: Location, found: Found, source: Location, ki
     :file(_) | :link(_, _) => if kind is :directory { fail target.error(:not_a_directory) }
     :directory(_) => {
       if kind is not :directory { fail target.error(:is_a_directory) }
-      if not @is_empty_directory(target.names) { fail target.error(:not_empty) }
+      if not @is_empty_directory(target) { fail target.error(:not_empty) }
     }
   }
 }
 
 // Takes the source out of its parent, and puts `entry`, which stands for it, at the target.
 fn Union.move(edit self, source: Location, target: Location, take entry: Entry) {
-  spec old_names = source.names
-  spec new_names = target.names
+  spec old_names = source.names()
+  spec new_names = target.names()
 
   proved require @has_room_to_move(old_names, new_names) and @has_entry_for(old_names, entry)
   claim @moves(old self, old_names, new_names) and @upper.adds_no_data(old @upper)
 
-  old_parent = @copy_up_directory(source.parent())
-  new_parent = @copy_up_directory(target.parent())
+  old_parent = @copy_up_parent(source)
+  new_parent = @copy_up_parent(target)
   prove @is_copy_up_of(old self)
 
   spec move = Move {
@@ -130,13 +127,13 @@ fn Union.move(edit self, source: Location, target: Location, take entry: Entry) 
   proof agrees_outside_move(move, @upper, ancestor(old_names, 1))
   proof entry_moved(move, self)
   if replaced is some(unused) { @discard(unused) }
-  @note_removal(source.parent(), old_parent)
+  @note_removal(source, old_parent)
 }
 
 // Returns the marker with which a directory will show the same names at the target.
 fn Union.beneath_after_move(self, source: Location, target: Location) -> Beneath {
-  proved require not source.names.is_empty() and not target.names.is_empty()
-  claim @carries_names(result, source.names, target.names)
+  proved require not source.is_root() and not target.is_root()
+  claim @carries_names(result, source.names(), target.names())
 
   var route = @route_beneath(source)
   lower_path = route.names.map(name => copy name)

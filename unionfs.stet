@@ -15,7 +15,7 @@ import ./changes
 import ./contents { Contents }
 import ./errors
 import ./location {
-  Detour, Location, are_names, are_steps, ends_as_directory, is_directory_path, is_movable_path,
+  Location, are_names, are_steps, ends_as_directory, is_directory_path, is_movable_path,
   is_valid_path, names_of, steps_in,
 }
 import ./name_table { Cursor, NameTable }
@@ -104,8 +104,8 @@ pub fn Union.status(self, path: Str, follow_link: Bool = true) -> Status? fails 
   claim succeeds == (is_valid_path(path) and real.end is not :too_many_links)
   claim if succeeds { result == status_of(@reached_at(real)) }
 
-  location = Location.parse(path)
-  (found, _) = @resolve(location, follow_link or location.must_be_directory) catch error {
+  var location = Location.parse(path)
+  found = @resolve(edit location, follow_link or location.must_be_directory) catch error {
     if error.reason is :too_many_links { fail error }
     return none  // A target had a ".." with no directory to leave.
   }

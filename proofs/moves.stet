@@ -88,7 +88,7 @@ spec fn Move.leads_to(self, after: Volume) -> Bool {
 
 // A good target is neither inside the source nor around it.
 proof fn ends_are_apart(union: Union, location: Location, target: [Str]) {
-  spec source = location.names
+  spec source = location.names()
 
   require union.is_movable(source), union.is_good_target(target, source), source != target
 
