@@ -16,13 +16,8 @@ pub fn Union.make_directory(edit self, path: Str) fails Error {
   claim if succeeds { @shows_nothing_inside(names) }
 
   var location = Location.parse(path)
-  found = @follow(edit location, follows_last: false)
-  match found {
-    :file(_) | :directory(_) | :link(_, _) => fail location.error(:exists)
-    :missing(1) => @create_directories(location, 1)
-    :missing(_) => fail location.error(:missing)
-    :under_file => fail location.error(:not_a_directory)
-  }
+  @find_vacancy(edit location)
+  @create_directories(location, 1)
 }
 
 // Makes a directory and any ancestors that are missing. It's fine if the directory exists already,
@@ -48,18 +43,24 @@ pub fn Union.make_directories(edit self, path: Str) fails Error {
   claim if succeeds and (old self).shown(names) is none { @shows_nothing_inside(names) }
 
   var location = Location.parse(path)
-  found = @follow(edit location, follows_last: false)
+  found = @follow_links(edit location, follows_last: false)
   proof ancestors_are_directories(self, names)
   proof dangles_if_more_is_missing(self, real, found)
-  match found {
-    :file(_) => fail location.error(:exists)
-    :directory(_) => {}
-    :link(_, _) => if not @leads_to_directory(path) { fail location.error(:exists) }
-    // A name from a link's target is missing, so that link dangles.
-    :missing(count) if count > location.spelled_count => fail location.error(:missing)
-    :missing(count) => @create_directories(location, count)
-    :under_file => fail location.error(:not_a_directory)
+
+  // If more is missing than the caller spelled, a link on the way dangles.
+  if found is :missing(count) and count <= location.spelled_count {
+    @create_directories(location, count)
+    return
   }
+
+  occupant = found.occupant(location) else fail location.error(:missing)
+  is_directory = match occupant {
+    :file(_) => false
+    :directory(_) => true
+    :link(_) => @leads_to_directory(path)
+  }
+
+  if not is_directory { fail location.error(:exists) }
 }
 
 // Whether a path is missing before the names that the caller spelled after its last link.

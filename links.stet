@@ -24,14 +24,8 @@ pub fn Union.make_link(edit self, path: Str, target: Str) fails Error {
   if target.is_empty() or target.has(0) { fail Error { path, reason: :invalid_path } }
 
   var location = Location.parse(path)
-  found = @follow(edit location, follows_last: false)
-  match found {
-    :file(_) | :directory(_) | :link(_, _) => fail location.error(:exists)
-    :missing(1) => if location.must_be_directory { fail location.error(:not_a_directory) }
-    :missing(_) => fail location.error(:missing)
-    :under_file => fail location.error(:not_a_directory)
-  }
-
+  @find_vacancy(edit location)
+  location.require_leaf_allowed()
   @put_link(location, Link { attributes: volume.new_link_attributes, target: Frozen.of(target) })
 }
 
@@ -44,13 +38,9 @@ pub fn Union.read_link(self, path: Str) -> Text fails Error {
   claim if succeeds and node is some(:link(link)) { result == link.target.value }
 
   var location = Location.parse(path)
-  found = @resolve(edit location, follows_last: location.must_be_directory)
-  match found {
-    :link(link, _) => link.target.value
-    :file(_) | :directory(_) => fail Error { path, reason: :not_a_link }
-    :missing(_) => fail Error { path, reason: :missing }
-    :under_file => fail Error { path, reason: :not_a_directory }
-  }
+  occupant = @find_existing(edit location, follows_last: location.must_be_directory)
+  :link(link) = occupant else fail location.error(:not_a_link)
+  link.target.value
 }
 
 // Returns the path from the root to something that exists, with no links, dots or spare slashes.
@@ -62,12 +52,8 @@ pub fn Union.real_path(self, path: Str) -> Text fails Error {
   claim if succeeds { result.bytes == "/".bytes + real.names.join("/").bytes }
 
   var location = Location.parse(path)
-  found = @resolve(edit location, follows_last: true)
-  match found {
-    :file(_) | :directory(_) | :link(_, _) => location.plain_path()
-    :missing(_) => fail location.error(:missing)
-    :under_file => fail location.error(:not_a_directory)
-  }
+  _ = @find_existing(edit location, follows_last: true)
+  location.plain_path()
 }
 
 fn Union.put_link(edit self, location: Location, take link: Link) {

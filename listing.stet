@@ -44,12 +44,9 @@ pub fn Union.list(self, path: Str, after: Str = "") -> Listing fails Error {
   claim if succeeds { result.heads.size <= @layers.size + 1 }
 
   var location = Location.parse(path)
-  found = @follow(edit location, follows_last: true)
-  match found {
-    :directory(_) => @listing(location.all_names(), after)
-    :missing(_) => fail location.error(:missing)
-    :file(_) | :link(_, _) | :under_file => fail location.error(:not_a_directory)
-  }
+  occupant = @find_existing(edit location, follows_last: true)
+  if occupant is not :directory(_) { fail location.error(:not_a_directory) }
+  @listing(location.all_names(), after)
 }
 
 // Whether the names that are still to come are just those that are shown and greater than `after`.

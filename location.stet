@@ -206,4 +206,9 @@ internal fn Location.plain_path(self) -> Text {
   }
 }
 
+// Fails if a file or a link can't be here, because of how the path or a link's target ends.
+internal fn Location.require_leaf_allowed(self) {
+  if @must_be_directory { fail @error(:not_a_directory) }
+}
+
 internal fn Location.error(self, reason: Reason) -> Error { Error { path: @path, reason } }

@@ -286,20 +286,6 @@ fn Union.has_beneath(self, location: Location) -> Bool {
   route.search(self, @layers.size) is :file(_) | :directory(_) | :link(_, 0)
 }
 
-// Fails unless a file was found at this path.
-fn Found.require_file(take self, path: Str) -> FoundFile {
-  from self
-  claim succeeds == (old self is :file(_))
-  claim if succeeds { identical(old self, :file(result)) }
-
-  match self {
-    :file(found) => found
-    :directory(_) => fail Error { path, reason: :is_a_directory }
-    :missing(_) => fail Error { path, reason: :missing }
-    :link(_, _) | :under_file => fail Error { path, reason: :not_a_directory }
-  }
-}
-
 fn Union.contents_of(self, found: FoundFile) -> read Contents {
   proved require found.level <= @layers.size
 

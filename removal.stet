@@ -16,8 +16,7 @@ pub fn Union.remove(edit self, path: Str) fails Error {
   claim @upper.adds_no_data(old @upper)
 
   var location = Location.parse_movable(path)
-  found = @resolve(edit location, follows_last: false)
-  if found.require_movable(location) is :directory and not @is_empty_directory(location) {
+  if @find_movable(edit location) is :directory(_) and not @is_empty_directory(location) {
     fail location.error(:not_empty)
   }
 
@@ -36,8 +35,7 @@ pub fn Union.remove_all(edit self, path: Str) fails Error {
   claim @upper.adds_no_data(old @upper)
 
   var location = Location.parse_movable(path)
-  found = @resolve(edit location, follows_last: false)
-  _ = found.require_movable(location)
+  _ = @find_movable(edit location)
   @delete(location)
 }
 
@@ -51,20 +49,20 @@ spec fn Union.names_movable(self, path: Str) -> Bool {
   is_movable_path(path) and not real.names.is_empty() and @reached_at(real) is not none
 }
 
-// Fails unless this is something at the location that can be taken out of its parent.
-fn Found.require_movable(self, location: Location) -> Kind {
-  claim succeeds == (not location.is_root() and self is :file(_) | :directory(_) | :link(_, _))
-  claim if succeeds { (result is :directory) == (self is :directory(_)) }
+// Moves a location to its real path, and returns what's there, if that can be taken out of its
+// parent.
+fn Union.find_movable(self, edit location: Location) -> Occupant {
+  from self
+  spec real = @destination_of(old location, false)
 
-  if location.is_root() { fail location.error(:is_root) }
-
-  match self {
-    :file(_) => :file
-    :directory(_) => :directory
-    :link(_, _) => :link
-    :missing(_) => fail location.error(:missing)
-    :under_file => fail location.error(:not_a_directory)
+  claim succeeds == (not real.names.is_empty() and @reached_at(real) is not none)
+  claim if succeeds {
+    real.is_at(location) and @ends_at(real.names, result.as_found(), false)
   }
+
+  occupant = @find_existing(edit location, follows_last: false)
+  if location.is_root() { fail location.error(:is_root) }
+  occupant
 }
 
 // A whiteout is left only where it hides something, so a build's temporary files leave no trace.

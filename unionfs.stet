@@ -5,8 +5,8 @@ pub module
 
 must only panic explicitly
 
-part lookup, following, copy_up, files, directories, links, listing, emptiness, removal
-part attributes, renaming, layer_parts, trimming
+part lookup, following, occupants, copy_up, files, directories, links, listing, emptiness
+part removal, attributes, renaming, layer_parts, trimming
 part meaning, rules, proofs/paths, proofs/merging, proofs/edits, proofs/moves, proofs/walks
 part proofs/parts, proofs/trims, proofs/bookmarks
 
@@ -105,14 +105,15 @@ pub fn Union.status(self, path: Str, follow_link: Bool = true) -> Status? fails 
   claim if succeeds { result == status_of(@reached_at(real)) }
 
   var location = Location.parse(path)
-  found = @resolve(edit location, follow_link or location.must_be_directory) catch error {
+  found = @follow_links(edit location, follow_link or location.must_be_directory) catch error {
     if error.reason is :too_many_links { fail error }
     return none  // A target had a ".." with no directory to leave.
   }
 
   match found {
-    :file(file) => file_status(@volume(file.level), file.file)
     :directory(directory) => directory_status(directory)
+    :file(_) | :link(_, _) if location.must_be_directory => none
+    :file(file) => file_status(@volume(file.level), file.file)
     :link(link, _) => link_status(link)
     :missing(_) | :under_file => none
   }
