@@ -56,35 +56,44 @@ spec fn Listing.starts_after(self, union: Union, path: [Str], after: Str) -> Boo
   }
 }
 
-// Starts at the upper volume's bookmark. A layer's may have been made over another base.
+// Lists the names in a directory that are greater than `after`.
 fn Union.listing(self, take names: List<Str>, after: Str) -> Listing {
   from self
   claim result.starts_after(self, old names, after) and result.heads.size <= @layers.size + 1
 
-  id = directory_at(@upper, names) else return @merge(names, after, "")
-  start = @upper.directory(id).start_after(after)
-  proof start_skips_nothing(self, names, id, after, start)
-  @merge(names, after, start)
+  first = @bookmarked_start(names, after) else return @merge(names, :after(after))
+  listing = @merge(names, :at(first))
+  Listing { ..listing, last: proof_only(if listing.last < after { after } else { listing.last }) }
 }
 
-// Lists the names that are greater than `after`, and aren't less than `first`.
-fn Union.merge(self, take names: List<Str>, after: Str, first: Str) -> Listing {
+// Where a listing starts in each volume.
+type Start = after(Str) | at(Str)
+
+// Whether a name is too early to be listed. No name is empty.
+spec fn Start.skips(self, name: Str) -> Bool {
+  match self {
+    :after(last) => name <= last
+    :at(first) => name < first or name.is_empty()
+  }
+}
+
+fn Union.merge(self, take names: List<Str>, start: Start) -> Listing {
   from self
   spec place = Place { union: self, path: old names }
 
   claim identical(result.place, place) and result.heads.size <= @layers.size + 1
-  claim result.last == after or after < result.last < first
+  claim start.skips(result.last)
+    and every head in result.heads { not start.skips(head.cursor.name) }
+  claim if start is :after(name) { result.last == name }
 
-  spec var last = after  // The greatest name that's skipped in any volume.
+  // No volume has a name that's skipped and is greater than this.
+  spec var last = if start is :after(name) { name } else { "" }
   var heads = List<Head>(), route = Route(names)
   for level in reverse 0..@layers.size + 1 {
     invariant route.ancestor(0) == place.path_in(level - 1)
     invariant heads.size <= @layers.size + 1 - level
-    invariant last == after or after < last < first
-    invariant every head in heads {
-      place.has_head(head) and head.cursor.name > after and head.cursor.name >= first
-    }
-
+    invariant start.skips(last) and if start is :after(name) { last == name }
+    invariant every head in heads { place.has_head(head) and not start.skips(head.cursor.name) }
     invariant every higher in level..@layers.size + 1 { place.is_reached(heads, higher, last) }
 
     if route.is_closed {
@@ -94,9 +103,18 @@ fn Union.merge(self, take names: List<Str>, after: Str, first: Str) -> Listing {
 
     :directory(directory) = route.cross(@volume(level)) else continue
     entries = directory.entries
-    spec last = if entries.last_before(first) > last { entries.last_before(first) } else { last }
-    cursor = (if first > after { entries.first_from(first) } else { entries.first_after(after) })
-      else continue
+    spec last = if start is :at(first) and entries.last_before(first) > last {
+      entries.last_before(first)
+    } else {
+      last
+    }
+
+    next = match start {
+      :after(name) => entries.first_after(name)
+      :at(name) => entries.first_from(name)
+    }
+
+    cursor = next else continue
     heads.push(Head { cursor, level, volume: @volume(level) })
   }
 

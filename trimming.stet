@@ -223,12 +223,8 @@ fn Union.drop_record(edit self, visit: Visit) {
   proved require @is_at(visit) and not visit.name.is_empty() and @may_drop(path)
   claim @trims(old self, path)
 
-  // A lower name will show again, so the bookmark mustn't be past it.
-  if @upper.directory(visit.id).bookmark.first > visit.name {
-    @upper.set_bookmark(visit.id, Bookmark { first: visit.name })
-    proof records_keep_bookmarks(old self, @upper)
-    proof bookmark_set(old self, old self, self, path)
-  }
+  @rewind_bookmark(visit.id, visit.name)
+  proof bookmark_set(old self, old self, self, path)
 
   spec before = self
   detached = @upper.detach(visit.id, visit.name, needs_whiteout: false)

@@ -5,12 +5,13 @@ pub module
 
 must only panic explicitly
 
-part lookup, following, occupants, copy_up, files, directories, links, listing, emptiness
+part lookup, following, occupants, copy_up, files, directories, links, listing, bookmarking
 part removal, attributes, renaming, layer_parts, trimming
 part meaning, rules, proofs/paths, proofs/merging, proofs/edits, proofs/moves, proofs/walks
 part proofs/parts, proofs/trims, proofs/bookmarks
 
 import json
+import ./bookmark { removals_per_move }
 import ./changes
 import ./contents { Contents }
 import ./errors
@@ -20,7 +21,7 @@ import ./location {
 }
 import ./name_table { Cursor, NameTable }
 import ./pool { Id }
-import ./volume { Beneath, Bookmark, Directory, Entry, File, Link, Volume, shares_storage }
+import ./volume { Beneath, Directory, Entry, File, Link, Volume, shares_storage }
 
 pub type Attributes = volume.Attributes
 pub type Change = changes.Change

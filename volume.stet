@@ -4,6 +4,7 @@
 
 part volume_shape
 
+import ./bookmark { Bookmark }
 import ./changes { Change, changes_in }
 import ./contents { Contents }
 import ./name_table { NameTable }
@@ -45,10 +46,8 @@ internal type Directory {
   internal readonly attributes: Attributes,
   internal readonly beneath: Beneath = :same_name,
   internal readonly entries: NameTable<Entry> = NameTable.new(),
-  internal readonly bookmark: Bookmark = Bookmark {},
-  // The names before the bookmark whose entries aren't whiteouts.
-  early_names: NameTable<()> = NameTable.new(),
-  // How many of the entries aren't whiteouts, and which they are.
+  internal readonly bookmark: Bookmark = Bookmark(),
+  // How many of the entries aren't whiteouts, and which they are. See Union.is_empty_directory.
   internal readonly own_count: Size = 0,
   own_names: ProofOnly<SpecSet<Text>> = proof_only(SpecSet<Text>()),
 }
@@ -57,35 +56,7 @@ internal type Directory {
     @own_names.has(name) == (@entries.value(name) is some(:file(_) | :directory(_) | :link(_)))
   }
 
-  claim every name: Text {
-    if name < @bookmark.first and @own_names.has(name) { @early_names.value(name) is not none }
-  }
-
-// Lets a listing start past the whiteouts. See emptiness.stet.
-internal data Bookmark {
-  first: Text = "",  // Every lower name before this one is hidden.
-  removals_since: Size = 0,
-  held_by: Text = "",  // It needn't move while the volume has this name of its own.
-}
-
-internal fn Directory.has_own(self, name: Str) -> Bool { is_own(@entries.get(name)) }
-
-// Returns a name from which to list those that are greater than `after`.
-internal fn Directory.start_after(self, after: Str) -> Str {
-  from self
-  claim result <= @bookmark.first
-  claim every name: Text {
-    if after < name < result {
-      @entries.value(name) is none or @entries.value(name) is some(:whiteout)
-    }
-  }
-
-  if @early_names.first_after(after) is some(early) and early.name < @bookmark.first {
-    early.name
-  } else {
-    @bookmark.first
-  }
-}
+  claim every name: Text { not (@own_names.has(name) and @bookmark.skips(name)) }
 
 // One of the names that `own_count` counts, if there are any.
 internal spec fn Directory.an_own_name(self) -> Text {
@@ -105,12 +76,7 @@ fn Directory.set(edit self, name: Str, take entry: Entry?) -> Entry? {
     none => @entries.remove(name)
   }
 
-  if not adds_name {
-    _ = @early_names.remove(name)
-  } else if name < @bookmark.first {
-    _ = @early_names.put(name, ())
-  }
-
+  @bookmark.note_name(name, adds_name)
   @own_names =
     proof_only(if adds_name { @own_names.with_key(name) } else { @own_names.without(name) })
   @own_count += Int(adds_name) - Int(is_own(replaced))
@@ -268,20 +234,30 @@ internal fn Volume.set_beneath(edit self, id: Id<Directory>, take beneath: Benea
   @directories.at(id).beneath = beneath
 }
 
-internal fn Volume.set_bookmark(edit self, id: Id<Directory>, take bookmark: Bookmark) {
+// Counts a removal from a directory, and returns true if it's time to move its bookmark.
+internal fn Volume.count_removal(edit self, id: Id<Directory>) -> Bool {
+  claim @keeps_all_but_bookmarks(old self) and @keeps_bookmarks(old self)
+
+  edit directory = @directories.at(id)
+  directory.bookmark.count_removal(name => is_own(directory.entries.get(name)))
+}
+
+internal fn Volume.move_bookmark(
+  edit self,
+  id: Id<Directory>,
+  take first: Text,
+  take held_by: Text? = none,
+) {
   proved require every name: Text {
-    if @bookmark_of(id) <= name < bookmark.first { not is_own(@entry_in(id, name)) }
+    if @bookmark_of(id) <= name < first { not is_own(@entry_in(id, name)) }
   }
 
-  claim @keeps_entries(old self) and identical(@contents, old @contents)
+  claim @keeps_all_but_bookmarks(old self)
   claim every other: Id<Directory> {
-    @beneath_of(other) == (old self).beneath_of(other)
-      and @attributes_of(other) == (old self).attributes_of(other)
-      and @bookmark_of(other)
-        == if other == id { bookmark.first } else { (old self).bookmark_of(other) }
+    @bookmark_of(other) == if other == id { old first } else { (old self).bookmark_of(other) }
   }
 
-  @directories.at(id).bookmark = bookmark
+  @directories.at(id).bookmark.move_to(first, held_by)
 }
 
 internal fn Volume.write_at(edit self, id: Id<Contents>, offset: Size, bytes: [u8]) {
