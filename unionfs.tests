@@ -14,12 +14,9 @@ fn layer_of(paths: [Str], size: Mode) -> Layer {
     }
 
     if path.ends_with("/") { continue }
-    _ = made.add_file(
-      parent,
-      names[names.size - 1],
-      Attributes { mode: 0 },
-      Contents().resized_copy(size),
-    )
+    id = made.store(Contents().resized_copy(size))
+    file = File { attributes: Attributes { mode: 0 }, source: :own(id) }
+    _ = made.put(parent, names[names.size - 1], :file(file))
   }
 
   made.seal()

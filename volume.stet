@@ -185,22 +185,13 @@ internal fn Volume.add_directory(
   id
 }
 
-// Adds a file whose bytes this volume holds.
-internal fn Volume.add_file(
-  edit self,
-  parent: Id<Directory>,
-  name: Str,
-  attributes: Attributes,
-  take contents: Contents,
-) -> Id<Contents> {
-  proved require not name.is_empty()
-  claim identical(@entry_in(parent, name), some(:file(File { attributes, source: :own(result) })))
-  claim identical(@contents.get(result), some(contents)) and @keeps_all_but(old self, parent, name)
+// Stores the bytes of a file that's about to be put in a directory.
+internal fn Volume.store(edit self, take contents: Contents) -> Id<Contents> {
+  claim (old @contents).get(result) is none and identical(@contents.get(result), some(contents))
+  claim @keeps_all_but_bytes(old self, result) and @is_spare(result)
 
   @stored_bytes = new_total(@stored_bytes, 0, contents.stored_bytes)
-  id = @contents.add(contents)
-  _ = @put(parent, name, :file(File { attributes, source: :own(id) }))
-  id
+  @contents.add(contents)
 }
 
 internal fn Volume.set_attributes(edit self, id: Id<Directory>, attributes: Attributes) {

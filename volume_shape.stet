@@ -81,6 +81,16 @@ internal spec fn Volume.is_detached(self, entry: Entry) -> Bool {
   }
 }
 
+// Whether bytes have been stored under an id, and no file refers to them yet.
+internal spec fn Volume.is_spare(self, id: Id<Contents>) -> Bool {
+  @contents.get(id) is not none
+    and @is_detached(:file(File { attributes: new_file_attributes, source: :own(id) }))
+}
+
+internal spec fn Volume.keeps_spare_bytes(self, before: Volume) -> Bool {
+  every id: Id<Contents> { not before.is_spare(id) or @is_spare(id) }
+}
+
 // Whether this volume has all that `before` had, but for one entry.
 internal spec fn Volume.keeps_all_but(
   self,
