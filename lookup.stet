@@ -141,11 +141,29 @@ fn Route.redirect(edit self, target: [Text], left: Size) {
   claim @names == target + (old @names)[old @names.size - left..] and not @is_closed
   claim @unsettled == old @unsettled and @keeps_trail == old @keeps_trail and @trail == old @trail
 
-  var names = List<Str>()
-  for name in target { names.push(name) }
+  var names = borrow_each(target)
   names.extend(@names.last_items(left))
   @names = names
   @is_closed = false
+}
+
+// Returns the directory that one volume has at a path, whatever its markers say.
+fn directory_at(holder: Volume, names: [Str]) -> Id<Directory>? {
+  claim result == if entry_at(holder, names) is some(:directory(id)) { some(id) } else { none }
+
+  var id = holder.root
+  for at, name in names {
+    invariant entry_at(holder, names[..at]) is some(:directory(reached)) and reached == id
+
+    proof if entry_at(holder, names[..at + 1]) is not some(:directory(_)) {
+      passes_through(holder, names, at + 1, names.size)
+    }
+
+    some(:directory(child)) = holder.entry(id, name) else return none
+    id = child
+  }
+
+  id
 }
 
 // The lowest layer is at level 0, and the upper volume is one above the highest.

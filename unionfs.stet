@@ -16,8 +16,8 @@ import ./changes
 import ./contents { Contents }
 import ./errors
 import ./location {
-  Location, are_names, are_steps, ends_as_directory, is_directory_path, is_movable_path,
-  is_valid_path, names_of, steps_in,
+  Location, are_names, are_steps, borrow_each, ends_as_directory, is_directory_path,
+  is_movable_path, is_valid_path, names_of, steps_in,
 }
 import ./name_table { Cursor, NameTable }
 import ./pool { Id }
