@@ -6,9 +6,11 @@ import ./volume { Entry, Volume }
 
 pub type Record =
   | file
-  | file_with_lower_data  // Its attributes or its name changed, and its bytes weren't copied.
-  | directory             // It's merged with any directory beneath it.
-  | opaque_directory      // It hides whatever is beneath it.
+  // A file whose bytes are in a layer. Either only its attributes or its name changed, or a trim
+  // found that a layer has the same bytes.
+  | file_with_lower_data
+  | directory         // It's merged with any directory beneath it.
+  | opaque_directory  // It hides whatever is beneath it.
   // A directory that's merged with the one that the layers beneath show at this path.
   | redirect(Text)
   | whiteout

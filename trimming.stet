@@ -97,22 +97,22 @@ fn Union.trim_leaf(edit self, visit: Visit, leaf: Entry) -> Int {
   claim @trims(old self, visit.entry_path())
 
   proof parts_of_entry(self, visit)
-  twin = @leaf_inside(visit.lower, visit.name)
-  is_same = @is_same_leaf(leaf, twin)
-  is_redundant = is_same
-    and (visit.beneath == visit.lower
-      or @is_same_leaf(leaf, @leaf_inside(visit.beneath, visit.name)))
+  twin = @leaf_inside(visit.lower, visit.name) else return 0
+  stores_bytes = leaf is :file(File { source: :own(_), .. })
+  keeps_attributes = has_same_attributes(leaf, twin)
 
+  // Comparing bytes may take long, so it's skipped if it could free nothing and drop no record.
+  if not (stores_bytes or keeps_attributes) or not @has_same_data(leaf, twin) { return 0 }
+
+  is_redundant =
+    keeps_attributes and (visit.beneath == visit.lower or @repeats_beneath(visit, leaf))
   proof if is_redundant {
     leaf_repeats(self, visit.entry_path(), inherited_path(@upper, visit.entry_path()))
   }
 
   var freed = 0
-  if leaf is :file(file) and file.source is :own(_) and twin is some(:file(lower)) {
-    // If the attributes are the same, the bytes have been compared already.
-    if is_same or (file.attributes != lower.attributes and @has_same_bytes(file, lower)) {
-      freed = @share_bytes(visit, file, lower)
-    }
+  if stores_bytes and leaf is :file(file) and twin is :file(lower) {
+    freed = @share_bytes(visit, file, lower)
   }
 
   proof still_repeats(old self, self, visit)
@@ -120,26 +120,41 @@ fn Union.trim_leaf(edit self, visit: Visit, leaf: Entry) -> Int {
   freed
 }
 
-fn Union.is_same_leaf(self, leaf: Entry, other: Entry?) -> Bool {
+// Whether the entry that has been reached equals what its directory is merged with under that name.
+fn Union.repeats_beneath(self, visit: Visit, leaf: Entry) -> Bool {
   claim if result {
-    leaf is :file(_) | :link(_) and are_alike(node_of(@upper, leaf), node_of(@upper, other))
+    are_alike(node_of(@upper, leaf), node_within(@layers, visit.beneath, visit.name))
   }
 
+  other = @leaf_inside(visit.beneath, visit.name) else return false
+  has_same_attributes(leaf, other) and @has_same_data(leaf, other)
+}
+
+// Whether these are two files, or two links, with the same attributes.
+fn has_same_attributes(leaf: Entry, other: Entry) -> Bool {
   match leaf {
-    :file(file) => other is some(:file(twin))
-      and file.attributes == twin.attributes
-      and @has_same_bytes(file, twin)
-    :link(link) => other is some(:link(twin))
-      and link.attributes == twin.attributes
-      and link.target.value == twin.target.value
+    :file(file) => other is :file(twin) and file.attributes == twin.attributes
+    :link(link) => other is :link(twin) and link.attributes == twin.attributes
     :directory(_) | :whiteout => false
   }
 }
 
-fn Union.has_same_bytes(self, file: File, other: File) -> Bool {
-  claim if result { @upper.bytes_of(file).reads_as(@upper.bytes_of(other)) }
+// Whether these are two files with the same bytes, or two links with the same target.
+fn Union.has_same_data(self, leaf: Entry, other: Entry) -> Bool {
+  claim if result and has_same_attributes(leaf, other) {
+    are_alike(node_of(@upper, leaf), node_of(@upper, other))
+  }
 
-  @upper.contents_of(file).has_same_bytes(@upper.contents_of(other))
+  claim if result and leaf is :file(file) {
+    other is :file(twin) and @upper.bytes_of(file).reads_as(@upper.bytes_of(twin))
+  }
+
+  match leaf {
+    :file(file) =>
+      other is :file(twin) and @upper.contents_of(file).has_same_bytes(@upper.contents_of(twin))
+    :link(link) => other is :link(twin) and link.target.value == twin.target.value
+    :directory(_) | :whiteout => false
+  }
 }
 
 // Has a file refer to a lower one's bytes, and returns how many it stored itself.
