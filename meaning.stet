@@ -9,7 +9,7 @@ spec type Node = file(Attributes, Contents) | directory(Attributes) | link(Link)
 spec fn Union.shown(self, path: [Str]) -> Node? { shown_over(@layers, @upper, path) }
 
 spec fn shown_over(layers: [Layer], upper: Volume, path: [Str]) -> Node? {
-  node_at(upper, path) else shown_by(layers, layers.size, path_beneath(upper, path))
+  node_at(upper, path) else lower_node(layers, path_beneath(upper, path))
 }
 
 // Where a path leads, once its links have been followed. The names needn't exist.
@@ -125,6 +125,9 @@ spec fn root_shown_by(layers: [Layer]) -> Attributes {
     root_shown_by(layers[..layers.size - 1])
   }
 }
+
+// What the layers alone show, at a path other than the root.
+spec fn lower_node(layers: [Layer], path: [Str]?) -> Node? { shown_by(layers, layers.size, path) }
 
 // What the lowest `count` layers show, at a path other than the root.
 spec fn shown_by(layers: [Layer], count: Int, path: [Str]?) -> Node? {

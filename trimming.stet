@@ -170,7 +170,7 @@ fn Union.share_bytes(edit self, visit: Visit, file: File, lower: File) -> Int {
   spec put = self
   proof bytes_shared(old self, self, visit.entry_path(), visit.id)
   if replaced is some(entry) { @discard(entry) }
-  proof tidied(old self, put, self, visit.entry_path())
+  proof still_trims_after_discard(old self, put, self, visit.entry_path())
   proof entry_changed(old @upper, put.upper, visit.entry_path(), visit.id)
   freed
 }
@@ -239,7 +239,7 @@ fn Union.drop_record(edit self, visit: Visit) {
   claim @trims(old self, path)
 
   @rewind_bookmark(visit.id, visit.name)
-  proof bookmark_set(old self, old self, self, path)
+  proof bookmark_rewound(old self, self, path)
 
   spec before = self
   detached = @upper.detach(visit.id, visit.name, needs_whiteout: false)
@@ -247,5 +247,5 @@ fn Union.drop_record(edit self, visit: Visit) {
   spec dropped = self
   proof record_dropped(before, self, path, visit.id)
   if detached is some(entry) { @discard(entry) }
-  proof tidied(before, dropped, self, path)
+  proof still_trims_after_discard(before, dropped, self, path)
 }

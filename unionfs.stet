@@ -55,8 +55,7 @@ pub fn Union.new(take layers: List<Layer> = []) -> Union {
   // It shows just what its layers show. With none, that's an empty root.
   claim identical(result.shown([]), some(:directory(root_shown_by(layers))))
   claim every path: AnyPath {
-    path.names.is_empty()
-      or identical(result.shown(path.names), shown_by(layers, layers.size, path.names))
+    path.names.is_empty() or identical(result.shown(path.names), lower_node(layers, path.names))
   } by {
     shows_its_layers(result, path.names)
   }

@@ -195,12 +195,10 @@ internal fn Volume.store(edit self, take contents: Contents) -> Id<Contents> {
 }
 
 internal fn Volume.set_attributes(edit self, id: Id<Directory>, attributes: Attributes) {
-  claim @keeps_entries(old self) and identical(@contents, old @contents)
+  claim @has_same_records(old self) and identical(@contents, old @contents)
   claim @keeps_bookmarks(old self)
   claim every other: Id<Directory> {
-    @attributes_of(other)
-        == (if other == id { attributes } else { (old self).attributes_of(other) })
-      and @beneath_of(other) == (old self).beneath_of(other)
+    @attributes_of(other) == if other == id { attributes } else { (old self).attributes_of(other) }
   }
 
   claim @carries_root == (old @carries_root or id == @root)

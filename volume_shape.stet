@@ -123,11 +123,16 @@ internal spec fn Volume.keeps_bookmarks(self, before: Volume) -> Bool {
   every id: Id<Directory> { @bookmark_of(id) == before.bookmark_of(id) }
 }
 
+// Whether this volume has the entries and markers of `before`.
+internal spec fn Volume.has_same_records(self, before: Volume) -> Bool {
+  @keeps_entries(before) and every id: Id<Directory> { @beneath_of(id) == before.beneath_of(id) }
+}
+
 // Whether this volume is `before`, but for its bookmarks.
 internal spec fn Volume.keeps_all_but_bookmarks(self, before: Volume) -> Bool {
-  @keeps_entries(before) and identical(@contents, before.contents) and every id: Id<Directory> {
-    @beneath_of(id) == before.beneath_of(id) and @attributes_of(id) == before.attributes_of(id)
-  }
+  @has_same_records(before)
+    and identical(@contents, before.contents)
+    and every id: Id<Directory> { @attributes_of(id) == before.attributes_of(id) }
 }
 
 // Whether this volume is `before`, but for the bytes of one file.
