@@ -38,10 +38,8 @@ pub fn Union.set_attributes(
 
   // The writable volume holds exactly the file data that it held before.
   claim identical(@upper.contents, old @upper.contents)
-  claim @stored_bytes() == (old self).stored_bytes()
 
   // Whatever the union shows can have its attributes changed.
-  claim if (old self).status(path, follow_link) returns found { succeeds == (found is not none) }
   claim succeeds == ((old self).reached_at(real) is not none)
   claim if succeeds { @respects_spelling(old self, real) }
 

@@ -1,5 +1,7 @@
-// The rules that one call's own claims can't state. Each function makes the calls that a user
-// would, and its claims say what they see. Only a test calls these.
+// The rules that one call's own claims can't state.
+//
+// Each ordinary function makes the calls that a user would, and its claims say what they see. Only
+// a test calls those. The two lemmas at the end make no calls: they say where a path leads.
 
 part of unionfs
 
@@ -158,6 +160,16 @@ fn rename_loses_nothing(take union: Union, old_path: Str, new_path: Str) -> Unio
   union
 }
 
+// With no `max_size`, a read returns any file of up to 2^30 bytes, and never more than that.
+fn read_by_default(union: Union, path: Str) -> List<u8> {
+  claim if succeeds { result.size <= 1 << 30 }
+  claim if union.status(path) returns some(status) and status.kind is :file {
+    succeeds == (status.size <= 1 << 30)
+  }
+
+  union.read(path)
+}
+
 // A path that meets no link leads where it says, so each call's claims hold of it as it's spelled.
 pub proof fn plain_path_leads_to_itself(union: Union, path: Str, follows_last: Bool) {
   spec names = names_of(path)
@@ -188,14 +200,4 @@ pub proof fn links_keep_the_spelling(union: Union, path: Str, follows_last: Bool
   if Location.parse(path) returns location {
     keeps_its_end(union, start_of(location), location.names(), 40, follows_last)
   }
-}
-
-// With no `max_size`, a read returns any file of up to 2^30 bytes, and never more than that.
-fn read_by_default(union: Union, path: Str) -> List<u8> {
-  claim if succeeds { result.size <= 1 << 30 }
-  claim if union.status(path) returns some(status) and status.kind is :file {
-    succeeds == (status.size <= 1 << 30)
-  }
-
-  union.read(path)
 }
