@@ -3,26 +3,15 @@
 
 import random
 import unionfs { Union }
-import unix { Process }
-
-const mib = 1 << 20
-
-fn peak_memory() -> Int {
-  :ok(_, _, bytes) = Process.resource_usage() else panic("can't read the peak memory")
-  bytes
-}
-
-// All the checks share one union, so what one of them leaks can't become room for the next.
-data Checks { union: Union = Union(), have_passed: Bool = true }
+import ./tools/checks { mib, peak_memory, verify }
 
 // Gives `work` a new path in each round.
-fn Checks.run<E>(edit self, what: Str, rounds: Size, work: fn(edit Union, Str) fails E) fails E {
+fn check_rounds<E>(edit union: Union, what: Str, rounds: Size, work: fn(edit Union, Str) fails E)
+    fails E {
   before = peak_memory()
-  for round in 0..rounds { work(edit @union, "{what} {round}") }
+  for round in 0..rounds { work(edit union, "{what} {round}") }
   growth = peak_memory() - before
-  is_small = growth < 8 * mib
-  Console.print("{if is_small { "ok" } else { "failed" }}: {what} take {growth / mib} MiB")
-  if not is_small { @have_passed = false }
+  verify("{what} take {growth / mib} MiB", growth < 8 * mib)
 }
 
 // The package stores a file in blocks of this size.
@@ -70,26 +59,25 @@ fn fill_and_empty(edit union: Union, path: Str, how: Removal, edit rng: random.R
   }
 }
 
-fn main() -> u8 {
-  var checks = Checks {}
+fn main() {
+  // All the checks share one union, so what one of them leaks can't become room for the next.
+  var sandbox = Union()
   bytes = List.filled(16_000, u8(1))
-  checks.run("files that are cut to one byte", 3000, (union, path) => {
+  check_rounds(edit sandbox, "files that are cut to one byte", 3000, (union, path) => {
     union.write(path, bytes)
     union.resize(path, 1)
   })
 
   var rng = random.new(1)
   for how in Shrink.all {
-    checks.run("files after {how}", 1000, (union, path) => {
+    check_rounds(edit sandbox, "files after {how}", 1000, (union, path) => {
       grow_and_shrink(edit union, path, how, edit rng)
     })
   }
 
   for how in Removal.all {
-    checks.run("directories after {how}", 300, (union, path) => {
+    check_rounds(edit sandbox, "directories after {how}", 300, (union, path) => {
       fill_and_empty(edit union, path, how, edit rng)
     })
   }
-
-  if checks.have_passed { 0 } else { 1 }
 }

@@ -1,19 +1,7 @@
 // Checks what only shows at full size: the memory that's used, and very deep or tall stacks.
 
 import unionfs { Layer, Union }
-import unix { Process }
-
-const mib = 1 << 20
-
-fn peak_memory() -> Int {
-  :ok(_, _, bytes) = Process.resource_usage() else panic("can't read the peak memory")
-  bytes
-}
-
-fn verify(what: Str, holds: Bool) {
-  if not holds { panic("failed: {what}") }
-  Console.print("ok: {what}")
-}
+import ./tools/checks { mib, peak_memory, report_failure, verify }
 
 // The peak only shows growth while nothing large has been freed, so this builds its data first and
 // keeps it to the end.
@@ -35,7 +23,7 @@ fn check_memory() {
   union = Union(layers)
   var count = 0, last: Str = ""
   for item in union.list("/") {
-    if item.name <= last { panic("{item.name} came after {last}") }
+    if item.name <= last { report_failure("{item.name} came after {last}") }
     last = item.name
     count += 1
   }

@@ -1,31 +1,11 @@
 // Checks that a trim's time depends on the sandbox and not on the base, and that it frees memory.
 
 import unionfs { Layer, Union }
-import unix { Process }
-
-const mib = 1 << 20
+import ./tools/checks { mib, peak_memory, verify_within }
 
 // Each check takes under a second. If its time grew with the base, or with the square of the
 // records, it would take minutes.
 const time_limit = 10s
-
-fn peak_memory() -> Int {
-  :ok(_, _, bytes) = Process.resource_usage() else panic("can't read the peak memory")
-  bytes
-}
-
-fn cpu_time() -> Duration {
-  :ok(user, system, _) = Process.resource_usage() else panic("can't read the CPU time")
-  Duration.from_ms((user + system) / 1000)
-}
-
-fn verify<E>(what: Str, holds: fn() -> Bool fails E) fails E {
-  start = cpu_time()
-  if not holds() { panic("failed: {what}") }
-  taken = cpu_time() - start
-  if taken > time_limit { panic("failed: {what}, but it took {taken}") }
-  Console.print("ok: {what} ({taken})")
-}
 
 fn install(edit union: Union, bytes: [u8]) {
   for file in 0..64 { union.write("file{file}", bytes) }
@@ -38,7 +18,7 @@ fn check_memory() {
   install(edit image, bytes)
   base = image.seal()
   before = peak_memory()
-  verify("10 sandboxes each rewrite and trim 64 MiB, in under 96 MiB", () => {
+  verify_within(time_limit, "10 sandboxes each rewrite and trim 64 MiB, in under 96 MiB", () => {
     for _ in 0..10 {
       var sandbox = Union([base])
       install(edit sandbox, bytes)
@@ -49,7 +29,11 @@ fn check_memory() {
     peak_memory() - before < 96 * mib
   })
 
-  verify("they store nothing", () => sandboxes.all(sandbox => sandbox.stored_bytes() == 0))
+  verify_within(
+    time_limit,
+    "they store nothing",
+    () => sandboxes.all(sandbox => sandbox.stored_bytes() == 0),
+  )
 }
 
 const wide_size = 500_000
@@ -68,13 +52,17 @@ fn check_wide_directory() {
     var union = Union([base])
     if is_remade { union.remove_all("d") }
     fill(edit union)
-    verify("500,000 rewritten files are trimmed", () => union.trim() == wide_size)
+    verify_within(
+      time_limit,
+      "500,000 rewritten files are trimmed",
+      () => union.trim() == wide_size,
+    )
     if is_remade {
-      verify("in a remade directory they stay listed, and store nothing", () => {
+      verify_within(time_limit, "in a remade directory they stay listed, and store nothing", () => {
         union.trim() == 0 and union.changes().size == wide_size + 1 and union.stored_bytes() == 0
       })
     } else {
-      verify("they leave no record, and no work for later trims", () => {
+      verify_within(time_limit, "they leave no record, and no work for later trims", () => {
         for _ in 0..100_000 { _ = union.trim() }
         union.changes().is_empty()
       })
@@ -85,7 +73,7 @@ fn check_wide_directory() {
   for file in 1..wide_size { emptied.remove("d/{file}") }
   stacks: List<List<Layer>> = [[base], [base, emptied.seal()]]
   for layers in stacks {
-    verify("10,000 small sandboxes on that base are trimmed", () => {
+    verify_within(time_limit, "10,000 small sandboxes on that base are trimmed", () => {
       for _ in 0..10_000 {
         var union = Union(copy layers)
         union.remove_all("d")
@@ -111,7 +99,7 @@ fn check_deep_tree() {
     if is_remade { union.remove_all("d") }
     union.make_directories(path)
     union.write("{path}file", "deep")
-    verify("a file 200,000 directories down is trimmed", () => {
+    verify_within(time_limit, "a file 200,000 directories down is trimmed", () => {
       // A remade tree stays listed, and its paths would take too much room to spell out.
       union.trim() == 4 and (is_remade or union.changes().is_empty()) and union.stored_bytes() == 0
     })
@@ -129,7 +117,7 @@ fn check_tall_stack() {
 
   var union = Union(layers)
   for level in 0..2000 { union.write("d1999/file{level}", "x") }
-  verify("files from 2,000 layers of redirects are trimmed", () => {
+  verify_within(time_limit, "files from 2,000 layers of redirects are trimmed", () => {
     union.trim() == 2000 and union.changes().is_empty()
   })
 }

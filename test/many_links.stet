@@ -1,20 +1,9 @@
 // Checks links at full size: a million in one directory, and very long targets.
 
 import unionfs { Union }
-import unix { Process }
+import ./tools/checks { mib, peak_memory, verify }
 
-const mib = 1 << 20
 const depth = 200_000
-
-fn peak_memory() -> Int {
-  :ok(_, _, bytes) = Process.resource_usage() else panic("can't read the peak memory")
-  bytes
-}
-
-fn verify(what: Str, holds: Bool) {
-  if not holds { panic("failed: {what}") }
-  Console.print("ok: {what}")
-}
 
 // This comes first, since the peak only shows growth while nothing large has been freed.
 fn check_wide_directory() {

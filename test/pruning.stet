@@ -3,20 +3,8 @@
 
 import random
 import unionfs { Error, Layer, Union }
-import unix { Process }
-
-const file_count = 100_000
-
-// A run takes a few tenths of a second. If its time grew with the square, it would take minutes.
-const time_limit = 5s
-
-// A busy machine doesn't add to this, as it does to the clock's time.
-fn cpu_time() -> Duration {
-  :ok(user, system, _) = Process.resource_usage() else panic("can't read the CPU time")
-  Duration.from_ms((user + system) / 1000)
-}
-
-fn path_of(file: Int) -> Text { "d/{file.zero_pad(6)}" }
+import ./tools/checks { report_failure, time_loop }
+import ./tools/wide_directory { dealt, file_count, first_name, name_of, path_of }
 
 type Order = rising | falling | both_ends | evens_first | shuffled
 
@@ -45,13 +33,7 @@ type Setup =
   | restored          // The same, with no trim.
   | mixed             // Each is the sandbox's own or a layer's at random, among sealed whiteouts.
 
-// Returns a layer with every `step`th file.
-fn layer_of(first: Size = 0, step: Size = 1) -> Layer {
-  var image = Union()
-  image.make_directory("d")
-  for file in first..file_count by step { image.write(path_of(file), "") }
-  image.seal()
-}
+fn full_layer() -> Layer { dealt(1, "")[0] }
 
 // Returns a union whose d is empty, but for many whiteouts that come before any file's name.
 fn emptied_union() -> Union {
@@ -65,11 +47,11 @@ fn emptied_union() -> Union {
 
 fn union_for(setup: Setup, edit rng: random.Rng) -> Union {
   match setup {
-    :one_layer => Union([layer_of()])
-    :ten_layers => Union(List.filled_by(10, level => layer_of(level, 10)))
-    :repeated_layer => Union(List.filled(3, layer_of()))
+    :one_layer => Union([full_layer()])
+    :ten_layers => Union(dealt(10, ""))
+    :repeated_layer => Union(List.filled(3, full_layer()))
     :redirected => {
-      var union = Union([layer_of()])
+      var union = Union([full_layer()])
       union.rename("d", "e")
       var next = Union(union.layers + [union.seal()])
       next.rename("e", "d")
@@ -80,9 +62,9 @@ fn union_for(setup: Setup, edit rng: random.Rng) -> Union {
       for file in 0..file_count { union.write(path_of(file), "") }
       union
     }
-    :sealed_whiteouts => Union([layer_of(), emptied_union().seal()])
+    :sealed_whiteouts => Union([full_layer(), emptied_union().seal()])
     :trimmed | :restored => {
-      var union = Union([layer_of()])
+      var union = Union([full_layer()])
       union.set_attributes("d", mode: 0o700)
       for file in 0..file_count { union.remove(path_of(file)) }
       for file in 0..file_count { union.write(path_of(file), "") }
@@ -90,7 +72,7 @@ fn union_for(setup: Setup, edit rng: random.Rng) -> Union {
       union
     }
     :mixed => {
-      var image = Union([layer_of()])
+      var image = Union([full_layer()])
       own = files_in(:rising, edit rng).filter(_ => rng.below(2) == 0)
       for file in own { image.remove(path_of(file)) }
       var union = Union(image.layers + [image.seal()])
@@ -123,33 +105,27 @@ fn uninstall(edit union: Union, path: Str, habit: Habit) {
 
 data Run { setup: Setup, order: Order, habit: Habit }
 
-// Returns false if it ran out of time.
-fn prune(run: Run, edit rng: random.Rng) -> Bool {
+fn prune(run: Run, edit rng: random.Rng) {
   var union = union_for(run.setup, edit rng), refusals = 0
   var is_gone = List.filled(file_count, false), least = 0
   union.make_directory("spare")
-  start = cpu_time()
-  for turn, file in files_in(run.order, edit rng) {
+  files = files_in(run.order, edit rng)
+  time_loop("{run}", files.size, turn => {
+    file = files[turn]
     is_gone[file] = true
     uninstall(edit union, path_of(file), run.habit) catch Error { reason: :not_empty, .. } {
       refusals += 1
       while is_gone[least] { least += 1 }
-      first = union.list("d").first() else panic("{run} lists nothing")
-      if "d/{first.name}" != path_of(least) { panic("{run} lists {first.name} first") }
+      if first_name(union) != name_of(least) {
+        report_failure("{run} doesn't list {name_of(least)} first")
+      }
     }
+  })
 
-    if turn % 100 == 0 and cpu_time() - start > time_limit {
-      Console.print("failed: {run} took over {time_limit} for its first {turn} files")
-      return false
-    }
-  }
-
-  if refusals != file_count - 1 { panic("{run} was refused {refusals} times") }
-  Console.print("ok: {run} took {cpu_time() - start}")
-  true
+  if refusals != file_count - 1 { report_failure("{run} was refused {refusals} times") }
 }
 
-fn main() -> u8 {
+fn main() {
   var runs = Order.all.map(order => Run { setup: :one_layer, order, habit: :removes })
 
   // The habits take turns, so that each meets every setup and every order.
@@ -163,10 +139,6 @@ fn main() -> u8 {
     }
   }
 
-  var rng = random.new(1), have_passed = true
-  for run in runs {
-    if not prune(run, edit rng) { have_passed = false }
-  }
-
-  if have_passed { 0 } else { 1 }
+  var rng = random.new(1)
+  for run in runs { prune(run, edit rng) }
 }
