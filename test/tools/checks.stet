@@ -16,7 +16,11 @@ fn cpu_time() -> Duration {
   Duration.from_ms((user + system) / 1000)
 }
 
-pub fn report_failure(what: Str) -> never { panic("failed: {what}") }
+// A built program leaves the values out of a panic's message, so this prints its own.
+pub fn report_failure(what: Str) -> never {
+  Console.print("failed: {what}")
+  panic("a check failed")
+}
 
 pub fn verify(what: Str, holds: Bool) {
   if not holds { report_failure(what) }
