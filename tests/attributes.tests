@@ -1,5 +1,5 @@
 import unionfs { Attributes, Change, Layer, Mode, Union }
-import ./helpers { base, layer_with, names_in, text_of }
+import ./helpers { base, layer_with, names_in, restacked, text_of }
 
 test "changing attributes copies no data, and the first write then does" {
   var union = Union([base()])
@@ -39,7 +39,7 @@ test "a directory keeps its attributes and its names when it's copied up" {
   first.set_attributes("/", owner: 1)
   first.set_attributes("usr", owner: 2)
   first.set_attributes("usr/lib", owner: 3)
-  var union = Union(first.layers + [first.seal()])
+  var union = restacked(first)
   union.write("usr/lib/libz", "")
   expect ["/", "usr", "usr/lib"].map(
     path => (union.status(path) else panic("lost")).attributes.owner

@@ -1,5 +1,5 @@
 import unionfs { Change, Error, Union }
-import ./helpers { base, layer_with, text_of }
+import ./helpers { base, layer_with, maybe_seal, restacked, text_of }
 
 test "a lower file is copied up by its first change, and only then" {
   layers = [base()]
@@ -42,7 +42,7 @@ test "read_at stops at the end of the file" {
 test "a sealed volume stacks on the layers that it was made over" {
   var union = Union([base()])
   union.append("usr/lib/libm", " cos")
-  next = Union(union.layers + [union.seal()])
+  next = restacked(union)
   expect text_of(next, "usr/lib/libm") == "sin cos" and text_of(next, "usr/lib/libc") == "printf"
   expect next.layers.map(layer => layer.stored_bytes()) == [18, 7]
 }
@@ -74,7 +74,7 @@ test "no call needs memory for the holes in a huge file" (size: HugeSize) {
   var union = Union(), buffer = [u8(0); 2]
   union.write("f", "A")
   if each(false, true) { union.resize("f", size) } else { union.write_at("f", size - 1, "Z") }
-  if each(false, true) { union = Union([union.seal()]) }
+  maybe_seal(edit union)
 
   expect union.read("f") fails Error { path: "f", reason: :too_large }
   expect union.read_at("f", size - 1, edit buffer) == 1

@@ -40,3 +40,8 @@ pub fn linked_base() -> Layer {
 
 // Returns a new sandbox, on this one's layers and its own changes.
 pub fn restacked(take union: Union) -> Union { Union(union.layers + [(copy union).seal()]) }
+
+// Tries a test both with its changes so far in the upper volume, and with them in a layer.
+pub fn maybe_seal(edit union: Union) {
+  if each(false, true) { union = restacked(union) }
+}

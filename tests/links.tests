@@ -1,7 +1,7 @@
 // Links themselves, in calls that don't follow them.
 
 import unionfs { Attributes, Change, Error, Status, Union }
-import ./helpers { layer_with, linked_base, names_in, restacked, text_of }
+import ./helpers { layer_with, linked_base, maybe_seal, names_in, restacked, text_of }
 
 test "a link keeps its target exactly, and stores no bytes" {
   var union = Union()
@@ -81,7 +81,7 @@ test "a directory that holds only a link isn't empty" {
   var union = Union()
   union.make_directory("d")
   union.make_link("d/link", "none")
-  if each(false, true) { union = restacked(union) }
+  maybe_seal(edit union)
   expect union.remove("d") fails Error { path: "d", reason: :not_empty }
   union.remove("d/link")
   union.remove("d")

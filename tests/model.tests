@@ -64,24 +64,24 @@ pub fn Tree.is_directory(self, path: Str) -> Bool {
   @nodes.get(path) is some(node) and node.bytes is none and node.target is none
 }
 
-// A link that isn't followed counts as a file.
-fn Tree.is_file(self, path: Str) -> Bool { @nodes.has(path) and not @is_directory(path) }
+// A leaf is a file or a link.
+fn Tree.is_leaf(self, path: Str) -> Bool { @nodes.has(path) and not @is_directory(path) }
 
 pub fn Tree.children(self, path: Str) -> List<Text> {
   @nodes.keys().filter(other => other != "" and parent_of(other) == path).sorted()
 }
 
-fn Tree.is_under_file(self, path: Str) -> Bool {
-  @nodes.any((other, _) => @is_file(other) and is_inside(path, other))
+fn Tree.is_under_leaf(self, path: Str) -> Bool {
+  @nodes.any((other, _) => @is_leaf(other) and is_inside(path, other))
 }
 
 fn Tree.must_exist(self, path: Str) {
-  if @is_under_file(path) { fail Reason.not_a_directory }
+  if @is_under_leaf(path) { fail Reason.not_a_directory }
   if not @nodes.has(path) { fail Reason.missing }
 }
 
 fn Tree.must_have_parent(self, path: Str) {
-  if @is_under_file(path) { fail Reason.not_a_directory }
+  if @is_under_leaf(path) { fail Reason.not_a_directory }
   if not @nodes.has(parent_of(path)) { fail Reason.missing }
 }
 
@@ -99,7 +99,7 @@ fn Tree.walk(self, start: Str, path: Str, follows_last: Bool, edit links: Int) -
     is_last = at == names.size - 1
     if name == ".." {
       @must_exist(here)
-      if @is_file(here) { fail Reason.not_a_directory }
+      if @is_leaf(here) { fail Reason.not_a_directory }
       here = copy parent_of(here)
     } else if @nodes.get("{here}/{name}")?.target is some(target)
         and (follows_last or not is_last) {
@@ -125,7 +125,7 @@ fn Tree.real(self, path: Str, follows_last: Bool) -> Real {
 pub fn Tree.look_up(self, path: Str, follows_last: Bool) -> Text {
   real = @real(path, follows_last)
   @must_exist(real.path) catch reason { fail Error { path, reason } }
-  if real.is_directory and @is_file(real.path) { fail Error { path, reason: :not_a_directory } }
+  if real.is_directory and @is_leaf(real.path) { fail Error { path, reason: :not_a_directory } }
   real.path
 }
 
@@ -187,7 +187,7 @@ fn Tree.apply(edit self, call: Call, path: Str, new_path: Str = "") {
       @nodes[path] = new_directory()
     }
     :make_directories(_) => {
-      if @is_under_file(path) { fail Reason.not_a_directory }
+      if @is_under_leaf(path) { fail Reason.not_a_directory }
       if @is_directory(path) or @is_link(path) { return }
       if not @nodes.has(path) { @apply(call, parent_of(path)) }
       @apply(:make_directory(path), path)
@@ -247,9 +247,9 @@ pub fn Tree.call(edit self, call: Call, endings: Endings) {
   var after = copy self, refusal: Reason? = none
   after.apply(call, real.path, last_real.path) catch reason { refusal = reason }
   for (path, place) in places {
-    is_file = @is_file(place.path) or after.is_file(place.path)
+    is_leaf = @is_leaf(place.path) or after.is_leaf(place.path)
     if place.is_directory
-        and is_file
+        and is_leaf
         and call is not :make_directories(_)
         and refusal is not some(:exists) {
       fail Error { path, reason: :not_a_directory }

@@ -1,5 +1,5 @@
 import unionfs { Error, Union }
-import ./helpers { base, layer_with, names_in, text_of }
+import ./helpers { base, layer_with, maybe_seal, names_in, text_of }
 
 test "a deleted file stays deleted, even if it was copied up or made again" {
   var union = Union([base()])
@@ -21,14 +21,14 @@ test "a deleted file stays deleted, even if it was copied up or made again" {
 test "a directory that's deleted and made again starts empty" {
   var union = Union([base(), layer_with([("usr/lib/libz", "")])])
   union.remove_all("usr")
-  if each(false, true) { union = Union(union.layers + [union.seal()]) }
+  maybe_seal(edit union)
   if each(false, true) {
     union.write("usr", "a file in between")
     union.remove("usr")
   }
 
   union.make_directories("usr/lib")
-  if each(false, true) { union = Union(union.layers + [union.seal()]) }
+  maybe_seal(edit union)
   expect names_in(union, "usr") == "lib" and names_in(union, "usr/lib") == ""
   expect union.status("usr/lib/libc") is none and union.status("usr/lib/libz") is none
 }

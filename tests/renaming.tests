@@ -1,10 +1,5 @@
 import unionfs { Error, Union }
-import ./helpers { base, layer_with, names_in, text_of }
-
-// Tries each test both with its changes so far in the upper volume, and with them in a layer.
-fn maybe_seal(edit union: Union) {
-  if each(false, true) { union = Union(union.layers + [union.seal()]) }
-}
+import ./helpers { base, layer_with, maybe_seal, names_in, text_of }
 
 test "a renamed lower directory keeps all that's in it, and copies none of it" {
   var union = Union([base()])

@@ -3,43 +3,43 @@
 import unionfs { Layer, Union }
 import ./helpers { layer_with, names_in, text_of }
 
-fn system() -> Layer { layer_with([("usr/lib/ssl", "old")]) }
+fn ssl_base() -> Layer { layer_with([("usr/lib/ssl", "old")]) }
 
 // Renames /usr/lib to /lib, and writes a file there.
 fn merged_lib(name: Str) -> Layer {
-  var union = Union([system()])
+  var union = Union([ssl_base()])
   union.rename("/usr/lib", "/lib")
   union.write("/lib/{name}", "")
   union.seal()
 }
 
 test "two layers that make the same rename hide what the directory had" {
-  stack = Union([system(), merged_lib("one"), merged_lib("two")])
+  stack = Union([ssl_base(), merged_lib("one"), merged_lib("two")])
   expect names_in(stack, "/lib") == "two" and names_in(stack, "/usr") == ""
-  expect names_in(Union([system(), merged_lib("one"), merged_lib("one")]), "/lib") == "one"
+  expect names_in(Union([ssl_base(), merged_lib("one"), merged_lib("one")]), "/lib") == "one"
 }
 
 test "a layer that's made on the first one's rename hides nothing" {
-  first: List<Layer> = [system(), merged_lib("one")]
+  first: List<Layer> = [ssl_base(), merged_lib("one")]
   second = layer_with([("lib/two", "")], over: first)
   expect names_in(Union(first + [second]), "/lib") == "one ssl two"
 }
 
 test "a layer undoes a patch to what it recorded, unless it's made again or goes beneath" {
-  var patching = Union([system()])
+  var patching = Union([ssl_base()])
   patching.write("/usr/lib/ssl", "new")
   patching.set_attributes("/usr/lib", mode: 0o700)
   patch = patching.seal()
 
-  var stale = Union([system()]), fresh = Union([system(), patch])
+  var stale = Union([ssl_base()]), fresh = Union([ssl_base(), patch])
   stale.set_attributes("/usr/lib/ssl", mode: 0o400)
   fresh.set_attributes("/usr/lib/ssl", mode: 0o400)
 
-  undone = Union([system(), patch, stale.seal()])
+  undone = Union([ssl_base(), patch, stale.seal()])
   expect text_of(undone, "/usr/lib/ssl") == "old"
   expect undone.status("/usr/lib")?.attributes.mode == 0o755
 
-  for kept in [fresh, Union([system(), stale.seal(), patch])] {
+  for kept in [fresh, Union([ssl_base(), stale.seal(), patch])] {
     expect text_of(kept, "/usr/lib/ssl") == "new"
     expect kept.status("/usr/lib")?.attributes.mode == 0o700
   }

@@ -1,7 +1,8 @@
 import unionfs { Layer, Union }
 import ./helpers { layer_with, names_in, restacked, text_of }
 
-fn system() -> Layer {
+// A base system with a compiler, a link, and two files that are all zeros.
+fn compiler_base() -> Layer {
   var image = Union()
   for directory in ["/usr/bin", "/etc", "/data", "/var/tmp"] { image.make_directories(directory) }
   image.write("/usr/bin/cc", "CC")
@@ -21,7 +22,7 @@ fn records(union: Union) -> List<Text> {
 }
 
 test "a file that's written again with the same bytes is trimmed" {
-  var union = Union([system()])
+  var union = Union([compiler_base()])
   union.write("/bin/cc", "CC")
   expect union.stored_bytes() == 2 and changed_paths(union) == "/usr /usr/bin /usr/bin/cc"
   expect union.trim() == 2
@@ -34,7 +35,7 @@ test "a file that's written again with the same bytes is trimmed" {
 }
 
 test "a file with other attributes stops storing its bytes, and stays listed" {
-  var union = Union([system()])
+  var union = Union([compiler_base()])
   union.write("/etc/conf", "C")
   union.set_attributes("/etc/conf", mode: 0o600)
   expect union.trim() == 1
@@ -48,7 +49,7 @@ test "a file with other attributes stops storing its bytes, and stays listed" {
 }
 
 test "other bytes stay, and so do equal bytes at another path" {
-  var union = Union([system()])
+  var union = Union([compiler_base()])
   union.write("/usr/bin/cc", "CX")
   union.write("/etc/conf", "C")
   union.write("/etc/new", "C")
@@ -58,7 +59,7 @@ test "other bytes stay, and so do equal bytes at another path" {
 }
 
 test "a file is compared with what the highest layer shows" {
-  var union = Union([system(), layer_with([("etc/conf", "C2")], over: [system()])])
+  var union = Union([compiler_base(), layer_with([("etc/conf", "C2")], over: [compiler_base()])])
   union.write("/etc/conf", "C")
   expect union.trim() == 0
   expect text_of(union, "/etc/conf") == "C"
@@ -69,9 +70,9 @@ test "a file is compared with what the highest layer shows" {
 }
 
 test "a trim follows the layers' redirects" {
-  var moved = Union([system()])
+  var moved = Union([compiler_base()])
   moved.rename("/usr", "/opt")
-  var union = Union([system(), moved.seal()])
+  var union = restacked(moved)
   union.write("/opt/bin/cc", "CC")
   union.make_directories("/usr/bin")
   union.write("/usr/bin/cc", "CC")
@@ -81,7 +82,7 @@ test "a trim follows the layers' redirects" {
 }
 
 test "a trim follows no links" {
-  var union = Union([system()])
+  var union = Union([compiler_base()])
   union.remove("/bin")
   union.make_directory("/bin")
   union.write("/bin/cc", "CC")
@@ -90,7 +91,7 @@ test "a trim follows no links" {
 }
 
 test "links and directories leave the list unless they differ" {
-  var union = Union([system()])
+  var union = Union([compiler_base()])
   union.write("/var/tmp/t", "T")
   union.remove("/var/tmp/t")
   union.remove("/bin")
@@ -107,7 +108,7 @@ test "links and directories leave the list unless they differ" {
 
 test "any one attribute keeps a record" {
   path = each("/bin", "/etc", "/etc/conf")
-  var union = Union([system()])
+  var union = Union([compiler_base()])
   match each(0..4) {
     0 => union.set_attributes(path, mode: 0o700, follow_link: false)
     1 => union.set_attributes(path, owner: 1, follow_link: false)
@@ -121,7 +122,7 @@ test "any one attribute keeps a record" {
 }
 
 test "a hole is trimmed as zeros are, however large it is" {
-  var union = Union([system()])
+  var union = Union([compiler_base()])
   union.resize("/data/zeros", 0)
   union.resize("/data/zeros", 40_000)
   union.write_at("/data/huge", 1 << 49, [0])
@@ -134,19 +135,19 @@ test "a hole is trimmed as zeros are, however large it is" {
 }
 
 test "a layer that's sealed after a trim lacks the dropped records" {
-  var union = Union([system()])
+  var union = Union([compiler_base()])
   union.write("/etc/conf", "C")
   union.write("/etc/new", "N")
   expect union.trim() == 1
   layer = union.seal()
-  expect layer.stored_bytes() == 1 and text_of(Union([system(), layer]), "/etc/conf") == "C"
+  expect layer.stored_bytes() == 1 and text_of(Union([compiler_base(), layer]), "/etc/conf") == "C"
 
   elsewhere = Union([layer_with([("etc/conf", "other")]), layer])
   expect text_of(elsewhere, "/etc/conf") == "other" and text_of(elsewhere, "/etc/new") == "N"
 }
 
 test "what was deleted stays deleted" {
-  var union = Union([system()])
+  var union = Union([compiler_base()])
   union.remove("/etc/conf")
   union.remove_all("/usr")
   union.make_directories("/usr/bin")
@@ -188,7 +189,7 @@ test "in a renamed directory, a record leaves only if it equals the files at bot
 
 test "what was renamed away and back leaves no record" {
   path = each("/usr", "/usr/bin/cc", "/bin")
-  var union = Union([system()])
+  var union = Union([compiler_base()])
   union.rename(path, "/away")
   union.rename("/away", path)
   union.write("/bin/cc", "CC")
@@ -198,7 +199,7 @@ test "what was renamed away and back leaves no record" {
 
 // Removes /usr, and installs it again as it was.
 fn reinstalled() -> Union {
-  var union = Union([system()])
+  var union = Union([compiler_base()])
   union.remove_all("/usr")
   union.make_directories("/usr/bin")
   union.write("/usr/bin/cc", "CC")
@@ -230,9 +231,9 @@ test "a remade tree with one difference keeps all its records" {
 }
 
 test "a remade directory stays if a layer has deleted a name in it" {
-  var emptied = Union([system()])
+  var emptied = Union([compiler_base()])
   emptied.remove("/etc/conf")
-  var union = Union([system(), emptied.seal()])
+  var union = restacked(emptied)
   union.remove("/etc")
   union.make_directory("/etc")
   expect union.trim() == 0
@@ -240,12 +241,12 @@ test "a remade directory stays if a layer has deleted a name in it" {
 }
 
 test "a directory that's renamed onto an empty one stays, even if it's empty too" {
-  var union = Union([system()])
+  var union = Union([compiler_base()])
   union.rename("/etc", "/var/tmp")
   expect union.trim() == 0
   expect names_in(union, "/var/tmp") == "conf"
 
-  union = Union([system()])
+  union = Union([compiler_base()])
   union.make_directory("/spare")
   union = restacked(union)
   union.rename("/spare", "/var/tmp")

@@ -2,6 +2,7 @@
 
 import random
 import unionfs { Change, Error, Layer, Union }
+import ./helpers { restacked }
 import ./model { Call, Endings, Tree, in_tree, spelled }
 import ./picking { directory_endings, names }
 
@@ -146,11 +147,11 @@ pub fn World.audit(self) {
 
 pub fn World.seal(edit self) {
   @audit()
-  layer = @union.seal()
-  expect layer.stored_bytes() == @union.stored_bytes()
-  stack = @union.layers + [layer]
-  @sealed.push(Sealed { layer, stack, tree: @tree })
-  @union = Union(stack)
+  stored = @union.stored_bytes()
+  @union = restacked(@union)
+  layer = @union.layers[@union.layers.size - 1]
+  expect layer.stored_bytes() == stored
+  @sealed.push(Sealed { layer, stack: @union.layers, tree: @tree })
   @has_set_root = false
 }
 
