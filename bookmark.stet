@@ -46,7 +46,7 @@ internal fn Bookmark.start_after(self, after: Str) -> Str {
 }
 
 // Notes whether the directory now has a file, a directory or a link of its own under a name.
-internal fn Bookmark.note_name(edit self, name: Str, is_own: Bool) {
+internal inline fn Bookmark.note_name(edit self, name: Str, is_own: Bool) {
   claim @first == old @first and not (is_own and @skips(name))
   claim every other: Text { other == name or @skips(other) == (old self).skips(other) }
 

@@ -137,7 +137,7 @@ fn Union.find_file(self, edit location: Location) -> FoundFile {
 }
 
 // The same, for a call that may create the file. Returns none if it could.
-fn Union.find_file_or_vacancy(self, edit location: Location) -> File? {
+inline fn Union.find_file_or_vacancy(self, edit location: Location) -> File? {
   spec real = @destination_of(old location, true)
 
   claim succeeds == (real.admits_leaf() and (@shows_file(real.names) or @is_vacant(real.names)))
