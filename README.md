@@ -1,12 +1,30 @@
 # unionfs
-A union file system in memory, as a Stet package. It shows read-only layers beneath one writable
-volume as a single tree, so that many build sandboxes can share one base system.
+This Stet package is a union file system in memory. It lets many build sandboxes share one base
+system while each makes its own changes, without copying the base or touching a real disk.
 
-Editing a lower file copies it up. Deleting one leaves a *whiteout*, and renaming a lower directory
-leaves a *redirect*. Changing a file's attributes or its name copies none of its data.
+## How it fits together
+- A *volume* is one tree of files, directories and symbolic links.
+- A *layer* is a volume that has been sealed. It never changes again, so it can be shared.
+- A *sandbox* is a `Union`, which is one writable volume on top of a stack of layers. Those layers
+  are its *base*. It shows them all as a single tree, where directories merge and a higher name
+  hides a lower one. Every change goes into the writable volume, and sealing that makes a new layer.
+- A *record* is what a volume holds for one path, and `changes()` lists them. Editing a lower file
+  *copies it up*, which gives it a record in the writable volume. Changing only its attributes or
+  its name gives it a record too, but copies none of its data.
+- A *marker* is a record that says what to show of the volumes beneath. Deleting a lower name leaves
+  a *whiteout*, which hides it. A directory that's made in its place is *opaque*, so it starts
+  empty. Renaming a lower directory leaves a *redirect* to its old path, so nothing in it is copied.
 
-Add it to your project with `stet add PATH/TO/THIS/FOLDER local/unionfs`. It uses no ports, so it
-needs no grants.
+## Running an example
+Make a project, and add the package to it. The package uses no ports, so it needs no grants.
+
+```sh
+stet new hello tool empty
+cd hello
+stet add PATH/TO/THIS/FOLDER local/unionfs
+```
+
+Put this in src/main.stet. It makes a base, and changes it in a sandbox.
 
 ```stet
 import local/unionfs { Union }
@@ -25,12 +43,20 @@ fn main() {
   sandbox.append("/usr/lib/libm.a", " cos")
   sandbox.rename("/usr/lib", "/lib")
 
-  // This prints "libc.a 6", "libm.a 7" and "7 bytes stored".
   for item in sandbox.list("/lib") { Console.print("{item.name} {item.status.size}") }
   Console.print("{sandbox.stored_bytes()} bytes stored")
 }
 ```
-demo/main.stet is a longer example. Build it with `stet build demo/main.stet -o tmp/demo`.
+
+`stet run` then prints these lines. Only the file that was appended to has had its data copied.
+
+```text
+libc.a 6
+libm.a 7
+7 bytes stored
+```
+
+There's a longer example in this folder, which `stet run demo/main.stet` runs.
 
 ## Calls
 | Call | What it does |
@@ -54,12 +80,14 @@ demo/main.stet is a longer example. Build it with `stet build demo/main.stet -o 
 | `changes()`, `stored_bytes()` | Show the records and the data that the writable volume holds. A `Layer` has these too. `stored_bytes()` reads a running total, so you can ask after every call. |
 
 A call that's refused fails with `Error { path, reason }`. Paths start at the root, and can't be
-empty or contain `..` or a NUL. There are no hard links, devices or open handles.
+empty or contain `..` or a NUL. There are no hard links, devices or open handles. A new file has
+mode 644, and a new directory 755.
 
 Doubled slashes, and a `.` before the last name, are ignored. A path's ending does count:
 - One that ends in `/` or `/.` can only name a directory. If a file is there, `status` returns none,
-  `make_directory` and `make_directories` fail with `exists`, and other calls with `not_a_directory`.
-  Creating a file at such a path, or renaming one to it, fails with `not_a_directory` too.
+  `make_directory` and `make_directories` fail with `exists`, and other calls with
+  `not_a_directory`. Creating a file at such a path, or renaming one to it, fails with
+  `not_a_directory` too.
 - `remove`, `remove_all` and `rename` refuse a last name of `.`, as in `d/.` or `d/./`, with
   `invalid_path`. They refuse the root with `is_root`, however it's spelled.
 
@@ -138,8 +166,8 @@ A layer can be stacked on any layers, but it holds only its records, and can't t
 by them. **On other layers than those that it was made over, it can hide files or undo a patch, with
 no warning.** That includes stacking two layers that were each made on the same base.
 
-To avoid all of these limits, make each layer in a sandbox on just the layers that it will be stacked
-on, and make it again when one of those changes. Otherwise, read its `changes()` first.
+To avoid all of these limits, make each layer in a sandbox on just the layers that it will be
+stacked on, and make it again when one of those changes. Otherwise, read its `changes()` first.
 
 | Limit | Example | Another way to avoid it |
 |-|-|-|
@@ -155,7 +183,7 @@ on, and make it again when one of those changes. Otherwise, read its `changes()`
 meaning.stet defines what a stack of volumes *shows* at each path: the highest volume's file,
 directory or link, after whiteouts, opaque directories and redirects. It also defines the real path
 that a caller's path *leads to*, by following its links one name at a time. The claims are written
-in those terms. Below, a call's path means that real one.
+in those terms, and `stet prove` checks them. Below, a call's path means that real one.
 
 The rules hold for a union on any layers, in any order. They don't promise that its changes look the
 same once they're sealed and stacked on *another* base. The section above gives those limits.
@@ -167,7 +195,7 @@ same once they're sealed and stacked on *another* base. The section above gives 
 - A new union shows what its layers show. Sealing a union, and stacking that layer on its layers,
   changes nothing that's shown.
 - Unless a sandbox carries the root's attributes, its root has those of the highest layer that does,
-  or else a new directory's. That it carries them only once they've been set is only tested.
+  or else a new directory's.
 - A layer that lists no changes changes nothing that's shown, wherever it's stacked.
 
 **Spelling**
@@ -188,8 +216,8 @@ same once they're sealed and stacked on *another* base. The section above gives 
 - `status`, `read` and `read_at` return what's shown.
 - With no `max_size`, `read` returns a file of up to 2^30 bytes, and refuses a larger one.
 - A listing has each visible name exactly once, in byte order, with the status from the highest
-  layer that has it. With `after`, it has just the greater names. The bookmark that it starts from
-  never skips a name that's shown.
+  layer that has it. With `after`, it has just the greater names. The bookmark that it starts from,
+  to save stepping over whiteouts, never skips a name that's shown.
 - A listing holds at most one position in each volume, however many names there are, and allocates
   no memory as it goes. The compiler checks for allocation in this package's own native builds, and
   not in yours.
@@ -216,34 +244,41 @@ same once they're sealed and stacked on *another* base. The section above gives 
 - On any base, a trim changes nothing about which of that base's directories are hidden, merged or
   moved, except at or under a file or a link of the sandbox's own. So a directory that was deleted,
   or deleted and made again, stays so.
-- A trim adds no file data to the writable volume. That it frees any is only tested.
+- A trim adds no file data to the writable volume.
 
 **Stored bytes**
-- `stored_bytes()` is the total of the blocks that a sandbox or a layer holds, after any calls. That
-  each of those blocks belongs to a file that's still there is only tested.
+- `stored_bytes()` is the total of the blocks that a sandbox or a layer holds, after any calls.
 
 **Hangs and crashes**
 - Each call that takes a path comes to an end, and so does each step of a listing.
-- No call panics on an index, a sum or a conversion, with three exceptions. These aren't proved, but
-  are checked on every call that relies on them:
-  - Each file, directory or layer that the package refers to internally still exists.
-  - A volume has at most 2^32 files, and as many directories.
-  - The totals that `stored_bytes()` and `trim()` return fit in an Int.
+- No call panics on an index, a sum or a conversion, except at the three checks that are listed in
+  the next section.
 
 The other proofs cover calls that return. None limits how long a call takes, or shows that there's
 enough memory for it.
 
 ## What's only tested
-- That the definitions in meaning.stet are those that a user expects, above all for a layer that's
+These rules are tested, and not proved.
+- The definitions in meaning.stet are those that a user expects, above all for a layer that's
   stacked on another base than its own, and for where a link leads.
-- That a new file has mode 644, and a new directory 755.
-- Which reason and path a refusal gives.
-- Which records `changes()` lists, and that it ends.
-- That a trim ends, which bytes and records it drops, the count that it returns, and that a second
-  one straight after it changes nothing.
-- That no more is stored than is needed: what's deleted, cut off or replaced is freed, a block
-  that was never written takes no room, a write of no bytes copies nothing, a write copies up no
-  other file, a link that's followed isn't copied up, and nor are a renamed directory's names.
+- A new file has mode 644, and a new directory 755.
+- Each refusal gives the right reason and path.
+- `changes()` ends, and lists the right records. A sandbox carries the root's attributes only once
+  they've been set.
+- A trim ends, frees the bytes and drops the records that it should, and returns the right count. A
+  second one straight after it changes nothing.
+- No more is stored than is needed. Each block that `stored_bytes()` counts belongs to a file that's
+  still there, so what's deleted, cut off or replaced is freed. A block that was never written takes
+  no room, a write of no bytes copies nothing, and a write copies up no other file. A link that's
+  followed isn't copied up, and nor are a renamed directory's names.
+
+Three more things aren't proved, but are checked on every call that relies on them, which would
+panic if one were false.
+- Each file, directory or layer that the package refers to internally still exists.
+- A volume has at most 2^32 files, and as many directories.
+- The totals that `stored_bytes()` and `trim()` return fit in an Int.
+
+`stet test --scripts` runs the tests, and the scripts in test/.
 
 Random calls are compared with a plain tree that has no layers, while the union's layers are sealed
 and restacked (tests/against_model.tests). That covers every attribute, files of several blocks,
@@ -260,8 +295,8 @@ test/many_links.stet lists and follows a million links in under 1 MiB, and follo
 200,000 steps. test/large_trims.stet checks that a trim gives memory back, and times it on 500,000
 files, 200,000 nested directories, 2,000 layers, and small sandboxes over a large base.
 
-test/pruning.stet deletes 100,000 files, and after each tries to remove their directory and lists its
-first name. It checks that this takes under 5 s of CPU time, in five orders and on nine kinds of
+test/pruning.stet deletes 100,000 files, and after each tries to remove their directory and lists
+its first name. It checks that this takes under 5 s of CPU time, in five orders and on nine kinds of
 stack. test/emptying.stet does so for removing the first name until none is left, and
 test/quota.stet asks for the stored bytes after each of 300,000 writes.
 
@@ -270,16 +305,16 @@ The package isn't meant to stand up to a hostile sandbox, which could exploit th
 - A file whose data wasn't copied keeps its whole layer in memory, and all that that layer keeps,
   even when no stack has them. A trim can leave such files, and so keep more memory than it frees.
 - A file is stored in blocks of 16 KiB, each from its start to the last byte written in it. So one
-  byte after a hole can add 16 KiB to `stored_bytes()`, and a block may take twice its size in memory.
-  A file that's cut short inside a hole may still count that block's part of the hole.
+  byte after a hole can add 16 KiB to `stored_bytes()`, and a block may take twice its size in
+  memory. A file that's cut short inside a hole may still count that block's part of the hole.
 - A volume keeps the slot of each deleted file or directory, and uses it for the next one.
 - `changes()` spells out every path, so its size grows with the square of a tree's depth.
 - Each link that's followed, and each run of `..` in a target, costs another lookup from the root.
   So a target that goes 2,000 directories down, and then has `d/../` 2,000 times, takes 50 ms.
 - A listing steps over whiteouts, and so does the check that a directory is empty, in `remove` and
   `rename`. But both start from a bookmark that skips those before the first name. About every 16th
-  removal from the directory moves it, and pays a step for each one that it passes. A new sandbox has
-  no bookmarks, so until then each listing steps over the layers' whiteouts.
+  removal from the directory moves it, and pays a step for each one that it passes. A new sandbox
+  has no bookmarks, so until then each listing steps over the layers' whiteouts.
 - A name that's put before its directory's bookmark is kept twice, and takes up to twice as long to
   create and to delete.
 - A trim reads both files even when one only refers to the other's bytes, if their attributes match.
