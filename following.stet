@@ -33,7 +33,6 @@ fn Union.follow_links(self, edit location: Location, follows_last: Bool) -> Foun
     return real_found
   }
 
-  proof meets_first_link(self, location.names(), found)
   proof leads_to_itself(self, location, follows_last)
   found
 }

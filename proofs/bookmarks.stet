@@ -159,7 +159,6 @@ proof fn bookmark_stays(move: Move, after: Volume, path: [Str]) {
   require not move.source.is_prefix_of(path), not move.target.is_prefix_of(path)
   claim has_true_bookmark(move.before.layers, after, path)
 
-  bookmark_is_true(move.before, path)
   agrees_outside_move(move, after, path)
   has_one_path(move.before.upper, path, ancestor(move.source, 1))
 }

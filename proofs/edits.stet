@@ -203,9 +203,8 @@ proof fn attributes_set(before: Union, after: Union, path: [Str], id: Id<Directo
 // Bytes that no file refers to show nowhere.
 proof fn bytes_stored(before: Union, after: Volume, id: Id<Contents>) {
   require after.keeps_all_but_bytes(before.upper, id), before.upper.contents.get(id) is none
-  claim has_true_bookmarks(before.layers, after) by { records_keep_bookmarks(before, after) }
+  claim has_true_bookmarks(before.layers, after)
   claim every other: AnyPath { agree_at(after, before.upper, other.names) } by {
-    has_same_entries(before.upper, after, other.names)
     is_stored_at(before.upper, other.names)
   }
 }
@@ -306,16 +305,5 @@ proof fn directory_made(
     if is_inside(other.names, path) {
       new_directory_is_empty(before, after, path, parent, other.names)
     }
-  }
-}
-
-proof fn made_directory_is_empty(before: Union, after: Union, path: [Str]) {
-  require after.makes_directories(before, path), before.shown(path) is none
-  claim after.shows_nothing_inside(path)
-
-  prove every other: AnyPath {
-    not is_inside(other.names, path) or after.shown(other.names) is none
-  } by {
-    nothing_is_inside(before, path, other.names)
   }
 }
