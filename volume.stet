@@ -68,6 +68,12 @@ internal spec fn Directory.an_own_name(self) -> Text {
 // Puts an entry under a name, or takes the name out. Returns the entry that was there.
 fn Directory.set(edit self, name: Str, take entry: Entry?) -> Entry? {
   proved require not name.is_empty()
+  claim every other: Text {
+    identical(
+      @entries.value(other),
+      if other == name { old entry } else { (old @entries).value(other) },
+    )
+  }
 
   proof name_table.limits_names(@entries, @own_names)
   adds_name = is_own(entry)
